@@ -1,0 +1,20 @@
+# Notes
+
+## Open questions about the spec
+- **Is a violation that gets worse a new one?** No. If a room may have three bookings and has four, a
+  fifth leaves the same record breaking the same rule, so strict mode accepts it.
+- **Which records break a uniqueness rule?** Each pair that shares a key. If the whole group were one
+  violation, removing one of three duplicates would open a new one, and strict mode would refuse it.
+- **What is inherited?** Whatever a rule finds when it's added. No edit is blamed for it, and strict
+  mode never refuses a rule.
+
+## What must always hold
+1. The list of violations is exactly what checking every rule from scratch would find.
+2. A violation keeps its number, and the edit that it's blamed on, for as long as the same records
+   break the same rule. No other violation ever gets that number.
+3. An edit's report lists exactly the violations that it opened and closed, and those that it opened
+   are blamed on it.
+4. In strict mode, an edit is refused exactly when it would open a violation. Old problems never block
+   an edit, and fixing one doesn't pay for making another.
+5. A refused edit or a trial leaves no trace, and a trial tells what the real edit would do.
+6. An edit rechecks only the combinations of records that it touches.
