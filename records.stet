@@ -1,0 +1,58 @@
+// The records of a model, and the changes that are made to them.
+
+// Names one record. Each collection has its own ids, so a room and a booking may both be "1".
+pub data RecordId { collection: Text, id: Text }
+
+RecordId is Ordered
+
+RecordId is Shown {
+  fn text(self) -> Text { "{@collection}/{@id}" }
+}
+
+// Stores a record, or removes one if `record` is none. A collection's `put` and `remove` make
+// these.
+pub type Change<R: Owned> { internal target: RecordId, internal record: R? }
+
+// What each record that an edit touched was before it, or none if it didn't exist.
+internal type Earlier<R: Owned> = Map<RecordId, R?>
+
+internal type Store<R: Owned + Copy> { records: Map<RecordId, R> }
+
+internal fn Store.new() -> Store<R> { Store { records: Map() } }
+
+internal fn Store.get(self, target: RecordId) -> read R? {
+  from self
+
+  @records.get(target)
+}
+
+internal fn Store.ids(self) -> List<RecordId> { @records.keys() }
+
+internal fn Store.ids_in(self, collection: Str) -> List<Text> {
+  var ids = List<Text>()
+  for target, _ in @records {
+    if target.collection == collection { ids.push(target.id) }
+  }
+
+  ids.sort()
+  ids
+}
+
+// Makes the changes in order, and returns what `restore` needs to undo them all.
+internal fn Store.apply(edit self, changes: [Change<R>]) -> Earlier<R> {
+  var earlier = Map<RecordId, R?>()
+  for change in changes {
+    replaced = @exchange(change.target, change.record)
+    if not earlier.has(change.target) { earlier[change.target] = replaced }
+  }
+
+  earlier
+}
+
+internal fn Store.restore(edit self, earlier: Earlier<R>) {
+  for target, record in earlier { _ = @exchange(target, record) }
+}
+
+fn Store.exchange(edit self, target: RecordId, take record: R?) -> R? {
+  if take record is some(new) { @records.put(target, new) } else { @records.swap_remove(target) }
+}

@@ -1,0 +1,21 @@
+// The records that the example tests share.
+
+import standing { Collection }
+
+pub data Room { seats: Int }
+pub data Booking { room: Text, guests: Int = 1, start: Int = 0, end: Int = 1, code: Text? = none }
+pub type Record = room(Room) | booking(Booking)
+
+fn from_room(room: Room) -> Record { :room(room) }
+fn from_booking(booking: Booking) -> Record { :booking(booking) }
+
+fn as_room(record: Record) -> read Room? {
+  if record is :room(room) { room } else { none }
+}
+
+fn as_booking(record: Record) -> read Booking? {
+  if record is :booking(booking) { booking } else { none }
+}
+
+pub const rooms = Collection.new("rooms", from_room, as_room)
+pub const bookings = Collection.new("bookings", from_booking, as_booking)
