@@ -1,0 +1,97 @@
+// The values that rules compare, and the types that a field may have.
+
+import type_parts { Optional }
+
+// Text is shared, since one value may be in a row, in an index and in a tally's arguments.
+internal type Value = absent | flag(Bool) | number(Int) | text(Frozen<Text>) | list(List<Value>)
+
+// A type that a field may have. Two of its values are equal exactly when their Values are.
+pub trait Scalar: Owned {
+  to_value(self) -> Value
+  from_value(value: Value) -> Self
+}
+
+// A Scalar that isn't optional. Its Value is never `:absent`, which leaves that free to mean none.
+pub trait Required: Scalar {}
+
+// A Scalar whose Values `is_less` can compare.
+pub trait Sortable: Scalar {}
+
+internal fn is_less(a: Value, b: Value) -> Bool {
+  match a {
+    :number(number) => number < Int.from_value(b)
+    :text(text) => text.value < text_of(b)
+    else => mistyped()
+  }
+}
+
+internal fn text_of(value: Value) -> Str {
+  if value is :text(text) { text.value } else { mistyped() }
+}
+
+fn items_of(value: Value) -> [Value] {
+  if value is :list(items) { items } else { mistyped() }
+}
+
+fn mistyped() -> never { panic("a Term's type says what kind of Value it has") }
+
+pub Bool is Scalar, Required {
+  fn to_value(self) -> Value { :flag(self) }
+  fn from_value(value: Value) -> Bool {
+    if value is :flag(flag) { flag } else { mistyped() }
+  }
+}
+
+pub Int is Scalar, Required, Sortable {
+  fn to_value(self) -> Value { :number(self) }
+  fn from_value(value: Value) -> Int {
+    if value is :number(n) { n } else { mistyped() }
+  }
+}
+
+pub Text is Scalar, Required, Sortable {
+  fn to_value(self) -> Value { :text(Frozen.of(self)) }
+  fn from_value(value: Value) -> Text { text_of(value) }
+}
+
+// A float is kept as an Int that sorts the same way. An index needs each value to equal itself, so
+// NaN does, and it comes after every number.
+pub F64 is Scalar, Required, Sortable {
+  fn to_value(self) -> Value {
+    if @is_nan() { return :number(Int.max_value()) }
+    magnitude = Int(@abs().bits())
+    :number(if self < 0.0 { -magnitude } else { magnitude })
+  }
+
+  fn from_value(value: Value) -> F64 {
+    rank = Int.from_value(value)
+    magnitude = F64.from_bits(u64(rank.abs()))
+    if rank < 0 { -magnitude } else { magnitude }
+  }
+}
+
+pub Optional<V: Required> is Scalar {
+  fn to_value(self) -> Value {
+    if self is some(present) { present.to_value() } else { :absent }
+  }
+
+  fn from_value(value: Value) -> V? {
+    if value is :absent { none } else { V.from_value(value) }
+  }
+}
+
+pub List<V: Scalar> is Scalar, Required {
+  fn to_value(self) -> Value { :list(@map(item => item.to_value())) }
+  fn from_value(value: Value) -> List<V> { items_of(value).map(item => V.from_value(item)) }
+}
+
+type Pair<A, B> = (A, B)
+
+pub Pair<A: Scalar, B: Scalar> is Scalar, Required {
+  fn to_value(self) -> Value { :list([self.0.to_value(), self.1.to_value()]) }
+
+  fn from_value(value: Value) -> (A, B) {
+    [first, second] = items_of(value) else { mistyped() }
+    (A.from_value(first), B.from_value(second))
+  }
+}
