@@ -1,6 +1,9 @@
-// Typed collections, which are how an app puts its own records in a model.
+// Typed collections, through which an app puts its records in a model and writes rules about them.
 
 import ./records { Change, RecordId }
+import ./syntax { Binder, Node }
+import ./terms { Condition, Term }
+import ./values { Scalar, Value }
 
 // A named collection of records of type T. R is the app's variant of all its types of record.
 pub type Collection<R: Owned + Copy, T: Owned> {
@@ -37,4 +40,60 @@ internal fn Collection.open(self, record: R) -> read T { unwrapped(record, @unwr
 fn unwrapped<R: Owned, T: Owned>(record: R, unwrap: fn(R) -> read T?) -> read T {
   unwrap(record)
     else panic("a collection's `unwrap` must undo its `wrap`, and its name must be its own")
+}
+
+// Stands for each record that a quantifier ranges over.
+pub type Variable<R: Owned + Copy, T: Owned> { number: Int, unwrap: fn(R) -> read T? }
+
+pub fn Variable.id(self) -> Term<R, Text> { Term { node: :field(@number, :id) } }
+
+// Whatever `get` works out from the record. It's called for every record of the collection, even
+// one that another part of the rule excludes, so it mustn't panic on any.
+pub fn Variable.field<R: Owned + Copy, T: Owned, V: Scalar>(
+  self,
+  take get: fn(T) -> V,
+) -> Term<R, V> {
+  Term { node: :field(@number, :computed(read_field(_, @unwrap, get))) }
+}
+
+// Holds if the record passes a test of your own. As with `field`, it mustn't panic.
+pub fn Variable.satisfies(self, take passes: fn(T) -> Bool) -> Condition<R> {
+  Condition { node: @field(passes).node }
+}
+
+fn read_field<R: Owned, T: Owned, V: Scalar>(
+  record: R,
+  unwrap: fn(R) -> read T?,
+  get: fn(T) -> V,
+) -> Value {
+  get(unwrapped(record, unwrap)).to_value()
+}
+
+// Holds if every record meets the condition.
+pub fn Collection.for_all(
+  self,
+  condition: pure fn(Variable<R, T>) -> Condition<R>,
+) -> Condition<R> {
+  (binder, body) = @bind(condition)
+  Condition { node: :for_all(binder, body) }
+}
+
+// Holds if some record meets the condition.
+pub fn Collection.exists(self, condition: pure fn(Variable<R, T>) -> Condition<R>) -> Condition<R> {
+  @for_all(record => condition(record).negated()).negated()
+}
+
+// How many records meet the condition.
+pub fn Collection.count(self, condition: pure fn(Variable<R, T>) -> Condition<R>) -> Term<R, Int> {
+  (binder, body) = @bind(condition)
+  Term { node: :count(binder, body) }
+}
+
+// A variable's number depends on the quantifiers inside it, so a first draft is built to find
+// those. The closure is pure, so the variable can't leave it, and both drafts have the same shape.
+fn Collection.bind(self, condition: pure fn(Variable<R, T>) -> Condition<R>) -> (Binder, Node<R>) {
+  draft = condition(Variable { number: 0, unwrap: @unwrap })
+  number = draft.node.height() + 1
+  body = condition(Variable { number, unwrap: @unwrap })
+  (Binder { variable: number, collection: @name }, body.node)
 }

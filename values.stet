@@ -7,8 +7,8 @@ internal type Value = absent | flag(Bool) | number(Int) | text(Frozen<Text>) | l
 
 // A type that a field may have. Two of its values are equal exactly when their Values are.
 pub trait Scalar: Owned {
-  to_value(self) -> Value
-  from_value(value: Value) -> Self
+  to_value(self) -> Value uses nothing
+  from_value(value: Value) -> Self uses nothing
 }
 
 // A Scalar that isn't optional. Its Value is never `:absent`, which leaves that free to mean none.

@@ -1,0 +1,78 @@
+// The typed expressions that rules are built from.
+
+import ./syntax { Node }
+import ./values { Required, Scalar, Sortable, Value }
+
+// An expression of type V, about records of the app's variant R.
+pub type Term<R: Owned + Copy, V: Scalar> { internal node: Node<R> }
+
+// Something that's true or false of a model's records. A rule is one of these with a name.
+pub type Condition<R: Owned + Copy> { internal node: Node<R> }
+
+internal fn constant<R: Owned + Copy, V: Scalar>(value: V) -> Term<R, V> {
+  Term { node: :constant(value.to_value()) }
+}
+
+pub fn Term.equals(self, other: Term<R, V>) -> Condition<R> {
+  Condition { node: :equal(@node, other.node) }
+}
+
+pub fn Term.differs_from(self, other: Term<R, V>) -> Condition<R> { @equals(other).negated() }
+
+pub fn Term.less_than<R: Owned + Copy, V: Sortable>(self, other: Term<R, V>) -> Condition<R> {
+  Condition { node: :less(@node, other.node) }
+}
+
+pub fn Term.more_than<R: Owned + Copy, V: Sortable>(self, other: Term<R, V>) -> Condition<R> {
+  other.less_than(self)
+}
+
+pub fn Term.at_most<R: Owned + Copy, V: Sortable>(self, other: Term<R, V>) -> Condition<R> {
+  @more_than(other).negated()
+}
+
+pub fn Term.at_least<R: Owned + Copy, V: Sortable>(self, other: Term<R, V>) -> Condition<R> {
+  @less_than(other).negated()
+}
+
+// The same value as an optional, so that it can be compared with an optional field.
+pub fn Term.optional<R: Owned + Copy, V: Required>(self) -> Term<R, V?> { Term { node: @node } }
+
+// Applies a function of your own to two terms, such as their sum. It may be given values that
+// another part of the rule excludes, so it mustn't panic on any.
+pub fn Term.combine<R: Owned + Copy, V: Scalar, W: Scalar, X: Scalar>(
+  self,
+  other: Term<R, W>,
+  take function: fn(V, W) -> X,
+) -> Term<R, X> {
+  Term { node: :call(call_typed(_, _, function), @node, other.node) }
+}
+
+// Holds if a test of your own passes, such as one for overlap. As with `combine`, it mustn't panic.
+pub fn Term.relates_to<R: Owned + Copy, V: Scalar, W: Scalar>(
+  self,
+  other: Term<R, W>,
+  take is_related: fn(V, W) -> Bool,
+) -> Condition<R> {
+  Condition { node: @combine(other, is_related).node }
+}
+
+fn call_typed<V: Scalar, W: Scalar, X: Scalar>(
+  a: Value,
+  b: Value,
+  function: fn(V, W) -> X,
+) -> Value {
+  function(V.from_value(a), W.from_value(b)).to_value()
+}
+
+pub fn Condition.negated(self) -> Condition<R> { Condition { node: :negation(@node) } }
+
+pub fn Condition.and(self, other: Condition<R>) -> Condition<R> {
+  Condition { node: :conjunction([@node, other.node]) }
+}
+
+pub fn Condition.or(self, other: Condition<R>) -> Condition<R> { @negated().implies(other) }
+
+pub fn Condition.implies(self, other: Condition<R>) -> Condition<R> {
+  Condition { node: :implication(@node, other.node) }
+}
