@@ -20,14 +20,42 @@ internal type Node<R: Owned> =
   | call(fn(Value, Value) -> Value, Node<R>, Node<R>)
   | for_all(Binder, Node<R>)
   | count(Binder, Node<R>)
+  // Always true. `clauses` puts it where a violation is found, to say whose records that names.
+  | subject(List<Binder>)
 
 // The highest number that a quantifier in this node gives its variable, or 0 if it has none.
 internal fn Node.height(self) -> Int {
   match self {
-    :constant(_) | :field(..) => 0
+    :constant(_) | :field(..) | :subject(_) => 0
     :negation(inner) => inner.height()
     :conjunction(parts) => parts.map(part => part.height()).max() else 0
     :implication(a, b) | :equal(a, b) | :less(a, b) | :call(_, a, b) => max(a.height(), b.height())
     :for_all(binder, _) | :count(binder, _) => binder.variable
   }
+}
+
+// Splits a rule into clauses, each of which is a chain of for-alls and implications that ends in a
+// plain condition. A clause's violations are the records of its chain for which that's false.
+internal fn Node.clauses<R: Owned + Copy>(self, chain: [Binder] = []) -> List<Node<R>> {
+  match self {
+    :conjunction(parts) => parts.flat_map(part => part.clauses(chain))
+    :implication(guard, rest) => rest.clauses(chain).map(clause => :implication(guard, clause))
+    :for_all(binder, rest) => rest.clauses(chain + [binder]).map(clause => :for_all(binder, clause))
+    else => [:implication(:subject(copy chain), self)]
+  }
+}
+
+// Conditions that all hold exactly when this one is `wanted`, in the order that they were written.
+internal fn Node.conjuncts<R: Owned + Copy>(self, wanted: Bool) -> List<Node<R>> {
+  match self {
+    :negation(inner) => inner.conjuncts(not wanted)
+    :conjunction(parts) if wanted => parts.flat_map(part => part.conjuncts(true))
+    :implication(guard, rest) if not wanted => guard.conjuncts(true) + rest.conjuncts(false)
+    :for_all(binder, body) if not wanted => some_record_meets(binder, body.conjuncts(false))
+    else => [if wanted { self } else { :negation(self) }]
+  }
+}
+
+fn some_record_meets<R: Owned + Copy>(binder: Binder, conjuncts: [Node<R>]) -> List<Node<R>> {
+  [:less(:constant(:number(0)), :count(binder, :conjunction(copy conjuncts)))]
 }

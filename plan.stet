@@ -1,0 +1,127 @@
+// Turns a rule into a tree of plans, one for each quantifier. Every quantifier becomes a count: a
+// for-all asks whether the number of records that break it is zero.
+
+import ./syntax { Binder, Field, Node }
+import ./values { Scalar, Value }
+
+// What the enclosing condition wants to know about a count. It's only rechecked when the answer
+// changes, so a there-exists costs nothing more when it gets a second witness.
+internal type Question = how_many | more_than(Int) | fewer_than(Int) | exactly(Int)
+
+internal fn Question.answer(self, count: Int) -> Value {
+  match self {
+    :how_many => :number(count)
+    :more_than(limit) => :flag(count > limit)
+    :fewer_than(limit) => :flag(count < limit)
+    :exactly(wanted) => :flag(count == wanted)
+  }
+}
+
+// A value that's at hand when a record is checked.
+internal type Operand =
+  | column(Int)    // A field of that record.
+  | argument(Int)  // A field of a record that an enclosing quantifier chose.
+
+internal type Expr =
+  | constant(Value)
+  | operand(Operand)
+  | negation(Expr)
+  | conjunction(List<Expr>)
+  | equal(Expr, Expr)
+  | less(Expr, Expr)
+  | call(fn(Value, Value) -> Value, Expr, Expr)
+  | ask(Int, List<Operand>)  // The answer of an inner plan, for these arguments.
+
+// One of the records that a violation names.
+internal data Subject { collection: Text, id: Operand }
+
+// Counts the records of a collection that meet a condition.
+internal data Plan<R: Owned> {
+  collection: Text?,  // The outermost plan has none, and checks its condition just once.
+  columns: List<Field<R>>,
+  condition: Expr,
+  question: Question,
+  subjects: List<Subject>?,  // If there's a list, each record that's counted is a violation.
+  inner: List<Plan<R>>,
+}
+
+// A plan for each of the rule's clauses.
+internal fn plan_rule<R: Owned + Copy>(rule: Node<R>) -> List<Plan<R>> {
+  rule.clauses().map(clause => {
+    var scope = Scope<R> { binder: none }
+    scope.plan(clause.conjuncts(false), :more_than(0))
+  })
+}
+
+// Collects what one quantifier's condition reads, as that is compiled.
+type Scope<R: Owned + Copy> {
+  binder: Binder?,
+  columns: List<Field<R>> = [],
+  arguments: List<(Int, Field<R>)> = [],
+  subjects: List<Subject>? = none,
+  inner: List<Plan<R>> = [],
+}
+
+fn Scope.plan(edit self, conjuncts: [Node<R>], question: Question) -> Plan<R> {
+  condition = @compile_all(conjuncts)
+  Plan {
+    collection: @binder?.collection,
+    columns: @columns,
+    condition,
+    question,
+    subjects: @subjects,
+    inner: @inner,
+  }
+}
+
+fn Scope.compile_all(edit self, conjuncts: [Node<R>]) -> Expr {
+  :conjunction(conjuncts.map(conjunct => @compile(conjunct)))
+}
+
+fn Scope.compile(edit self, node: Node<R>) -> Expr {
+  match node {
+    :constant(value) => :constant(value)
+    :field(variable, field) => :operand(@operand(variable, field))
+    :negation(inner) => :negation(@compile(inner))
+    :conjunction(_) => @compile_all(node.conjuncts(true))
+    :implication(..) | :for_all(..) => :negation(@compile_all(node.conjuncts(false)))
+
+    :less(:constant(:number(n)), :count(binder, body)) => @ask(binder, body, :more_than(n))
+    :less(:count(binder, body), :constant(:number(n))) => @ask(binder, body, :fewer_than(n))
+    :equal(:count(binder, body), :constant(:number(n))) => @ask(binder, body, :exactly(n))
+    :equal(:constant(:number(n)), :count(binder, body)) => @ask(binder, body, :exactly(n))
+    :count(binder, body) => @ask(binder, body, :how_many)
+
+    :equal(a, b) => :equal(@compile(a), @compile(b))
+    :less(a, b) => :less(@compile(a), @compile(b))
+    :call(function, a, b) => :call(function, @compile(a), @compile(b))
+
+    :subject(chain) => {
+      @subjects = chain.map(binder => {
+        Subject { collection: binder.collection, id: @operand(binder.variable, :id) }
+      })
+
+      :constant(true.to_value())
+    }
+  }
+}
+
+fn Scope.ask(edit self, binder: Binder, body: Node<R>, question: Question) -> Expr {
+  var scope = Scope<R> { binder }
+  @inner.push(scope.plan(body.conjuncts(true), question))
+  :ask(@inner.size - 1, scope.arguments.map(((variable, field)) => @operand(variable, field)))
+}
+
+fn Scope.operand(edit self, variable: Int, field: Field<R>) -> Operand {
+  if @binder?.variable == variable {
+    :column(position_or_push(edit @columns, field))
+  } else {
+    :argument(position_or_push(edit @arguments, (variable, field)))
+  }
+}
+
+fn position_or_push<T: Owned + Copy + Equal>(edit items: List<T>, item: T) -> Int {
+  if items.find(item) is some(position) { return position }
+  items.push(item)
+  items.size - 1
+}

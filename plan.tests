@@ -1,0 +1,44 @@
+import ./collection { Collection }
+import ./terms { Condition, constant }
+
+fn itself(number: Int) -> Int { number }
+fn unwrap(number: Int) -> read Int? { number }
+
+const lefts = Collection.new("lefts", itself, unwrap)
+const rights = Collection.new("rights", itself, unwrap)
+
+// The plan of the rule's first quantifier.
+fn first_plan(rule: Condition<Int>) -> Plan<Int> { plan_rule(rule.node)[0].inner[0] }
+
+test "a field that's read twice is one column, and reaches inner plans as one argument" {
+  outer = first_plan(lefts.for_all(left => rights.exists(right => {
+    left.field(itself).at_least(right.field(itself)).and(left.field(itself).at_most(constant(9)))
+  })))
+
+  expect outer.columns == [:id, outer.columns[1]]
+  expect outer.subjects == [Subject { collection: "lefts", id: :column(0) }]
+  expect outer.inner[0].columns.size == 1 and outer.inner[0].subjects is none
+}
+
+test "the innermost of a chain of for-alls names the records of them all" {
+  outer = first_plan(lefts.for_all(left => rights.for_all(right => left.id().equals(right.id()))))
+  expect outer.subjects is none
+  expect outer.inner[0].subjects == [
+    Subject { collection: "lefts", id: :argument(0) },
+    Subject { collection: "rights", id: :column(0) },
+  ]
+}
+
+test "each side of an `and` is a clause of its own" {
+  is_small = lefts.for_all(left => left.field(itself).less_than(constant(9)))
+  plans = plan_rule(is_small.and(rights.exists(right => right.id().equals(constant("a")))).node)
+  expect plans.size == 2 and plans[0].subjects is none and plans[1].subjects == []
+}
+
+test "a count that's compared with a constant only answers that comparison" {
+  count = lefts.count(left => left.id().equals(constant("a")))
+  expect first_plan(count.at_most(constant(3))).question == :more_than(3)
+  expect first_plan(count.at_least(constant(3))).question == :fewer_than(3)
+  expect first_plan(count.equals(constant(3))).question == :exactly(3)
+  expect first_plan(count.equals(count)).question == :how_many
+}
