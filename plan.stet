@@ -2,7 +2,7 @@
 // for-all asks whether the number of records that break it is zero.
 
 import ./syntax { Binder, Field, Node }
-import ./values { Scalar, Value }
+import ./values { Scalar, Value, is_less }
 
 // What the enclosing condition wants to know about a count. It's only rechecked when the answer
 // changes, so a there-exists costs nothing more when it gets a second witness.
@@ -22,14 +22,22 @@ internal type Operand =
   | column(Int)    // A field of that record.
   | argument(Int)  // A field of a record that an enclosing quantifier chose.
 
+internal type Operator = equal | less | call(fn(Value, Value) -> Value)
+
+internal fn Operator.apply(self, a: Value, b: Value) -> Value {
+  match self {
+    :equal => :flag(a == b)
+    :less => :flag(is_less(a, b))
+    :call(function) => function(a, b)
+  }
+}
+
 internal type Expr =
   | constant(Value)
   | operand(Operand)
   | negation(Expr)
   | conjunction(List<Expr>)
-  | equal(Expr, Expr)
-  | less(Expr, Expr)
-  | call(fn(Value, Value) -> Value, Expr, Expr)
+  | binary(Operator, Expr, Expr)
   | ask(Int, List<Operand>)  // The answer of an inner plan, for these arguments.
 
 // One of the records that a violation names.
@@ -92,9 +100,9 @@ fn Scope.compile(edit self, node: Node<R>) -> Expr {
     :equal(:constant(:number(n)), :count(binder, body)) => @ask(binder, body, :exactly(n))
     :count(binder, body) => @ask(binder, body, :how_many)
 
-    :equal(a, b) => :equal(@compile(a), @compile(b))
-    :less(a, b) => :less(@compile(a), @compile(b))
-    :call(function, a, b) => :call(function, @compile(a), @compile(b))
+    :equal(a, b) => :binary(:equal, @compile(a), @compile(b))
+    :less(a, b) => :binary(:less, @compile(a), @compile(b))
+    :call(function, a, b) => :binary(:call(function), @compile(a), @compile(b))
 
     :subject(chain) => {
       @subjects = chain.map(binder => {

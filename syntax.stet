@@ -5,6 +5,13 @@ import ./values { Value }
 // Something that a rule reads from a record.
 internal type Field<R: Owned> = id | computed(fn(R) -> Value)
 
+internal fn Field.read(self, id: Str, record: R) -> Value {
+  match self {
+    :id => :text(Frozen.of(id))
+    :computed(get) => get(record)
+  }
+}
+
 // The variable that a quantifier introduces. Its number is above those of all the quantifiers
 // inside it, so they never hide it.
 internal data Binder { variable: Int, collection: Text }
