@@ -1,0 +1,99 @@
+// The live violations, with the number of each and the edit that it's blamed on.
+
+import ./records { RecordId }
+
+// A rule, and the records that break it, in the order of the rule's for-alls.
+pub data Breach { rule: Text, records: List<RecordId> }
+
+Breach is Ordered
+
+Breach is Shown {
+  fn text(self) -> Text {
+    if @records.is_empty() { return @rule }
+    "{@rule} ({@records.map(record => "{record}").join(", ")})"
+  }
+}
+
+// An edit that a model kept. They're numbered from 1.
+pub data Edit { number: Int, label: Text }
+
+// A breach, from when it opens until it closes. Its number is never used for another.
+pub data Violation {
+  number: Int,
+  breach: Breach,
+  introduced_by: Edit?,  // This is none if the violation was inherited.
+}
+
+Violation is Shown {
+  fn text(self) -> Text {
+    origin = if @introduced_by is some(cause) {
+      "from edit {cause.number}: {cause.label}"
+    } else {
+      "inherited"
+    }
+
+    "#{@number} {@breach}, {origin}"
+  }
+}
+
+// Whether each breach that may have changed now stands.
+internal type Findings = Map<Breach, Bool>
+
+// What an edit would do, with each list sorted by rule and then by records. A breach isn't given a
+// number until its edit is kept.
+pub data Preview { opens: List<Breach>, closes: List<Breach> }
+
+internal type Ledger { live: Map<Breach, Violation>, issued: Int }
+
+internal fn Ledger.new() -> Ledger { Ledger { live: Map(), issued: 0 } }
+
+internal fn Ledger.size(self) -> Size { @live.size }
+
+internal fn Ledger.get(self, breach: Breach) -> read Violation? {
+  from self
+
+  @live.get(breach)
+}
+
+internal fn Ledger.oldest_first(self) -> List<Violation> {
+  var violations = @live.values()
+  violations.sort_by_int(violation => violation.number)
+  violations
+}
+
+internal fn Ledger.compare(self, findings: Findings) -> Preview {
+  var opens = List<Breach>(), closes = List<Breach>()
+  for breach, stands in findings {
+    if stands and not @live.has(breach) { opens.push(breach) }
+    if not stands and @live.has(breach) { closes.push(breach) }
+  }
+
+  // The findings' order depends on past trials, which mustn't affect how violations are numbered.
+  opens.sort()
+  closes.sort()
+  Preview { opens, closes }
+}
+
+// Opens a violation for each of these breaches that doesn't have one, and returns those.
+internal fn Ledger.open(edit self, breaches: [Breach], introduced_by: Edit?) -> List<Violation> {
+  var opened = List<Violation>()
+  for breach in breaches {
+    if @live.has(breach) { continue }
+    @issued += 1
+    violation = Violation { number: @issued, breach, introduced_by }
+    @live[breach] = violation
+    opened.push(violation)
+  }
+
+  opened
+}
+
+// Closes the violations of these breaches, and returns them.
+internal fn Ledger.close(edit self, breaches: [Breach]) -> List<Violation> {
+  var closed = List<Violation>()
+  for breach in breaches {
+    if take @live.swap_remove(breach) is some(violation) { closed.push(violation) }
+  }
+
+  closed
+}
