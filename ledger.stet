@@ -55,8 +55,9 @@ internal fn Ledger.get(self, breach: Breach) -> read Violation? {
   @live.get(breach)
 }
 
-internal fn Ledger.oldest_first(self) -> List<Violation> {
-  var violations = @live.values()
+internal fn Ledger.oldest_first(self, is_wanted: fn(Violation) -> Bool) -> List<Violation> {
+  var violations =
+    @live.filter_map((_, violation) => if is_wanted(violation) { copy violation } else { none })
   violations.sort_by_int(violation => violation.number)
   violations
 }

@@ -23,7 +23,7 @@ test "a breach that comes back is a new violation" {
   expect ledger.close([breach("a")]).map(violation => violation.number) == [1]
   _ = ledger.open([breach("a")], Edit { number: 7, label: "shrink" })
 
-  expect ledger.oldest_first().map(violation => "{violation}") == [
+  expect ledger.oldest_first(_ => true).map(violation => "{violation}") == [
     "#2 fits (rooms/b), inherited",
     "#3 fits (rooms/c), inherited",
     "#4 fits (rooms/a), from edit 7: shrink",

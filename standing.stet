@@ -2,7 +2,9 @@
 
 pub module
 
+import ./checker { Checker }
 import ./collection
+import ./ledger { Ledger }
 import ./records { Store }
 import ./terms
 import ./values
@@ -16,17 +18,40 @@ pub type Term<R: Owned + Copy, V: Scalar> = terms.Term<R, V>
 pub type Condition<R: Owned + Copy> = terms.Condition<R>
 pub type Variable<R: Owned + Copy, T: Owned> = collection.Variable<R, T>
 
+pub type Breach = ledger.Breach
+pub type Edit = ledger.Edit
+pub type Violation = ledger.Violation
+
 // A fixed value, for use in a rule.
 pub fn constant<R: Owned + Copy, V: Scalar>(value: V) -> Term<R, V> { terms.constant(value) }
 
-// Records in typed collections. R is the app's variant of all its types of record.
-pub type Model<R: Owned + Copy> { store: Store<R> }
+// Records in typed collections, the rules about them, and the live violations of those. R is the
+// app's variant of all its types of record.
+pub type Model<R: Owned + Copy> {
+  store: Store<R>,
+  checker: Checker<R>,
+  ledger: Ledger,
+  pub readonly edit_count: Int,  // Also the number of the latest edit.
+}
+
+// What an edit did, with each list sorted by rule and then by records.
+pub data Report {
+  opened: List<Violation>,
+  closed: List<Violation>,
+  checks: Int,  // How many combinations of records were checked.
+}
+
+pub data DuplicateRule { name: Text }
+
+DuplicateRule is Shown {
+  fn text(self) -> Text { "there's already a rule named \"{@name}\"" }
+}
 
 // Starts with the records that these changes put.
 pub fn Model.new(initial: [Change<R>] = []) -> Model<R> {
   var store = Store<R>.new()
   _ = store.apply(initial)
-  Model { store }
+  Model { store, checker: Checker.new(), ledger: Ledger.new(), edit_count: 0 }
 }
 
 pub fn Model.get<R: Owned + Copy, T: Owned>(self, source: Collection<R, T>, id: Str) -> read T? {
@@ -36,4 +61,44 @@ pub fn Model.get<R: Owned + Copy, T: Owned>(self, source: Collection<R, T>, id: 
 // The ids of a collection's records, sorted.
 pub fn Model.ids<R: Owned + Copy, T: Owned>(self, source: Collection<R, T>) -> List<Text> {
   @store.ids_in(source.name)
+}
+
+// Starts to watch a rule, and returns the violations that it finds, which count as inherited.
+pub fn Model.add_rule(edit self, name: Str, condition: Condition<R>) -> ignorable List<Violation>
+    fails DuplicateRule {
+  if @checker.has_rule(name) { fail DuplicateRule { name } }
+  recheck = @checker.add_rule(name, condition.node, @store)
+  @ledger.open(@ledger.compare(recheck.findings).opens, none)
+}
+
+// Makes the changes, in order, as one edit. Only the state after the last of them is judged.
+pub fn Model.apply(edit self, label: Str, changes: [Change<R>]) -> Report {
+  earlier = @store.apply(changes)
+  recheck = @checker.update(@store, earlier.keys())
+  effect = @ledger.compare(recheck.findings)
+
+  @edit_count += 1
+  closed = @ledger.close(effect.closes)
+  opened = @ledger.open(effect.opens, Edit { number: @edit_count, label })
+  Report { opened, closed, checks: recheck.checks }
+}
+
+// The live violations, oldest first.
+pub fn Model.violations(self) -> List<Violation> { @ledger.oldest_first(_ => true) }
+
+pub fn Model.violation_count(self) -> Size { @ledger.size() }
+
+// The live violation of this rule by these records, if there is one.
+pub fn Model.violation(self, breach: Breach) -> read Violation? {
+  from self
+
+  @ledger.get(breach)
+}
+
+// The live violations that came with a later edit than this one, oldest first. Pass 0 for all that
+// weren't inherited, or an earlier `edit_count` for those that are new since then.
+pub fn Model.violations_since(self, edit_number: Int) -> List<Violation> {
+  @ledger.oldest_first(
+    violation => violation.introduced_by is some(cause) and cause.number > edit_number
+  )
 }

@@ -1,6 +1,6 @@
 // The records that the example tests share.
 
-import standing { Collection }
+import standing { Collection, Condition, Violation }
 
 pub data Room { seats: Int }
 pub data Booking { room: Text, guests: Int = 1, start: Int = 0, end: Int = 1, code: Text? = none }
@@ -19,3 +19,20 @@ fn as_booking(record: Record) -> read Booking? {
 
 pub const rooms = Collection.new("rooms", from_room, as_room)
 pub const bookings = Collection.new("bookings", from_booking, as_booking)
+
+pub fn seats(room: Room) -> Int { room.seats }
+pub fn room_of(booking: Booking) -> Text { booking.room }
+pub fn guests(booking: Booking) -> Int { booking.guests }
+
+pub fn has_room() -> Condition<Record> {
+  bookings.for_all(booking => rooms.exists(room => room.id().equals(booking.field(room_of))))
+}
+
+pub fn fits() -> Condition<Record> {
+  bookings.for_all(booking => rooms.for_all(room => {
+    is_booked = room.id().equals(booking.field(room_of))
+    is_booked.implies(booking.field(guests).at_most(room.field(seats)))
+  }))
+}
+
+pub fn shown(violations: [Violation]) -> List<Text> { violations.map(violation => "{violation}") }
