@@ -5,7 +5,7 @@ pub module
 import ./checker { Checker }
 import ./collection
 import ./ledger { Ledger }
-import ./records { Store }
+import ./records { Earlier, Store }
 import ./terms
 import ./values
 
@@ -21,6 +21,7 @@ pub type Variable<R: Owned + Copy, T: Owned> = collection.Variable<R, T>
 pub type Breach = ledger.Breach
 pub type Edit = ledger.Edit
 pub type Violation = ledger.Violation
+pub type Preview = ledger.Preview
 
 // A fixed value, for use in a rule.
 pub fn constant<R: Owned + Copy, V: Scalar>(value: V) -> Term<R, V> { terms.constant(value) }
@@ -73,14 +74,33 @@ pub fn Model.add_rule(edit self, name: Str, condition: Condition<R>) -> ignorabl
 
 // Makes the changes, in order, as one edit. Only the state after the last of them is judged.
 pub fn Model.apply(edit self, label: Str, changes: [Change<R>]) -> Report {
+  trial = @try_out(changes)
+  @edit_count += 1
+  closed = @ledger.close(trial.effect.closes)
+  opened = @ledger.open(trial.effect.opens, Edit { number: @edit_count, label })
+  Report { opened, closed, checks: trial.checks }
+}
+
+// Says what `apply` would open and close, and leaves the model as it was. It takes `edit self`
+// because it makes the changes and then takes them back.
+pub fn Model.preview(edit self, changes: [Change<R>]) -> Preview {
+  trial = @try_out(changes)
+  @take_back(trial.earlier)
+  trial.effect
+}
+
+// Changes that the store and the checker have had, and the ledger hasn't.
+type Trial<R: Owned> { earlier: Earlier<R>, effect: Preview, checks: Int }
+
+fn Model.try_out(edit self, changes: [Change<R>]) -> Trial<R> {
   earlier = @store.apply(changes)
   recheck = @checker.update(@store, earlier.keys())
-  effect = @ledger.compare(recheck.findings)
+  Trial { earlier, effect: @ledger.compare(recheck.findings), checks: recheck.checks }
+}
 
-  @edit_count += 1
-  closed = @ledger.close(effect.closes)
-  opened = @ledger.open(effect.opens, Edit { number: @edit_count, label })
-  Report { opened, closed, checks: recheck.checks }
+fn Model.take_back(edit self, earlier: Earlier<R>) {
+  @store.restore(earlier)
+  _ = @checker.update(@store, earlier.keys())
 }
 
 // The live violations, oldest first.

@@ -98,3 +98,15 @@ test "two rules can't have one name" {
   expect model.add_rule("fits", has_room()) fails DuplicateRule { name: "fits" }
   expect model.violations() == crowded().violations()
 }
+
+test "a preview tells what an edit would do, and keeps nothing" {
+  var model = crowded()
+  preview = model.preview([rooms.remove("attic")])
+  expect "{preview.opens[0]}" == "has room (bookings/1)" and preview.opens.size == 1
+  expect "{preview.closes[0]}" == "fits (bookings/1, rooms/attic)" and preview.closes.size == 1
+
+  expect model.get(rooms, "attic") == Room { seats: 4 }
+  expect model.violations() == crowded().violations() and model.edit_count == 0
+  report = model.apply("demolish", [rooms.remove("attic")])
+  expect shown(report.opened) == ["#2 has room (bookings/1), from edit 1: demolish"]
+}

@@ -1,7 +1,7 @@
 // Runs made-up rules and edits on a model, and compares it with a complete recheck after each step.
 
 import random { Rng }
-import standing { Breach, Change, Edit, Model, RecordId, Violation }
+import standing { Breach, Change, Edit, Model, Preview, RecordId, Violation }
 import ./formulas { collection, condition, pick, random_formula }
 import ./plain { Formula, Item, Point, Side, offenders }
 
@@ -38,6 +38,13 @@ type Expected {
 }
 
 data Difference { opened: List<Violation>, closed: List<Violation> }
+
+fn Difference.preview(self) -> Preview {
+  Preview {
+    opens: @opened.map(violation => violation.breach),
+    closes: @closed.map(violation => violation.breach),
+  }
+}
 
 fn Expected.apply(edit self, label: Str, steps: [Step]) -> Difference {
   for step in steps {
@@ -91,7 +98,15 @@ test "a model agrees with a complete recheck" (seed: u64) {
     }
 
     steps = random_steps(edit rng)
-    difference = expected.apply("turn {turn}", steps)
+    var after = copy expected
+    difference = after.apply("turn {turn}", steps)
+    if rng.below(3) == 0 {
+      expect model.preview(changes_of(steps)) == difference.preview()
+      expect expected.matches(model)
+      if rng.below(2) == 0 { continue }
+    }
+
+    expected = after
     report = model.apply("turn {turn}", changes_of(steps))
     expect report.opened == difference.opened and report.closed == difference.closed
     expect expected.matches(model)
