@@ -33,6 +33,7 @@ pub type Model<R: Owned + Copy> {
   checker: Checker<R>,
   ledger: Ledger,
   pub readonly edit_count: Int,  // Also the number of the latest edit.
+  pub is_strict: Bool = false,   // Whether `apply` refuses an edit that would open a violation.
 }
 
 // What an edit did, with each list sorted by rule and then by records.
@@ -40,6 +41,15 @@ pub data Report {
   opened: List<Violation>,
   closed: List<Violation>,
   checks: Int,  // How many combinations of records were checked.
+}
+
+// Strict mode's answer to an edit that would have opened these violations.
+pub data Refused { opens: List<Breach> }
+
+Refused is Shown {
+  fn text(self) -> Text {
+    "the edit would break {@opens.map(breach => "{breach}").join("; ")}"
+  }
 }
 
 pub data DuplicateRule { name: Text }
@@ -72,9 +82,15 @@ pub fn Model.add_rule(edit self, name: Str, condition: Condition<R>) -> ignorabl
   @ledger.open(@ledger.compare(recheck.findings).opens, none)
 }
 
-// Makes the changes, in order, as one edit. Only the state after the last of them is judged.
-pub fn Model.apply(edit self, label: Str, changes: [Change<R>]) -> Report {
+// Makes the changes, in order, as one edit. Only the state after the last of them is judged. If
+// it's refused, none of them is kept.
+pub fn Model.apply(edit self, label: Str, changes: [Change<R>]) -> ignorable Report fails Refused {
   trial = @try_out(changes)
+  if @is_strict and not trial.effect.opens.is_empty() {
+    @take_back(trial.earlier)
+    fail Refused { opens: trial.effect.opens }
+  }
+
   @edit_count += 1
   closed = @ledger.close(trial.effect.closes)
   opened = @ledger.open(trial.effect.opens, Edit { number: @edit_count, label })

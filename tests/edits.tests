@@ -1,4 +1,4 @@
-import standing { Breach, DuplicateRule, Model, constant }
+import standing { Breach, Change, DuplicateRule, Model, constant }
 import ./venue {
   Booking, Record, Room, bookings, fits, guests, has_room, room_of, rooms, seats, shown,
 }
@@ -33,8 +33,8 @@ test "what a rule finds at first is inherited, and the rest is blamed on its edi
 test "a violation stays the same while its records change and still break the rule" {
   var model = crowded()
   before = model.violations()
-  _ = model.apply("grow", [bookings.put("1", Booking { room: "attic", guests: 9 })])
-  _ = model.apply("rebuild", [rooms.remove("attic"), rooms.put("attic", Room { seats: 5 })])
+  model.apply("grow", [bookings.put("1", Booking { room: "attic", guests: 9 })])
+  model.apply("rebuild", [rooms.remove("attic"), rooms.put("attic", Room { seats: 5 })])
   expect model.violations() == before
 
   records = [bookings.record_id("1"), rooms.record_id("attic")]
@@ -109,4 +109,39 @@ test "a preview tells what an edit would do, and keeps nothing" {
   expect model.violations() == crowded().violations() and model.edit_count == 0
   report = model.apply("demolish", [rooms.remove("attic")])
   expect shown(report.opened) == ["#2 has room (bookings/1), from edit 1: demolish"]
+}
+
+// Why strict mode refuses an edit, or none if it doesn't.
+fn refusal(edit model: Model<Record>, changes: [Change<Record>]) -> Text? {
+  model.is_strict = true
+  model.apply("try", changes) catch e { return "{e}" }
+  none
+}
+
+test "strict mode lets old problems stand, get worse and be fixed" {
+  var model = crowded()
+  expect refusal(edit model, [bookings.put("2", Booking { room: "hall" })]) is none
+  expect refusal(edit model, [bookings.put("1", Booking { room: "attic", guests: 9 })]) is none
+  expect refusal(edit model, [bookings.remove("1")]) is none
+  expect model.violations() == [] and model.edit_count == 3
+}
+
+test "strict mode refuses a fix that makes another problem, and keeps none of it" {
+  var model = crowded()
+  changes = [bookings.put("2", Booking { room: "hall" }), rooms.remove("attic")]
+  expect refusal(edit model, changes) == "the edit would break has room (bookings/1)"
+  expect model.ids(rooms) == ["attic", "hall"] and model.ids(bookings) == ["1"]
+  expect model.violations() == crowded().violations() and model.edit_count == 0
+}
+
+test "strict mode refuses to bring back a problem that was fixed" {
+  var model = crowded()
+  model.apply("extend", [rooms.put("attic", Room { seats: 6 })])
+  expect refusal(edit model, [rooms.put("attic", Room { seats: 4 })]) is not none
+}
+
+test "strict mode accepts a rule that's already broken" {
+  var model = crowded()
+  model.is_strict = true
+  expect shown(model.add_rule("again", fits())) == ["#2 again (bookings/1, rooms/attic), inherited"]
 }

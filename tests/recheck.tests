@@ -1,7 +1,7 @@
 // Runs made-up rules and edits on a model, and compares it with a complete recheck after each step.
 
 import random { Rng }
-import standing { Breach, Change, Edit, Model, Preview, RecordId, Violation }
+import standing { Breach, Change, Edit, Model, Preview, RecordId, Refused, Violation }
 import ./formulas { collection, condition, pick, random_formula }
 import ./plain { Formula, Item, Point, Side, offenders }
 
@@ -104,6 +104,14 @@ test "a model agrees with a complete recheck" (seed: u64) {
       expect model.preview(changes_of(steps)) == difference.preview()
       expect expected.matches(model)
       if rng.below(2) == 0 { continue }
+    }
+
+    model.is_strict = rng.below(3) == 0
+    if model.is_strict and not difference.opened.is_empty() {
+      opens = difference.preview().opens
+      expect model.apply("turn {turn}", changes_of(steps)) fails Refused { opens: opens }
+      expect expected.matches(model)
+      continue
     }
 
     expected = after
