@@ -2,7 +2,9 @@
 //
 // A *row* holds the fields that the quantifier reads of one record. A *tally* counts the rows that
 // meet its condition for one list of arguments, and is shared by all who ask with those. A *branch*
-// is the check of one row for one tally, and remembers which inner tallies it read.
+// is the check of one row for one tally, and remembers which inner tallies it read. Rows and
+// tallies are in *groups*, by the values that the plan joins them on, and have branches only within
+// one.
 
 import idmap { Id, NamedIdMap }
 import ./plan { Expr, Operand, Plan, Subject }
@@ -10,17 +12,20 @@ import ./records { RecordId, Store }
 import ./values { Scalar, Value, text_of }
 
 internal type Evaluation<R: Owned + Copy> {
-  rows: NamedIdMap<Text, Row> = NamedIdMap.new(),  // By the record's id.
+  rows: NamedIdMap<Text, Row> = NamedIdMap.new(),  // By id. Only records that pass the filters.
   tallies: NamedIdMap<List<Value>, Tally> = NamedIdMap.new(),  // By their arguments.
+  groups: NamedIdMap<List<Value>, Group> = NamedIdMap.new(),
   branches: Map<BranchId, Branch> = Map(),  // Leaves out those that don't match and read nothing.
   unread: List<Id<Tally>> = [],  // Tallies that lost their last reader since the last sweep.
   inner: List<Evaluation<R>>,
 }
 
-type Row { values: List<Value> }
+type Row { group: Id<Group>, values: List<Value> }
 
 // The readers are branches of the enclosing quantifier.
-type Tally { count: Int = 0, readers: Set<BranchId> = Set() }
+type Tally { group: Id<Group>, count: Int = 0, readers: Set<BranchId> = Set() }
+
+type Group { rows: Set<Id<Row>> = Set(), tallies: Set<Id<Tally>> = Set() }
 
 type BranchId { tally: Id<Tally>, row: Id<Row> }
 type Branch { matches: Bool, reads: List<Read> }
@@ -44,7 +49,7 @@ internal fn Evaluation.start(
   _ = root.propagate(plan, store, everything, edit work)
 
   // The outermost plan has one branch, whose tally no sweep reaches.
-  _ = root.rows.add("", Row { values: [] })
+  _ = root.add_row(plan, "", [])
   _ = root.tally_for(plan, [], edit work)
   root
 }
@@ -65,6 +70,9 @@ internal fn Evaluation.update(
   @sweep(plan, edit work)
 }
 
+// What's left to do in one quantifier's part of an update.
+type Pending { stale: Set<BranchId> = Set(), counts_before: Map<Id<Tally>, Int> = Map() }
+
 // Returns the enclosing quantifier's branches that read an answer which has now changed. Inner
 // quantifiers go first, so a check never reads an answer that's out of date.
 fn Evaluation.propagate(
@@ -74,25 +82,22 @@ fn Evaluation.propagate(
   touched: [RecordId],
   edit work: Work,
 ) -> List<BranchId> {
-  var stale = Set<BranchId>()
+  var pending = Pending {}
   for i, inner in plan.inner {
-    stale.extend(@inner[i].propagate(inner, store, touched, edit work))
+    pending.stale.extend(@inner[i].propagate(inner, store, touched, edit work))
   }
 
-  var counts_before = Map<Id<Tally>, Int>()
   for target in touched {
     if plan.collection != target.collection { continue }
-    values =
-      store.get(target).map(record => plan.columns.map(field => field.read(target.id, record)))
-    @update_row(plan, target.id, values, edit stale, edit counts_before, edit work)
+    @update_row(plan, target.id, store.get(target), edit pending, edit work)
   }
 
-  for branch in stale {
-    @recount(branch, @check(plan, branch, edit work), edit counts_before)
+  for branch in pending.stale {
+    @recount(branch, @check(plan, branch, edit work), edit pending.counts_before)
   }
 
   var readers = List<BranchId>()
-  for id, before in counts_before {
+  for id, before in pending.counts_before {
     tally = @tallies.at(id)
     if plan.question.answer(tally.count) != plan.question.answer(before) {
       for reader in tally.readers { readers.push(reader) }
@@ -102,29 +107,70 @@ fn Evaluation.propagate(
   readers
 }
 
-// Stores a record's fields, or forgets the record if they're none, and marks its branches as stale.
+// Replaces a record's row if the fields that the plan reads have changed, and marks its new
+// branches as stale.
 fn Evaluation.update_row(
   edit self,
   plan: Plan<R>,
   record_id: Str,
-  take values: List<Value>?,
-  edit stale: Set<BranchId>,
-  edit counts_before: Map<Id<Tally>, Int>,
+  record: read R?,
+  edit pending: Pending,
   edit work: Work,
 ) {
+  values = record.map(found => plan.columns.map(field => field.read(record_id, found)))
   if @rows.find(record_id) is some(row) {
     if values == @rows.at(row).values { return }
-    for tally in @tallies.by_id.ids() {
-      branch = BranchId { tally, row }
-      stale.swap_remove(branch)
-      @recount(branch, @forget(plan, branch, edit work), edit counts_before)
-    }
-
-    _ = @rows.remove(row)
+    @remove_row(plan, row, edit pending, edit work)
   }
 
-  row = @rows.add(record_id, Row { values: values else return }) else panic("its old row is gone")
-  for tally in @tallies.by_id.ids() { stale.add(BranchId { tally, row }) }
+  columns = values else return
+  if not @passes_filters(plan, columns, edit work) { return }
+  row = @add_row(plan, record_id, columns)
+  for tally in @groups.at(@rows.at(row).group).tallies {
+    pending.stale.add(BranchId { tally, row })
+  }
+}
+
+fn Evaluation.passes_filters(edit self, plan: Plan<R>, columns: [Value], edit work: Work) -> Bool {
+  var reads = List<Read>()  // This stays empty, since a filter asks nothing.
+  inputs = Inputs { arguments: [], columns }
+  all_hold(plan.filters, inputs, plan.inner, edit @inner, edit reads, edit work)
+}
+
+fn Evaluation.add_row(
+  edit self,
+  plan: Plan<R>,
+  record_id: Str,
+  take values: List<Value>,
+) -> Id<Row> {
+  group = @groups.find_or_add_by(plan.joins.map(join => values[join.column]), _ => Group {})
+  row = @rows.add(record_id, Row { group, values }) else panic("its old row is gone")
+  @groups.at(group).rows.add(row)
+  row
+}
+
+fn Evaluation.remove_row(
+  edit self,
+  plan: Plan<R>,
+  row: Id<Row>,
+  edit pending: Pending,
+  edit work: Work,
+) {
+  group = @rows.at(row).group
+  for tally in @groups.at(group).tallies.keys() {
+    branch = BranchId { tally, row }
+    pending.stale.swap_remove(branch)
+    @recount(branch, @forget(plan, branch, edit work), edit pending.counts_before)
+  }
+
+  _ = @rows.remove(row)
+  @groups.at(group).rows.swap_remove(row)
+  @remove_if_empty(group)
+}
+
+fn Evaluation.remove_if_empty(edit self, id: Id<Group>) {
+  group = @groups.at(id)
+  if group.rows.is_empty() and group.tallies.is_empty() { _ = @groups.remove(id) }
 }
 
 fn Evaluation.recount(
@@ -148,8 +194,10 @@ fn Evaluation.tally_for(
 ) -> Id<Tally> {
   if @tallies.find(arguments) is some(tally) { return tally }
 
-  tally = @tallies.add(arguments, Tally {}) else panic("there was no such tally")
-  for row in @rows.by_id.ids() {
+  group = @groups.find_or_add_by(plan.joins.map(join => arguments[join.argument]), _ => Group {})
+  tally = @tallies.add(arguments, Tally { group }) else panic("there was no such tally")
+  @groups.at(group).tallies.add(tally)
+  for row in @groups.at(group).rows.keys() {
     difference = @check(plan, BranchId { tally, row }, edit work)
     @tallies.at(tally).count += difference
   }
@@ -164,14 +212,15 @@ fn Evaluation.check(edit self, plan: Plan<R>, branch: BranchId, edit work: Work)
 
   var reads = List<Read>()
   inputs = Inputs {
-    branch,
     arguments: @tallies.name_of(branch.tally),
     columns: @rows.at(branch.row).values,
   }
 
-  matches = Bool.from_value(
-    evaluate(plan.condition, inputs, plan.inner, edit @inner, edit reads, edit work)
-  )
+  matches = all_hold(plan.conditions, inputs, plan.inner, edit @inner, edit reads, edit work)
+  for read in reads {
+    @inner[read.inner].tallies.at(read.tally).readers.add(branch)
+  }
+
   if matches { work.note(plan.subjects, inputs, 1) }
   if matches or not reads.is_empty() { @branches[branch] = Branch { matches, reads } }
   forgotten + Int(matches)
@@ -184,7 +233,6 @@ fn Evaluation.forget(edit self, plan: Plan<R>, branch: BranchId, edit work: Work
   if not found.matches { return 0 }
 
   inputs = Inputs {
-    branch,
     arguments: @tallies.name_of(branch.tally),
     columns: @rows.at(branch.row).values,
   }
@@ -204,21 +252,42 @@ fn Evaluation.remove_reader(edit self, tally: Id<Tally>, reader: BranchId) {
 fn Evaluation.sweep(edit self, plan: Plan<R>, edit work: Work) {
   for tally in replace(edit @unread, []) {
     if @tallies.get(tally)?.readers.is_empty() != true { continue }
-    for row in @rows.by_id.ids() { _ = @forget(plan, BranchId { tally, row }, edit work) }
+    group = @tallies.at(tally).group
+    for row in @groups.at(group).rows.keys() {
+      _ = @forget(plan, BranchId { tally, row }, edit work)
+    }
+
     _ = @tallies.remove(tally)
+    @groups.at(group).tallies.swap_remove(tally)
+    @remove_if_empty(group)
   }
 
   for i, inner in plan.inner { @inner[i].sweep(inner, edit work) }
 }
 
 // What one branch is checked on.
-type Inputs { branch: BranchId, arguments: [Value], columns: [Value] }
+type Inputs { arguments: [Value], columns: [Value] }
 
 fn Inputs.get(self, operand: Operand) -> read Value {
   match operand {
     :column(i) => @columns[i]
     :argument(i) => @arguments[i]
   }
+}
+
+// This has to stop at the first part that's false. A tally that finds violations reports them for
+// as long as it's read, so it may only be read once the conditions before it have held.
+fn all_hold<R: Owned + Copy>(
+  parts: [Expr],
+  inputs: Inputs,
+  plans: [Plan<R>],
+  edit inner: [Evaluation<R>],
+  edit reads: List<Read>,
+  edit work: Work,
+) -> Bool {
+  parts.all(
+    part => Bool.from_value(evaluate(part, inputs, plans, edit inner, edit reads, edit work))
+  )
 }
 
 fn evaluate<R: Owned + Copy>(
@@ -235,13 +304,7 @@ fn evaluate<R: Owned + Copy>(
     :negation(part) => {
       :flag(not Bool.from_value(evaluate(part, inputs, plans, edit inner, edit reads, edit work)))
     }
-
-    // This has to stop at the first part that's false. A tally that finds violations reports them
-    // for as long as it's read, so it may only be read once the conditions before it have held.
-    :conjunction(parts) => :flag(parts.all(part => {
-      Bool.from_value(evaluate(part, inputs, plans, edit inner, edit reads, edit work))
-    }))
-
+    :conjunction(parts) => :flag(all_hold(parts, inputs, plans, edit inner, edit reads, edit work))
     :binary(operator, left, right) => {
       a = evaluate(left, inputs, plans, edit inner, edit reads, edit work)
       b = evaluate(right, inputs, plans, edit inner, edit reads, edit work)
@@ -251,9 +314,7 @@ fn evaluate<R: Owned + Copy>(
     :ask(i, operands) => {
       id = inner[i].tally_for(plans[i], operands.map(operand => inputs.get(operand)), edit work)
       reads.push(Read { inner: i, tally: id })
-      edit tally = inner[i].tallies.at(id)
-      tally.readers.add(inputs.branch)
-      plans[i].question.answer(tally.count)
+      plans[i].question.answer(inner[i].tallies.at(id).count)
     }
   }
 }

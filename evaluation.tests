@@ -30,7 +30,7 @@ fn Rig.apply(edit self, changes: [Change<Int>]) -> List<Text> {
 
 fn Evaluation.held(self) -> Int {
   own = @rows.by_id.size() + @tallies.by_id.size() + @branches.size + @unread.size
-  own + @inner.sum(inner => inner.held())
+  own + @groups.by_id.size() + @inner.sum(inner => inner.held())
 }
 
 fn has_match() -> Condition<Int> {

@@ -6,7 +6,12 @@ import ./values { Scalar, Value, is_less }
 
 // What the enclosing condition wants to know about a count. It's only rechecked when the answer
 // changes, so a there-exists costs nothing more when it gets a second witness.
-internal type Question = how_many | more_than(Int) | fewer_than(Int) | exactly(Int)
+internal type Question =
+  | how_many
+  | more_than(Int)
+  | fewer_than(Int)
+  | exactly(Int)
+  | nothing  // For a rule's chain of for-alls, which reports its violations itself.
 
 internal fn Question.answer(self, count: Int) -> Value {
   match self {
@@ -14,6 +19,7 @@ internal fn Question.answer(self, count: Int) -> Value {
     :more_than(limit) => :flag(count > limit)
     :fewer_than(limit) => :flag(count < limit)
     :exactly(wanted) => :flag(count == wanted)
+    :nothing => :flag(false)
   }
 }
 
@@ -40,14 +46,40 @@ internal type Expr =
   | binary(Operator, Expr, Expr)
   | ask(Int, List<Operand>)  // The answer of an inner plan, for these arguments.
 
+// Whether an expression reads nothing but the record that's being checked.
+fn Expr.is_local(self) -> Bool {
+  match self {
+    :constant(_) | :operand(:column(_)) => true
+    :operand(:argument(_)) | :ask(..) => false
+    :negation(part) => part.is_local()
+    :conjunction(parts) => parts.all(part => part.is_local())
+    :binary(_, a, b) => a.is_local() and b.is_local()
+  }
+}
+
+// A column that has to equal an argument, so that records can be looked up by it.
+internal data Join { column: Int, argument: Int }
+
+fn Expr.as_join(self) -> Join? {
+  match self {
+    :binary(:equal, :operand(:column(column)), :operand(:argument(argument)))
+        | :binary(:equal, :operand(:argument(argument)), :operand(:column(column))) => {
+      Join { column, argument }
+    }
+    else => none
+  }
+}
+
 // One of the records that a violation names.
 internal data Subject { collection: Text, id: Operand }
 
-// Counts the records of a collection that meet a condition.
+// Counts the records of a collection that meet all of its filters, joins and conditions.
 internal data Plan<R: Owned> {
   collection: Text?,  // The outermost plan has none, and checks its condition just once.
   columns: List<Field<R>>,
-  condition: Expr,
+  filters: List<Expr>,  // These read only the record.
+  joins: List<Join>,
+  conditions: List<Expr>,
   question: Question,
   subjects: List<Subject>?,  // If there's a list, each record that's counted is a violation.
   inner: List<Plan<R>>,
@@ -57,7 +89,7 @@ internal data Plan<R: Owned> {
 internal fn plan_rule<R: Owned + Copy>(rule: Node<R>) -> List<Plan<R>> {
   rule.clauses().map(clause => {
     var scope = Scope<R> { binder: none }
-    scope.plan(clause.conjuncts(false), :more_than(0))
+    scope.plan(clause.conjuncts(false), :nothing)
   })
 }
 
@@ -71,12 +103,26 @@ type Scope<R: Owned + Copy> {
 }
 
 fn Scope.plan(edit self, conjuncts: [Node<R>], question: Question) -> Plan<R> {
-  condition = @compile_all(conjuncts)
+  var filters = List<Expr>(), joins = List<Join>(), conditions = List<Expr>()
+  for conjunct in conjuncts {
+    expr = @compile(conjunct)
+    if expr.as_join() is some(join) {
+      joins.push(join)
+    } else if @binder is not none and expr.is_local() {
+      filters.push(expr)
+    } else {
+      conditions.push(expr)
+    }
+  }
+
+  is_in_chain = @subjects is not none or @inner.any(plan => plan.question is :nothing)
   Plan {
     collection: @binder?.collection,
     columns: @columns,
-    condition,
-    question,
+    filters,
+    joins,
+    conditions,
+    question: if is_in_chain { :nothing } else { question },
     subjects: @subjects,
     inner: @inner,
   }

@@ -42,3 +42,16 @@ test "a count that's compared with a constant only answers that comparison" {
   expect first_plan(count.equals(constant(3))).question == :exactly(3)
   expect first_plan(count.equals(count)).question == :how_many
 }
+
+test "conditions are sorted into filters, joins and the rest" {
+  outer = first_plan(lefts.for_all(left => rights.exists(right => {
+    is_positive = right.field(itself).more_than(constant(0))
+    is_positive
+      .and(left.id().equals(right.id()))
+      .and(left.field(itself).less_than(right.field(itself)))
+  })))
+
+  inner = outer.inner[0]
+  expect inner.joins == [Join { column: 1, argument: 0 }]
+  expect inner.filters.size == 1 and inner.conditions.size == 1
+}

@@ -1,0 +1,46 @@
+// An edit should cost the same in a large model as in a small one.
+
+import standing { Change, Condition, Model, constant }
+import ./venue { Booking, Record, Room, bookings, fits, guests, has_room, rooms, seats }
+
+// How many checks the changes take, among this many rooms with three bookings each.
+fn checks_among(room_count: Int, rule: Condition<Record>, changes: [Change<Record>]) -> Int {
+  var initial = List.filled_by(room_count, n => rooms.put("{n}", Room { seats: 4 }))
+  for n in 0..3 * room_count {
+    initial.push(bookings.put("{n}", Booking { room: "{n / 3}" }))
+  }
+
+  var model = Model.new(initial)
+  model.add_rule("rule", rule)
+  model.apply("edit", changes).checks
+}
+
+fn checks(rule: Condition<Record>, change: Change<Record>) -> Int {
+  few = checks_among(5, rule, [change])
+  expect checks_among(200, rule, [change]) == few
+  few
+}
+
+test "a new booking is checked, along with its own room" {
+  expect checks(has_room(), bookings.put("new", Booking { room: "2" })) == 1
+  expect checks(fits(), bookings.put("new", Booking { room: "2", guests: 9 })) == 2
+}
+
+test "a room that shrinks or goes is checked against its own bookings" {
+  expect checks(fits(), rooms.put("2", Room { seats: 0 })) == 3
+  expect checks(has_room(), rooms.remove("2")) == 3
+}
+
+test "a change to a field that the rule doesn't read checks nothing" {
+  expect checks(has_room(), rooms.put("2", Room { seats: 0 })) == 0
+  expect checks(fits(), bookings.put("6", Booking { room: "2", end: 5 })) == 0
+}
+
+test "a count that stays on one side of its limit doesn't recheck those who read it" {
+  rule = bookings.for_all(booking => {
+    larger = rooms.count(room => room.field(seats).at_least(booking.field(guests)))
+    larger.at_least(constant(2))
+  })
+
+  expect checks(rule, rooms.put("new", Room { seats: 4 })) == 1
+}
