@@ -52,7 +52,8 @@ internal fn Node.clauses<R: Owned + Copy>(self, chain: [Binder] = []) -> List<No
   }
 }
 
-// Conditions that all hold exactly when this one is `wanted`, in the order that they were written.
+// Conditions that all hold exactly when this one is `wanted`. In a clause, the count for the
+// next for-all of the chain always comes last.
 internal fn Node.conjuncts<R: Owned + Copy>(self, wanted: Bool) -> List<Node<R>> {
   match self {
     :negation(inner) => inner.conjuncts(not wanted)
@@ -63,6 +64,27 @@ internal fn Node.conjuncts<R: Owned + Copy>(self, wanted: Bool) -> List<Node<R>>
   }
 }
 
+// What isn't about the quantifier's own record moves out in front of it, where the enclosing
+// quantifier can use it as a filter or a join.
 fn some_record_meets<R: Owned + Copy>(binder: Binder, conjuncts: [Node<R>]) -> List<Node<R>> {
-  [:less(:constant(:number(0)), :count(binder, :conjunction(copy conjuncts)))]
+  inside = conjuncts.filter(conjunct => conjunct.mentions(binder.variable))
+  var outside = conjuncts.filter(conjunct => not conjunct.mentions(binder.variable))
+  outside.push(:less(:constant(:number(0)), :count(binder, :conjunction(inside))))
+  outside
+}
+
+fn Node.mentions(self, variable: Int) -> Bool {
+  match self {
+    :constant(_) => false
+    :field(owner, _) => owner == variable
+    :negation(inner) => inner.mentions(variable)
+    :conjunction(parts) => parts.any(part => part.mentions(variable))
+    :implication(a, b) | :equal(a, b) | :less(a, b) | :call(_, a, b) => {
+      a.mentions(variable) or b.mentions(variable)
+    }
+    :for_all(binder, body) | :count(binder, body) => {
+      binder.variable != variable and body.mentions(variable)
+    }
+    :subject(chain) => chain.any(binder => binder.variable == variable)
+  }
 }

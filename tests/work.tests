@@ -1,7 +1,7 @@
 // An edit should cost the same in a large model as in a small one.
 
 import standing { Change, Condition, Model, constant }
-import ./venue { Booking, Record, Room, bookings, fits, guests, has_room, rooms, seats }
+import ./venue { Booking, Record, Room, bookings, fits, guests, has_room, room_of, rooms, seats }
 
 // How many checks the changes take, among this many rooms with three bookings each.
 fn checks_among(room_count: Int, rule: Condition<Record>, changes: [Change<Record>]) -> Int {
@@ -43,4 +43,14 @@ test "a count that stays on one side of its limit doesn't recheck those who read
   })
 
   expect checks(rule, rooms.put("new", Room { seats: 4 })) == 1
+}
+
+test "a join is used even if it's written inside a later quantifier" {
+  rule = rooms.for_all(room => bookings.for_all(first => bookings.for_all(second => {
+    are_here = first.field(room_of).equals(room.id()).and(second.field(room_of).equals(room.id()))
+    are_here.implies(first.field(guests).at_least(second.field(guests)))
+  })))
+
+  // The new booking is checked against the room, and on each side of a pair with those in it.
+  expect checks(rule, bookings.put("new", Booking { room: "2" })) == 1 + 4 + 3
 }
