@@ -2,7 +2,7 @@
 
 import ./records { Change, RecordId }
 import ./syntax { Binder, Node }
-import ./terms { Condition, Term }
+import ./terms { Condition, Term, constant }
 import ./values { Scalar, Value }
 
 // A named collection of records of type T. R is the app's variant of all its types of record.
@@ -87,6 +87,52 @@ pub fn Collection.exists(self, condition: pure fn(Variable<R, T>) -> Condition<R
 pub fn Collection.count(self, condition: pure fn(Variable<R, T>) -> Condition<R>) -> Term<R, Int> {
   (binder, body) = @bind(condition)
   Term { node: :count(binder, body) }
+}
+
+// Holds if every two different records meet the condition, whichever way round they're given. A
+// pair that doesn't is one violation, which names the lower id first.
+pub fn Collection.for_all_pairs(
+  self,
+  condition: pure fn(Variable<R, T>, Variable<R, T>) -> Condition<R>,
+) -> Condition<R> {
+  @for_sorted_pairs((first, second) => condition(first, second).and(condition(second, first)))
+}
+
+fn Collection.for_sorted_pairs(
+  self,
+  condition: pure fn(Variable<R, T>, Variable<R, T>) -> Condition<R>,
+) -> Condition<R> {
+  @for_all(first => @for_all(second => {
+    first.id().less_than(second.id()).implies(condition(first, second))
+  }))
+}
+
+// Holds if no two records have the same key, apart from those whose key is none. Each pair that
+// shares one is a violation, so n records with one key make n(n-1)/2 of them.
+pub fn Collection.unique<R: Owned + Copy, T: Owned, V: Scalar>(
+  self,
+  take key: fn(T) -> V,
+) -> Condition<R> {
+  @for_sorted_pairs((first, second) => {
+    have_keys = is_present(first.field(key)).and(is_present(second.field(key)))
+    have_keys.implies(first.field(key).differs_from(second.field(key)))
+  })
+}
+
+// Holds when `unique` does, but each record that shares its key is one violation, whichever others
+// it shares it with. Use it where thousands of records may have the same key.
+pub fn Collection.unique_per_record<R: Owned + Copy, T: Owned, V: Scalar>(
+  self,
+  take key: fn(T) -> V,
+) -> Condition<R> {
+  @for_all(record => {
+    holders = @count(other => other.field(key).equals(record.field(key)))
+    is_present(record.field(key)).implies(holders.at_most(constant(1)))
+  })
+}
+
+fn is_present<R: Owned + Copy, V: Scalar>(term: Term<R, V>) -> Condition<R> {
+  Condition { node: :negation(:equal(term.node, :constant(:absent))) }
 }
 
 // A variable's number depends on the quantifiers inside it, so a first draft is built to find

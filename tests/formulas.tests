@@ -17,8 +17,16 @@ pub fn pick<T: Copy>(edit rng: Rng, choices: [T]) -> T { choices[rng.below(choic
 // `bound` is the number of enclosing quantifiers, and `depth` limits what's nested inside.
 pub fn random_formula(edit rng: Rng, bound: Int, depth: Int) -> Formula {
   if depth == 0 { return random_comparison(edit rng, bound, 0) }
+  side = pick(edit rng, Side.all)
+  match rng.below(24) {
+    0 => return :unique(side)
+    1 => return :unique_per_record(side)
+    2 | 3 if bound < 2 =>
+      return :for_all_pairs(side, random_formula(edit rng, bound + 2, depth - 1))
+    else => {}
+  }
+
   if bound < 3 and rng.below(bound + 2) < 2 {
-    side = pick(edit rng, Side.all)
     body = random_formula(edit rng, bound + 1, depth - 1)
     return if rng.below(3) == 0 { :exists(side, body) } else { :for_all(side, body) }
   }
@@ -64,6 +72,11 @@ pub fn condition(formula: Formula, chosen: [Chosen]) -> Condition<Point> {
   match formula {
     :for_all(side, body) => collection(side).for_all(item => condition(body, chosen + [item]))
     :exists(side, body) => collection(side).exists(item => condition(body, chosen + [item]))
+    :for_all_pairs(side, body) => {
+      collection(side).for_all_pairs((a, b) => condition(body, chosen + [a, b]))
+    }
+    :unique(side) => collection(side).unique(key)
+    :unique_per_record(side) => collection(side).unique_per_record(key)
     :negation(inner) => condition(inner, chosen).negated()
     :both(a, b) => condition(a, chosen).and(condition(b, chosen))
     :either(a, b) => condition(a, chosen).or(condition(b, chosen))
@@ -97,6 +110,10 @@ fn term(number: Number, chosen: [Chosen]) -> Term<Point, Int> {
 
 fn coordinate(point: Point, axis: Axis) -> Int {
   if axis == :x { point.x } else { point.y }
+}
+
+fn key(point: Point) -> Int? {
+  if point.y == 0 { none } else { point.x }
 }
 
 fn is_diagonal(point: Point) -> Bool { point.x == point.y }
