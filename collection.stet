@@ -95,7 +95,8 @@ pub fn Collection.for_all_pairs(
   self,
   condition: pure fn(Variable<R, T>, Variable<R, T>) -> Condition<R>,
 ) -> Condition<R> {
-  @for_sorted_pairs((first, second) => condition(first, second).and(condition(second, first)))
+  // With both ways round inside one quantifier, the condition's joins wouldn't always be found.
+  @for_sorted_pairs(condition).and(@for_sorted_pairs((first, second) => condition(second, first)))
 }
 
 fn Collection.for_sorted_pairs(

@@ -54,3 +54,12 @@ test "a join is used even if it's written inside a later quantifier" {
   // The new booking is checked against the room, and on each side of a pair with those in it.
   expect checks(rule, bookings.put("new", Booking { room: "2" })) == 1 + 4 + 3
 }
+
+test "a condition on pairs keeps its join when it's only part of a rule" {
+  are_alike = bookings.for_all_pairs((a, b) => {
+    a.field(room_of).equals(b.field(room_of)).implies(a.field(guests).equals(b.field(guests)))
+  })
+
+  rule = are_alike.implies(has_room())
+  expect checks(rule, bookings.put("new", Booking { room: "2" })) == 1 + 2 * (1 + 4 + 3)
+}
