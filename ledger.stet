@@ -43,7 +43,15 @@ internal type Findings = Map<Breach, Bool>
 // number until its edit is kept.
 pub data Preview { opens: List<Breach>, closes: List<Breach> }
 
-internal type Ledger { live: Map<Breach, Violation>, issued: Int }
+internal type Ledger { live: Map<Breach, Violation>, internal readonly issued: Int }
+  claim every breach, violation in @live {
+    violation.breach == breach and violation.number <= @issued
+  }
+
+  // No two violations have one number.
+  claim every first, a in @live {
+    every second, b in @live { first == second or a.number != b.number }
+  }
 
 internal fn Ledger.new() -> Ledger { Ledger { live: Map(), issued: 0 } }
 
@@ -63,6 +71,14 @@ internal fn Ledger.oldest_first(self, is_wanted: fn(Violation) -> Bool) -> List<
 }
 
 internal fn Ledger.compare(self, findings: Findings) -> Preview {
+  claim every breach: Breach {
+    result.opens.has(breach) == (findings.get(breach) == true and @get(breach) is none)
+  }
+
+  claim every breach: Breach {
+    result.closes.has(breach) == (findings.get(breach) == false and @get(breach) is not none)
+  }
+
   var opens = List<Breach>(), closes = List<Breach>()
   for breach, stands in findings {
     if stands and not @live.has(breach) { opens.push(breach) }
@@ -77,6 +93,19 @@ internal fn Ledger.compare(self, findings: Findings) -> Preview {
 
 // Opens a violation for each of these breaches that doesn't have one, and returns those.
 internal fn Ledger.open(edit self, breaches: [Breach], introduced_by: Edit?) -> List<Violation> {
+  claim @issued >= old @issued
+  claim every breach: Breach {
+    if breaches.has(breach) and (old self).get(breach) is none {
+      @get(breach) is some(violation)
+        and violation.number > old @issued
+        and violation.introduced_by == introduced_by
+    } else {
+      @get(breach) == (old self).get(breach)
+    }
+  }
+
+  claim every violation: Violation { result.has(violation) == only_in(self, old self, violation) }
+
   var opened = List<Violation>()
   for breach in breaches {
     if @live.has(breach) { continue }
@@ -91,10 +120,22 @@ internal fn Ledger.open(edit self, breaches: [Breach], introduced_by: Edit?) -> 
 
 // Closes the violations of these breaches, and returns them.
 internal fn Ledger.close(edit self, breaches: [Breach]) -> List<Violation> {
+  claim @issued == old @issued
+  claim every breach: Breach {
+    if breaches.has(breach) { @get(breach) is none } else { @get(breach) == (old self).get(breach) }
+  }
+
+  claim every violation: Violation { result.has(violation) == only_in(old self, self, violation) }
+
   var closed = List<Violation>()
   for breach in breaches {
     if take @live.swap_remove(breach) is some(violation) { closed.push(violation) }
   }
 
   closed
+}
+
+// Whether the first ledger has this violation, and the second has none for its breach.
+internal spec fn only_in(first: Ledger, second: Ledger, violation: Violation) -> Bool {
+  first.get(violation.breach) == violation and second.get(violation.breach) is none
 }

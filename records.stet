@@ -40,6 +40,13 @@ internal fn Store.ids_in(self, collection: Str) -> List<Text> {
 
 // Makes the changes in order, and returns what `restore` needs to undo them all.
 internal fn Store.apply(edit self, changes: [Change<R>]) -> Earlier<R> {
+  claim every target: RecordId {
+    identical(
+      (old self).get(target),
+      if result.has(target) { result[target] } else { @get(target) },
+    )
+  }
+
   var earlier = Map<RecordId, R?>()
   for change in changes {
     replaced = @exchange(change.target, change.record)
@@ -50,6 +57,13 @@ internal fn Store.apply(edit self, changes: [Change<R>]) -> Earlier<R> {
 }
 
 internal fn Store.restore(edit self, earlier: Earlier<R>) {
+  claim every target: RecordId {
+    identical(
+      @get(target),
+      if earlier.has(target) { earlier[target] } else { (old self).get(target) },
+    )
+  }
+
   for target, record in earlier { _ = @exchange(target, record) }
 }
 

@@ -4,7 +4,7 @@ pub module
 
 import ./checker { Checker }
 import ./collection
-import ./ledger { Ledger }
+import ./ledger { Ledger, only_in }
 import ./records { Earlier, Store }
 import ./terms
 import ./values
@@ -35,6 +35,8 @@ pub type Model<R: Owned + Copy> {
   pub readonly edit_count: Int,  // Also the number of the latest edit.
   pub is_strict: Bool = false,   // Whether `apply` refuses an edit that would open a violation.
 }
+  // Numbers only go up, so one that has been used is never used again.
+  claim every pub method { @ledger.issued >= old @ledger.issued }
 
 // What an edit did, with each list sorted by rule and then by records.
 pub data Report {
@@ -77,6 +79,14 @@ pub fn Model.ids<R: Owned + Copy, T: Owned>(self, source: Collection<R, T>) -> L
 // Starts to watch a rule, and returns the violations that it finds, which count as inherited.
 pub fn Model.add_rule(edit self, name: Str, condition: Condition<R>) -> ignorable List<Violation>
     fails DuplicateRule {
+  claim every breach: Breach {
+    if (old self).violation(breach) is some(before) {
+      @violation(breach) == before
+    } else if @violation(breach) is some(found) {
+      found.introduced_by is none and found.number > old @ledger.issued
+    }
+  }
+
   if @checker.has_rule(name) { fail DuplicateRule { name } }
   recheck = @checker.add_rule(name, condition.node, @store)
   @ledger.open(@ledger.compare(recheck.findings).opens, none)
@@ -85,6 +95,46 @@ pub fn Model.add_rule(edit self, name: Str, condition: Condition<R>) -> ignorabl
 // Makes the changes, in order, as one edit. Only the state after the last of them is judged. If
 // it's refused, none of them is kept.
 pub fn Model.apply(edit self, label: Str, changes: [Change<R>]) -> ignorable Report fails Refused {
+  // A violation that outlives the edit keeps its number and its blame.
+  claim every breach: Breach {
+    if (old self).violation(breach) is some(before) and @violation(breach) is some(after) {
+      after == before
+    }
+  }
+
+  // The report lists just what came and went.
+  claim if succeeds {
+    every violation: Violation {
+      result.opened.has(violation) == only_in(@ledger, old @ledger, violation)
+        and result.closed.has(violation) == only_in(old @ledger, @ledger, violation)
+    }
+  }
+
+  // What came has a new number, and is blamed on this edit.
+  claim if succeeds { @edit_count == old @edit_count + 1 }
+  claim if succeeds {
+    every violation in result.opened {
+      violation.number > old @ledger.issued
+        and violation.introduced_by is some(cause)
+        and cause.number == @edit_count
+        and cause.label == label
+    }
+  }
+
+  // Strict mode lets no new violation in, and never refuses an edit for an old one.
+  claim if succeeds and @is_strict {
+    every breach: Breach {
+      @violation(breach) is none or (old self).violation(breach) is not none
+    }
+  }
+
+  claim if fails Refused { opens } {
+    @is_strict and not opens.is_empty() and every breach in opens { @violation(breach) is none }
+  }
+
+  claim @is_strict == old @is_strict
+  claim if fails { @looks_like(old self) }
+
   trial = @try_out(changes)
   if @is_strict and not trial.effect.opens.is_empty() {
     @take_back(trial.earlier)
@@ -100,6 +150,8 @@ pub fn Model.apply(edit self, label: Str, changes: [Change<R>]) -> ignorable Rep
 // Says what `apply` would open and close, and leaves the model as it was. It takes `edit self`
 // because it makes the changes and then takes them back.
 pub fn Model.preview(edit self, changes: [Change<R>]) -> Preview {
+  claim @looks_like(old self)
+
   trial = @try_out(changes)
   @take_back(trial.earlier)
   trial.effect
@@ -137,4 +189,13 @@ pub fn Model.violations_since(self, edit_number: Int) -> List<Violation> {
   @ledger.oldest_first(
     violation => violation.introduced_by is some(cause) and cause.number > edit_number
   )
+}
+
+// Whether two models have the same records, violations and numbering. Their partial results may be
+// laid out differently.
+spec fn Model.looks_like(self, other: Model<R>) -> Bool {
+  identical(@ledger, other.ledger)
+    and @edit_count == other.edit_count
+    and @is_strict == other.is_strict
+    and every target: RecordId { identical(@store.get(target), other.store.get(target)) }
 }
