@@ -1,0 +1,28 @@
+// Laws that compare two calls. This file is only here for its proofs, and can't be imported.
+
+import ./standing { Breach, Change, Model }
+
+// Strict mode refuses exactly the edits that would otherwise have opened a violation.
+pub fn refusal_matches_lenient_edit(model: Model<Int>, changes: [Change<Int>]) -> Bool {
+  claim result
+
+  var strict = copy model, lenient = copy model
+  strict.is_strict = true
+  lenient.is_strict = false
+  report = lenient.apply("", changes) catch _ { return false }
+  strict.apply("", changes) catch _ { return not report.opened.is_empty() }
+  report.opened.is_empty()
+}
+
+// A preview lists exactly the breaches that the edit opens and closes.
+pub fn preview_matches_edit(model: Model<Int>, changes: [Change<Int>], breach: Breach) -> Bool {
+  claim result
+
+  var tried = copy model, edited = copy model
+  preview = tried.preview(changes)
+  edited.apply("", changes) catch e { return e.opens == preview.opens }
+  stood = model.violation(breach) is not none
+  stands = edited.violation(breach) is not none
+  preview.opens.has(breach) == (stands and not stood)
+    and preview.closes.has(breach) == (stood and not stands)
+}
