@@ -198,6 +198,7 @@ fn Evaluation.tally_for(
   tally = @tallies.add(arguments, Tally { group }) else panic("there was no such tally")
   @groups.at(group).tallies.add(tally)
   for row in @groups.at(group).rows.keys() {
+    // allow(may-not-terminate): a check only asks the plans inside its own.
     difference = @check(plan, BranchId { tally, row }, edit work)
     @tallies.at(tally).count += difference
   }

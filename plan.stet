@@ -105,6 +105,7 @@ type Scope<R: Owned + Copy> {
 fn Scope.plan(edit self, conjuncts: [Node<R>], question: Question) -> Plan<R> {
   var filters = List<Expr>(), joins = List<Join>(), conditions = List<Expr>()
   for conjunct in conjuncts {
+    // allow(may-not-terminate): each call gets a part of the rule, or conjuncts made of its parts.
     expr = @compile(conjunct)
     if expr.as_join() is some(join) {
       joins.push(join)

@@ -40,6 +40,16 @@ internal fn Store.ids_in(self, collection: Str) -> List<Text> {
 
 // Makes the changes in order, and returns what `restore` needs to undo them all.
 internal fn Store.apply(edit self, changes: [Change<R>]) -> Earlier<R> {
+  // The last change to a record wins, and each record that's changed is in the result.
+  claim every i, change in changes {
+    changes[i + 1..].any(later => later.target == change.target)
+      or identical(@get(change.target), change.record)
+  }
+
+  claim every target: RecordId {
+    result.has(target) == changes.any(change => change.target == target)
+  }
+
   claim every target: RecordId {
     identical(
       (old self).get(target),

@@ -79,6 +79,15 @@ pub fn Model.ids<R: Owned + Copy, T: Owned>(self, source: Collection<R, T>) -> L
 // Starts to watch a rule, and returns the violations that it finds, which count as inherited.
 pub fn Model.add_rule(edit self, name: Str, condition: Condition<R>) -> ignorable List<Violation>
     fails DuplicateRule {
+  claim fails == (old @checker).has_rule(name)
+  claim if fails { @looks_like(old self) }
+  claim if succeeds {
+    every violation: Violation {
+      result.has(violation) == only_in(@ledger, old @ledger, violation)
+    }
+  }
+
+  // Older violations are left alone, and no edit is blamed for the new ones.
   claim every breach: Breach {
     if (old self).violation(breach) is some(before) {
       @violation(breach) == before
