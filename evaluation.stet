@@ -107,8 +107,7 @@ fn Evaluation.propagate(
   readers
 }
 
-// Replaces a record's row if the fields that the plan reads have changed, and marks its new
-// branches as stale.
+// Replaces a record's row and checks it, if the fields that the plan reads have changed.
 fn Evaluation.update_row(
   edit self,
   plan: Plan<R>,
@@ -126,8 +125,9 @@ fn Evaluation.update_row(
   columns = values else return
   if not @passes_filters(plan, columns, edit work) { return }
   row = @add_row(plan, record_id, columns)
-  for tally in @groups.at(@rows.at(row).group).tallies {
-    pending.stale.add(BranchId { tally, row })
+  for tally in @groups.at(@rows.at(row).group).tallies.keys() {
+    branch = BranchId { tally, row }
+    @recount(branch, @check(plan, branch, edit work), edit pending.counts_before)
   }
 }
 
@@ -160,7 +160,13 @@ fn Evaluation.remove_row(
   for tally in @groups.at(group).tallies.keys() {
     branch = BranchId { tally, row }
     pending.stale.swap_remove(branch)
-    @recount(branch, @forget(plan, branch, edit work), edit pending.counts_before)
+    difference = if keeps_branches(plan) {
+      @forget(plan, branch, edit work)
+    } else {
+      -@check(plan, branch, edit work)
+    }
+
+    @recount(branch, difference, edit pending.counts_before)
   }
 
   _ = @rows.remove(row)
@@ -223,8 +229,17 @@ fn Evaluation.check(edit self, plan: Plan<R>, branch: BranchId, edit work: Work)
   }
 
   if matches { work.note(plan.subjects, inputs, 1) }
-  if matches or not reads.is_empty() { @branches[branch] = Branch { matches, reads } }
+  if keeps_branches(plan) and (matches or not reads.is_empty()) {
+    @branches[branch] = Branch { matches, reads }
+  }
+
   forgotten + Int(matches)
+}
+
+// A plan that only counts keeps no branches, and checks a row again when it goes. Without a join,
+// it could have as many matches as there are pairs of records.
+fn keeps_branches<R: Owned>(plan: Plan<R>) -> Bool {
+  plan.subjects is not none or not plan.inner.is_empty()
 }
 
 // Takes back what a branch found, and returns how much that adds to its tally's count.
@@ -254,8 +269,10 @@ fn Evaluation.sweep(edit self, plan: Plan<R>, edit work: Work) {
   for tally in replace(edit @unread, []) {
     if @tallies.get(tally)?.readers.is_empty() != true { continue }
     group = @tallies.at(tally).group
-    for row in @groups.at(group).rows.keys() {
-      _ = @forget(plan, BranchId { tally, row }, edit work)
+    if keeps_branches(plan) {
+      for row in @groups.at(group).rows.keys() {
+        _ = @forget(plan, BranchId { tally, row }, edit work)
+      }
     }
 
     _ = @tallies.remove(tally)

@@ -70,3 +70,12 @@ test "nothing is left behind by records that have gone" (steps: List<(Bool, Name
 
   expect rig.root.held() == when_empty
 }
+
+test "a there-exists with no join takes memory for each record, and not for each pair" {
+  var rig = Rig.new(lefts.for_all(left => {
+    rights.exists(right => right.field(itself).at_least(left.field(itself)))
+  }))
+
+  for n in 0..100 { _ = rig.apply([lefts.put("{n}", n), rights.put("{n}", n)]) }
+  expect rig.root.held() < 500
+}

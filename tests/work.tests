@@ -28,7 +28,7 @@ test "a new booking is checked, along with its own room" {
 
 test "a room that shrinks or goes is checked against its own bookings" {
   expect checks(fits(), rooms.put("2", Room { seats: 0 })) == 3
-  expect checks(has_room(), rooms.remove("2")) == 3
+  expect checks(has_room(), rooms.remove("2")) == 1 + 3
 }
 
 test "a change to a field that the rule doesn't read checks nothing" {
