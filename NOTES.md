@@ -18,3 +18,17 @@
    an edit, and fixing one doesn't pay for making another.
 5. A refused edit or a trial leaves no trace, and a trial tells what the real edit would do.
 6. An edit rechecks only the combinations of records that it touches.
+
+## Other rules
+- Removing a record that doesn't exist does nothing. An edit that changes nothing still gets a number,
+  and one that's refused gets none.
+- A record is known by its collection's name and its id. If one edit removes it and puts it back, it's
+  the same record. Two collections with one name are one collection, and reading a record of the wrong
+  type from it panics.
+- A violation that closes and comes back is a new one, so strict mode refuses to undo a fix.
+- Records that break several parts of one rule are one violation.
+- `violations()` is oldest first. Reports and previews are sorted by rule name and then by records,
+  and the violations of one edit are numbered in that order.
+- A pair is named with its lower id first. Ids and other texts are compared byte by byte.
+- A key of none never breaks a uniqueness rule. Elsewhere, none equals none.
+- In a rule, 0.0 equals -0.0, and NaN equals itself and is more than every number.

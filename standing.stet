@@ -14,6 +14,7 @@ pub type Change<R: Owned> = records.Change<R>
 pub type RecordId = records.RecordId
 
 pub trait Scalar = values.Scalar
+pub trait Sortable = values.Sortable
 pub type Term<R: Owned + Copy, V: Scalar> = terms.Term<R, V>
 pub type Condition<R: Owned + Copy> = terms.Condition<R>
 pub type Variable<R: Owned + Copy, T: Owned> = collection.Variable<R, T>
@@ -42,7 +43,7 @@ pub type Model<R: Owned + Copy> {
 pub data Report {
   opened: List<Violation>,
   closed: List<Violation>,
-  checks: Int,  // How many combinations of records were checked.
+  checks: Int,  // How many combinations of records the indexes left to be checked.
 }
 
 // Strict mode's answer to an edit that would have opened these violations.
