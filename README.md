@@ -88,7 +88,7 @@ record against the whole of the other collection. `Report.checks` shows what an 
 `unique` makes a violation for each pair of duplicates. If thousands of records may share a key, use
 `unique_per_record`.
 
-With five rules ([test/large_model.stet](test/large_model.stet)), on one core:
+With five rules ([benchmark/main.stet](benchmark/main.stet)), on one core:
 
 | Records | Load and first check | An edit | A preview that opens ten violations | Peak memory |
 |-:|-:|-:|-:|-:|
