@@ -2,20 +2,17 @@
 
 import random { Rng }
 import standing { Breach, Change, Edit, Model, Preview, RecordId, Refused, Violation }
-import ./formulas { collection, condition, pick, random_formula }
+import ./formulas { collection, condition, pick, random_formula, random_point, words }
 import ./plain { Formula, Item, Point, Side, offenders }
-
-// There are few ids and coordinates, so records often meet.
-const ids: List<Text> = ["a", "b", "c", "d"]
 
 data Step { side: Side, id: Text, point: Point? }
 
 fn random_steps(edit rng: Rng) -> List<Step> {
   List.filled_by(pick(edit rng, [0, 1, 1, 1, 1, 1, 2, 2, 3, 8]), _ => {
-    point = Point { x: rng.below(3), y: rng.below(3) }
+    point = random_point(edit rng)
     Step {
       side: pick(edit rng, Side.all),
-      id: pick(edit rng, ids),
+      id: pick(edit rng, words),
       point: if rng.below(4) == 0 { none } else { point },
     }
   })
@@ -84,7 +81,10 @@ fn Expected.matches(self, model: Model<Point>) -> Bool {
   model.violations() == @violations
     and model.edit_count == @edit_count
     and Side.all.sum(side => model.ids(collection(side)).size) == @world.size
-    and @world.all(item => model.get(collection(item.side), item.id) == item.point)
+    // They're compared as text, since a NaN isn't equal to itself.
+    and @world.all(item => {
+      model.get(collection(item.side), item.id) is some(point) and "{point}" == "{item.point}"
+    })
 }
 
 test "a model agrees with a complete recheck" (seed: u64) {
