@@ -64,6 +64,12 @@ internal fn Ledger.get(self, breach: Breach) -> read Violation? {
 }
 
 internal fn Ledger.oldest_first(self, is_wanted: fn(Violation) -> Bool) -> List<Violation> {
+  claim every violation: Violation {
+    result.has(violation) == (@get(violation.breach) == violation and is_wanted(violation))
+  }
+
+  claim is_oldest_first(result)
+
   var violations =
     @live.filter_map((_, violation) => if is_wanted(violation) { copy violation } else { none })
   violations.sort_by_int(violation => violation.number)
@@ -133,6 +139,13 @@ internal fn Ledger.close(edit self, breaches: [Breach]) -> List<Violation> {
   }
 
   closed
+}
+
+// Whether their numbers go up, which also means that none is listed twice.
+internal spec fn is_oldest_first(violations: [Violation]) -> Bool {
+  every later in 0..violations.size {
+    every earlier in 0..later { violations[earlier].number < violations[later].number }
+  }
 }
 
 // Whether the first ledger has this violation, and the second has none for its breach.

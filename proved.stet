@@ -1,6 +1,6 @@
 // Laws that compare two calls. This file is only here for its proofs, and can't be imported.
 
-import ./standing { Breach, Change, Model }
+import ./standing { Breach, Change, Model, Violation }
 
 // Strict mode refuses exactly the edits that would otherwise have opened a violation.
 pub fn refusal_matches_lenient_edit(model: Model<Int>, changes: [Change<Int>]) -> Bool {
@@ -25,4 +25,17 @@ pub fn preview_matches_edit(model: Model<Int>, changes: [Change<Int>], breach: B
   stands = edited.violation(breach) is not none
   preview.opens.has(breach) == (stands and not stood)
     and preview.closes.has(breach) == (stood and not stands)
+}
+
+// Right after an edit, the violations since the one before it are those that it opened.
+pub fn since_matches_report(
+  model: Model<Int>,
+  changes: [Change<Int>],
+  violation: Violation,
+) -> Bool {
+  claim result
+
+  var edited = copy model
+  report = edited.apply("", changes) catch _ { return true }
+  edited.violations_since(model.edit_count).has(violation) == report.opened.has(violation)
 }

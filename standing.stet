@@ -4,7 +4,7 @@ pub module
 
 import ./checker { Checker }
 import ./collection
-import ./ledger { Ledger, only_in }
+import ./ledger { Ledger, is_oldest_first, only_in }
 import ./records { Earlier, Store }
 import ./terms
 import ./values
@@ -36,6 +36,13 @@ pub type Model<R: Owned + Copy> {
   pub readonly edit_count: Int,  // Also the number of the latest edit.
   pub is_strict: Bool = false,   // Whether `apply` refuses an edit that would open a violation.
 }
+  // No violation is blamed on an edit that's still to come.
+  claim every breach: Breach {
+    if @ledger.get(breach)?.introduced_by is some(cause) { 1 <= cause.number <= @edit_count }
+  }
+
+  claim @edit_count >= 0
+
   // Numbers only go up, so one that has been used is never used again.
   claim every pub method { @ledger.issued >= old @ledger.issued }
 
@@ -182,7 +189,12 @@ fn Model.take_back(edit self, earlier: Earlier<R>) {
 }
 
 // The live violations, oldest first.
-pub fn Model.violations(self) -> List<Violation> { @ledger.oldest_first(_ => true) }
+pub fn Model.violations(self) -> List<Violation> {
+  claim every listed: Violation { result.has(listed) == (@violation(listed.breach) == listed) }
+  claim is_oldest_first(result)
+
+  @ledger.oldest_first(_ => true)
+}
 
 pub fn Model.violation_count(self) -> Size { @ledger.size() }
 
@@ -196,6 +208,15 @@ pub fn Model.violation(self, breach: Breach) -> read Violation? {
 // The live violations that came with a later edit than this one, oldest first. Pass 0 for all that
 // weren't inherited, or an earlier `edit_count` for those that are new since then.
 pub fn Model.violations_since(self, edit_number: Int) -> List<Violation> {
+  claim every listed: Violation {
+    result.has(listed)
+      == (@violation(listed.breach) == listed
+        and listed.introduced_by is some(cause)
+        and cause.number > edit_number)
+  }
+
+  claim is_oldest_first(result)
+
   @ledger.oldest_first(
     violation => violation.introduced_by is some(cause) and cause.number > edit_number
   )

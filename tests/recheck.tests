@@ -32,6 +32,7 @@ type Expected {
   violations: List<Violation> = [],
   issued: Int = 0,
   edit_count: Int = 0,
+  opened_by_edit: List<List<Violation>> = [],
 }
 
 data Difference { opened: List<Violation>, closed: List<Violation> }
@@ -50,7 +51,9 @@ fn Expected.apply(edit self, label: Str, steps: [Step]) -> Difference {
   }
 
   @edit_count += 1
-  @recheck(Edit { number: @edit_count, label })
+  difference = @recheck(Edit { number: @edit_count, label })
+  @opened_by_edit.push(difference.opened)
+  difference
 }
 
 fn Expected.recheck(edit self, introduced_by: Edit?) -> Difference {
@@ -77,8 +80,19 @@ fn Expected.recheck(edit self, introduced_by: Edit?) -> Difference {
   Difference { opened, closed }
 }
 
+// The live violations that were opened by an edit after this one.
+fn Expected.since(self, edit_number: Int) -> List<Violation> {
+  later = @opened_by_edit[max(edit_number, 0)..].flat_map(opened => opened)
+  later.filter(violation => @violations.has(violation))
+}
+
 fn Expected.matches(self, model: Model<Point>) -> Bool {
   model.violations() == @violations
+    and model.violation_count() == @violations.size
+    and @violations.all(violation => model.violation(violation.breach) == violation)
+    and [-1, 0, @edit_count / 2, @edit_count - 1, @edit_count].all(number => {
+      model.violations_since(number) == @since(number)
+    })
     and model.edit_count == @edit_count
     and Side.all.sum(side => model.ids(collection(side)).size) == @world.size
     // They're compared as text, since a NaN isn't equal to itself.
@@ -117,6 +131,7 @@ test "a model agrees with a complete recheck" (seed: u64) {
     expected = after
     report = model.apply("turn {turn}", changes_of(steps))
     expect report.opened == difference.opened and report.closed == difference.closed
+    expect report.closed.all(violation => model.violation(violation.breach) is none)
     expect expected.matches(model)
   }
 }
