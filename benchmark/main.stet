@@ -82,7 +82,8 @@ fn main() {
   // These visit bookings all over the model, and none of those that are too large.
   scattered = List.filled_by(10_000, n => n * 7919 % room_count * 10 + 1)
   timed("10,000 edits", () => scattered.all(n => {
-    report = model.apply("resize", [book(n, 5 + n % 3)]) catch _ { return false }
+    party = 5 + model.edit_count / room_count % 3  // It differs from the last time around.
+    report = model.apply("resize", [book(n, party)]) catch _ { return false }
     report.opened.is_empty() and report.checks <= 2
   }))
 

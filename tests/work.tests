@@ -3,8 +3,8 @@
 import standing { Change, Condition, Model, constant }
 import ./venue { Booking, Record, Room, bookings, fits, guests, has_room, room_of, rooms, seats }
 
-// How many checks the changes take, among this many rooms with three bookings each.
-fn checks_among(room_count: Int, rule: Condition<Record>, changes: [Change<Record>]) -> Int {
+// A model of this many rooms, with three bookings each.
+pub fn venue_of(room_count: Int, rule: Condition<Record>) -> Model<Record> {
   var initial = List.filled_by(room_count, n => rooms.put("{n}", Room { seats: 4 }))
   for n in 0..3 * room_count {
     initial.push(bookings.put("{n}", Booking { room: "{n / 3}" }))
@@ -12,6 +12,11 @@ fn checks_among(room_count: Int, rule: Condition<Record>, changes: [Change<Recor
 
   var model = Model.new(initial)
   model.add_rule("rule", rule)
+  model
+}
+
+fn checks_among(room_count: Int, rule: Condition<Record>, changes: [Change<Record>]) -> Int {
+  var model = venue_of(room_count, rule)
   model.apply("edit", changes).checks
 }
 

@@ -1,0 +1,143 @@
+// An edit, a preview or a refusal should leave alone the records that it has nothing to do with.
+// These tests watch each field that's read and each comparison, and don't rely on the package's
+// count.
+
+import random { Rng }
+import ./evaluation
+import ./plan
+import ./syntax
+import ./tests/formulas { collection, condition, pick, random_formula, random_point, words }
+import ./tests/plain { Formula, Number, Point, Side }
+import ./tests/venue { Booking, Record, Room, bookings, fits, rooms }
+import ./tests/work { venue_of }
+
+// Records with one x are a site. Edits stay in the sites below this, and a crowd is in this one.
+const far = 100
+
+// Makes a formula about the site of the outermost record, by joining each quantifier to that.
+fn in_site(formula: Formula, bound: Int) -> Formula {
+  match formula {
+    :for_all(side, body) => :for_all(side, :implies(is_in_site(bound), in_site(body, bound + 1)))
+    :exists(side, body) => :exists(side, :both(is_in_site(bound), in_site(body, bound + 1)))
+    :for_all_pairs(side, body) => {
+      are_in_site = Formula.both(is_in_site(bound), is_in_site(bound + 1))
+      :for_all_pairs(side, :implies(are_in_site, in_site(body, bound + 2)))
+    }
+    :unique(..) | :unique_per_record(..) => :is_diagonal(0)  // These are about all the sites.
+    :negation(inner) => :negation(in_site(inner, bound))
+    :both(a, b) => :both(in_site(a, bound), in_site(b, bound))
+    :either(a, b) => :either(in_site(a, bound), in_site(b, bound))
+    :implies(a, b) => :implies(in_site(a, bound), in_site(b, bound))
+    :compare(how, a, b) => :compare(how, counted_in_site(a, bound), counted_in_site(b, bound))
+    :adds_to_two(a, b) => :compare(:less, counted_in_site(a, bound), counted_in_site(b, bound))
+    else => formula
+  }
+}
+
+fn counted_in_site(number: Number, bound: Int) -> Number {
+  match number {
+    :count(side, body) => :count(side, :both(is_in_site(bound), in_site(body, bound + 1)))
+    :sum(a, b) => :sum(counted_in_site(a, bound), counted_in_site(b, bound))
+    else => number
+  }
+}
+
+// The join comes with a filter and a condition that always hold. They begin with the record's x,
+// which shows whom they're run for.
+fn is_in_site(item: Int) -> Formula {
+  x = Number.coordinate(item, :x)
+  filter = Formula.negation(:adds_to_two(x, :literal(3)))
+  test = Formula.negation(:adds_to_two(x, :sum(:coordinate(0, :x), :literal(3))))
+  :both(:both(filter, test), :compare(:equal, x, :coordinate(0, :x)))
+}
+
+type Action = edit_leniently | edit_strictly | preview
+
+// Returns the package's own count of checks, if it gives one.
+fn act(edit model: Model<Point>, action: Action, changes: [Change<Point>]) -> Int? {
+  // No field of the crowd is read, and no filter or condition is run on it.
+  tested claim before syntax.Field.read(_, id, _) { not id.starts_with("far") }
+  tested claim before plan.Operator.apply(_, a, _) { a != :number(far) }
+
+  if action == :preview {
+    _ = model.preview(changes)
+    return none
+  }
+
+  model.is_strict = action == :edit_strictly
+  report = model.apply("edit", changes) catch _ { return none }
+  report.checks
+}
+
+fn random_change(edit rng: Rng) -> Change<Point> {
+  source = collection(pick(edit rng, Side.all))
+  id = pick(edit rng, words)
+  if rng.below(4) == 0 { source.remove(id) } else { source.put(id, random_point(edit rng)) }
+}
+
+test "records that no join leads to are never read, filtered or checked" (seed: u64) {
+  set_time_limit(120s)
+  var rng = random.new(seed)
+  crowd = List.filled_by(6, n => {
+    collection(Side.all[n % 2]).put("far {n}", Point { ..random_point(edit rng), x: far })
+  })
+
+  body = in_site(random_formula(edit rng, 1, 2 + rng.below(3)), 1)
+  rule = condition(:for_all(:left, :implies(is_in_site(0), body)), [])
+  var alone = Model<Point>.new(), crowded = Model.new(crowd)
+  alone.add_rule("rule", rule)
+  crowded.add_rule("rule", rule)
+
+  for _ in 0..20 {
+    action = pick(edit rng, Action.all)
+    changes = List.filled_by(1 + rng.below(2), _ => random_change(edit rng))
+    expect act(edit crowded, action, changes) == act(edit alone, action, changes)
+  }
+}
+
+// What a call has to take. The test counts these itself, and an id is a field too.
+data Calls { fields: Int, filters: Int, comparisons: Int }
+type Outcome = kept | refused | previewed
+
+fn attempt(
+  edit model: Model<Record>,
+  change: Change<Record>,
+  is_preview: Bool,
+  _calls: Calls,
+) -> Outcome {
+  tested claim syntax.Field.read.calls.size == _calls.fields
+  tested claim evaluation.Evaluation.passes_filters.calls.size == _calls.filters
+  tested claim plan.Operator.apply.calls.size == _calls.comparisons
+
+  if is_preview {
+    _ = model.preview([change])
+    return :previewed
+  }
+
+  model.apply("edit", [change]) catch _ { return :refused }
+  :kept
+}
+
+test "only the changed record is read and filtered, and taking it back costs no more" {
+  var model = venue_of(each(5, 200), fits())
+  model.is_strict = true
+
+  shrink = rooms.put("2", Room { seats: 0 })
+  both_ways = Calls { fields: 2 * 2, filters: 2, comparisons: 2 * 3 }
+  expect attempt(edit model, shrink, true, both_ways) == :previewed
+  expect attempt(edit model, shrink, false, both_ways) == :refused
+
+  grow = rooms.put("2", Room { seats: 9 })
+  expect attempt(edit model, grow, false, Calls { fields: 2, filters: 1, comparisons: 3 }) == :kept
+
+  // There's nothing to read of a record that's taken away again.
+  overbook = bookings.put("new", Booking { room: "2", guests: 10 })
+  one_way = Calls { fields: 3, filters: 1, comparisons: 1 }
+  expect attempt(edit model, overbook, true, one_way) == :previewed
+  expect attempt(edit model, overbook, false, one_way) == :refused
+
+  // A field that the rule doesn't read leads to no filter or check.
+  extend = bookings.put("6", Booking { room: "2", end: 5 })
+  expect attempt(edit model, extend, false, Calls { fields: 3, filters: 0, comparisons: 0 })
+    == :kept
+}
