@@ -3,7 +3,7 @@
 import ./records { Change, RecordId }
 import ./syntax { Binder, Node }
 import ./terms { Condition, Term, constant }
-import ./values { Scalar, Value }
+import ./values { Codec, Scalar, Value }
 
 // A named collection of records of type T. R is the app's variant of all its types of record.
 pub type Collection<R: Owned + Copy, T: Owned> {
@@ -53,7 +53,7 @@ pub fn Variable.field<R: Owned + Copy, T: Owned, V: Scalar>(
   self,
   take get: fn(T) -> V,
 ) -> Term<R, V> {
-  Term { node: :field(@number, :computed(read_field(_, @unwrap, get))) }
+  Term { node: :field(@number, :computed(read_field(_, @unwrap, get, V.codec()))) }
 }
 
 // Holds if the record passes a test of your own. As with `field`, it mustn't panic.
@@ -61,12 +61,13 @@ pub fn Variable.satisfies(self, take passes: fn(T) -> Bool) -> Condition<R> {
   Condition { node: @field(passes).node }
 }
 
-fn read_field<R: Owned, T: Owned, V: Scalar>(
+fn read_field<R: Owned, T: Owned, V: Owned>(
   record: R,
   unwrap: fn(R) -> read T?,
   get: fn(T) -> V,
+  codec: Codec<V>,
 ) -> Value {
-  get(unwrapped(record, unwrap)).to_value()
+  codec.encode(get(unwrapped(record, unwrap)))
 }
 
 // Holds if every record meets the condition.

@@ -1,7 +1,7 @@
 // The typed expressions that rules are built from.
 
 import ./syntax { Node }
-import ./values { Required, Scalar, Sortable, Value }
+import ./values { Codec, Required, Scalar, Sortable, Value }
 
 // An expression of type V, about records of the app's variant R.
 pub type Term<R: Owned + Copy, V: Scalar> { internal node: Node<R> }
@@ -45,7 +45,9 @@ pub fn Term.combine<R: Owned + Copy, V: Scalar, W: Scalar, X: Scalar>(
   other: Term<R, W>,
   take function: fn(V, W) -> X,
 ) -> Term<R, X> {
-  Term { node: :call(call_typed(_, _, function), @node, other.node) }
+  Term {
+    node: :call(call_typed(_, _, function, V.codec(), W.codec(), X.codec()), @node, other.node),
+  }
 }
 
 // Holds if a test of your own passes, such as one for overlap. As with `combine`, it mustn't panic.
@@ -57,12 +59,15 @@ pub fn Term.relates_to<R: Owned + Copy, V: Scalar, W: Scalar>(
   Condition { node: @combine(other, is_related).node }
 }
 
-fn call_typed<V: Scalar, W: Scalar, X: Scalar>(
+fn call_typed<V: Owned, W: Owned, X: Owned>(
   a: Value,
   b: Value,
   function: fn(V, W) -> X,
+  first: Codec<V>,
+  second: Codec<W>,
+  outcome: Codec<X>,
 ) -> Value {
-  function(V.from_value(a), W.from_value(b)).to_value()
+  outcome.encode(function(first.decode(a), second.decode(b)))
 }
 
 pub fn Condition.negated(self) -> Condition<R> { Condition { node: :negation(@node) } }

@@ -9,7 +9,17 @@ internal type Value = absent | flag(Bool) | number(Int) | text(Frozen<Text>) | l
 pub trait Scalar: Owned {
   to_value(self) -> Value uses nothing
   from_value(value: Value) -> Self uses nothing
+  codec() -> Codec<Self> uses nothing
 }
+
+// A type's two conversions, as a rule stores them. A stored function that called Scalar's members
+// itself would be simpler, but the prover can't follow one for a type that it doesn't know. For the
+// same reason `codec` has no default.
+internal data Codec<V: Owned> { encode: fn(V) -> Value, decode: fn(Value) -> V }
+
+fn codec_for<V: Scalar>() -> Codec<V> { Codec { encode: encode<V>, decode: decode<V> } }
+fn encode<V: Scalar>(value: V) -> Value { value.to_value() }
+fn decode<V: Scalar>(value: Value) -> V { V.from_value(value) }
 
 // A Scalar that isn't optional. Its Value is never `:absent`, which leaves that free to mean none.
 pub trait Required: Scalar {}
@@ -36,6 +46,7 @@ fn items_of(value: Value) -> [Value] {
 fn mistyped() -> never { panic("a Term's type says what kind of Value it has") }
 
 pub Bool is Scalar, Required {
+  fn codec() -> Codec<Bool> { codec_for() }
   fn to_value(self) -> Value { :flag(self) }
   fn from_value(value: Value) -> Bool {
     if value is :flag(flag) { flag } else { mistyped() }
@@ -43,6 +54,7 @@ pub Bool is Scalar, Required {
 }
 
 pub Int is Scalar, Required, Sortable {
+  fn codec() -> Codec<Int> { codec_for() }
   fn to_value(self) -> Value { :number(self) }
   fn from_value(value: Value) -> Int {
     if value is :number(n) { n } else { mistyped() }
@@ -50,6 +62,7 @@ pub Int is Scalar, Required, Sortable {
 }
 
 pub Text is Scalar, Required, Sortable {
+  fn codec() -> Codec<Text> { codec_for() }
   fn to_value(self) -> Value { :text(Frozen.of(self)) }
   fn from_value(value: Value) -> Text { text_of(value) }
 }
@@ -57,6 +70,8 @@ pub Text is Scalar, Required, Sortable {
 // A float is kept as an Int that sorts the same way. An index needs each value to equal itself, so
 // NaN does, and it comes after every number.
 pub F64 is Scalar, Required, Sortable {
+  fn codec() -> Codec<F64> { codec_for() }
+
   fn to_value(self) -> Value {
     if @is_nan() { return :number(Int.max_value()) }
     magnitude = Int(@abs().bits())
@@ -71,6 +86,8 @@ pub F64 is Scalar, Required, Sortable {
 }
 
 pub Optional<V: Required> is Scalar {
+  fn codec() -> Codec<V?> { codec_for() }
+
   fn to_value(self) -> Value {
     if self is some(present) { present.to_value() } else { :absent }
   }
@@ -81,6 +98,7 @@ pub Optional<V: Required> is Scalar {
 }
 
 pub List<V: Scalar> is Scalar, Required {
+  fn codec() -> Codec<List<V>> { codec_for() }
   fn to_value(self) -> Value { :list(@map(item => item.to_value())) }
   fn from_value(value: Value) -> List<V> { items_of(value).map(item => V.from_value(item)) }
 }
@@ -88,6 +106,7 @@ pub List<V: Scalar> is Scalar, Required {
 type Pair<A, B> = (A, B)
 
 pub Pair<A: Scalar, B: Scalar> is Scalar, Required {
+  fn codec() -> Codec<(A, B)> { codec_for() }
   fn to_value(self) -> Value { :list([self.0.to_value(), self.1.to_value()]) }
 
   fn from_value(value: Value) -> (A, B) {
