@@ -38,6 +38,13 @@ internal fn Operator.apply(self, a: Value, b: Value) -> Value {
   }
 }
 
+// What `apply` returns. The app's function may panic, and a proof needs a value even then.
+internal spec fn Operator.outcome(self, a: Value, b: Value) -> Value {
+  @try_apply(a, b) else :absent
+}
+
+fn Operator.try_apply(self, a: Value, b: Value) -> Value? { @apply(a, b) }
+
 internal type Expr =
   | constant(Value)
   | operand(Operand)

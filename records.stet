@@ -80,3 +80,5 @@ internal fn Store.restore(edit self, earlier: Earlier<R>) {
 fn Store.exchange(edit self, target: RecordId, take record: R?) -> R? {
   if take record is some(new) { @records.put(target, new) } else { @records.swap_remove(target) }
 }
+
+internal spec fn Store.targets(self) -> [RecordId] { @records.keys() }

@@ -1,5 +1,6 @@
 // A rule as its author wrote it, without its types.
 
+import ./records { RecordId }
 import ./values { Value }
 
 // Something that a rule reads from a record.
@@ -11,6 +12,13 @@ internal fn Field.read(self, id: Str, record: R) -> Value {
     :computed(get) => get(record)
   }
 }
+
+// What `read` returns. The app's function may panic, and a proof needs a value even then.
+internal spec fn Field.value_in(self, target: RecordId, record: R) -> Value {
+  @try_read(target.id, record) else :absent
+}
+
+fn Field.try_read(self, id: Str, record: R) -> Value? { @read(id, record) }
 
 // The variable that a quantifier introduces. Its number is above those of all the quantifiers
 // inside it, so they never hide it.
