@@ -23,13 +23,30 @@ internal fn Checker.new() -> Checker<R> { Checker { rules: Map() } }
 
 internal fn Checker.has_rule(self, name: Str) -> Bool { @rules.has(name) }
 
+// Whether all the partial results are those that a recheck of this store would give.
+internal spec fn Checker.is_current(self, store: Store<R>) -> Bool {
+  opaque
+
+  every _, rule in @rules { rule.is_current(store) }
+}
+
+spec fn Rule.is_current(self, store: Store<R>) -> Bool {
+  opaque
+
+  every clause in @clauses { clause.evaluation.is_current(clause.plan, store) }
+}
+
 // Checks a new rule against all the records.
 internal fn Checker.add_rule(edit self, name: Str, condition: Node<R>, store: Store<R>) -> Recheck {
   require not @has_rule(name)
+  proved require @is_current(store)
+  claim @is_current(store)
 
   everything = store.ids()
   var rule = Rule<R> { clauses: [], offenders: Map() }, work = Work {}
   for plan in take plan_rule(condition) {
+    invariant rule.is_current(store)
+
     evaluation = Evaluation<R>.start(plan, store, everything, edit work)
     rule.clauses.push(Clause { plan, evaluation })
   }
@@ -40,19 +57,44 @@ internal fn Checker.add_rule(edit self, name: Str, condition: Node<R>, store: St
   recheck
 }
 
-// Catches up with the store, in which only the `touched` records have changed.
-internal fn Checker.update(edit self, store: Store<R>, touched: [RecordId]) -> Recheck {
-  var recheck = Recheck {}
-  for name, edit rule in @rules {
-    var work = Work {}
-    for edit clause in rule.clauses {
-      clause.evaluation.update(clause.plan, store, touched, edit work)
-    }
+// Catches up with the store, in which only the `touched` records have changed since `before`.
+internal fn Checker.update(
+  edit self,
+  before: ProofOnly<Store<R>>,
+  store: Store<R>,
+  touched: [RecordId],
+) -> Recheck {
+  proved require @is_current(before), store.differs_only_in(touched, before)
+  claim @is_current(store)
 
-    rule.settle(name, work, edit recheck)
-  }
+  var recheck = Recheck {}
+  for name, edit rule in @rules { rule.update(name, before, store, touched, edit recheck) }
 
   recheck
+}
+
+fn Rule.update(
+  edit self,
+  name: Str,
+  before: ProofOnly<Store<R>>,
+  store: Store<R>,
+  touched: [RecordId],
+  edit recheck: Recheck,
+) {
+  proved require @is_current(before), store.differs_only_in(touched, before)
+  claim @is_current(store)
+
+  var work = Work {}
+  for done, edit clause in @clauses {
+    invariant every i in 0..done { @clauses[i].evaluation.is_current(@clauses[i].plan, store) }
+    invariant every i in done..@clauses.size {
+      @clauses[i].evaluation.is_current(@clauses[i].plan, before)
+    }
+
+    clause.evaluation.update(clause.plan, before, store, touched, edit work)
+  }
+
+  @settle(name, work, edit recheck)
 }
 
 fn Rule.settle(edit self, name: Str, take work: Work, edit recheck: Recheck) {

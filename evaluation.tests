@@ -23,8 +23,9 @@ fn Rig.new(rule: Condition<Int>) -> Rig {
 // Returns the violations that came or went.
 fn Rig.apply(edit self, changes: [Change<Int>]) -> List<Text> {
   var work = Work {}
+  before: ProofOnly<Store<Int>> = proof_only(@store)
   touched = @store.apply(changes).keys()
-  @root.update(@plan, @store, touched, edit work)
+  @root.update(@plan, before, @store, touched, edit work)
   work.violations.filter((_, n) => n != 0).map((records, n) => "{records[0]} {n}").sorted()
 }
 

@@ -82,3 +82,9 @@ fn Store.exchange(edit self, target: RecordId, take record: R?) -> R? {
 }
 
 internal spec fn Store.targets(self) -> [RecordId] { @records.keys() }
+
+internal spec fn Store.differs_only_in(self, touched: [RecordId], other: Store<R>) -> Bool {
+  every target: RecordId {
+    touched.has(target) or identical(@get(target), other.get(target))
+  }
+}

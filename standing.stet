@@ -36,6 +36,9 @@ pub type Model<R: Owned + Copy> {
   pub readonly edit_count: Int,  // Also the number of the latest edit.
   pub is_strict: Bool = false,   // Whether `apply` refuses an edit that would open a violation.
 }
+  // The partial results are right for the records, after a preview or a refusal too.
+  claim @checker.is_current(@store)
+
   // No violation is blamed on an edit that's still to come.
   claim every breach: Breach {
     if @ledger.get(breach)?.introduced_by is some(cause) { 1 <= cause.number <= @edit_count }
@@ -178,14 +181,16 @@ pub fn Model.preview(edit self, changes: [Change<R>]) -> Preview {
 type Trial<R: Owned> { earlier: Earlier<R>, effect: Preview, checks: Int }
 
 fn Model.try_out(edit self, changes: [Change<R>]) -> Trial<R> {
+  before: ProofOnly<Store<R>> = proof_only(@store)
   earlier = @store.apply(changes)
-  recheck = @checker.update(@store, earlier.keys())
+  recheck = @checker.update(before, @store, earlier.keys())
   Trial { earlier, effect: @ledger.compare(recheck.findings), checks: recheck.checks }
 }
 
 fn Model.take_back(edit self, earlier: Earlier<R>) {
+  before: ProofOnly<Store<R>> = proof_only(@store)
   @store.restore(earlier)
-  _ = @checker.update(@store, earlier.keys())
+  _ = @checker.update(before, @store, earlier.keys())
 }
 
 // The live violations, oldest first.

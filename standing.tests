@@ -106,7 +106,7 @@ fn attempt(
   _calls: Calls,
 ) -> Outcome {
   tested claim syntax.Field.read.calls.size == _calls.fields
-  tested claim evaluation.Evaluation.passes_filters.calls.size == _calls.filters
+  tested claim evaluation.passes_filters.calls.size == _calls.filters
   tested claim plan.Operator.apply.calls.size == _calls.comparisons
 
   if is_preview {

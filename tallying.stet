@@ -122,7 +122,7 @@ internal spec fn scene<R: Owned + Copy>(
 // The outermost plan has a single row, with this name.
 internal const no_record = RecordId { collection: "", id: "" }
 
-spec fn candidates<R: Owned + Copy>(plan: Plan<R>, store: Store<R>) -> [RecordId] {
+internal spec fn candidates<R: Owned + Copy>(plan: Plan<R>, store: Store<R>) -> [RecordId] {
   if plan.collection is none { [no_record] } else { store.targets() }
 }
 
