@@ -33,7 +33,7 @@ internal spec fn Checker.is_current(self, store: Store<R>) -> Bool {
 spec fn Rule.is_current(self, store: Store<R>) -> Bool {
   opaque
 
-  every clause in @clauses { clause.evaluation.is_current(clause.plan, store) }
+  every clause in @clauses { clause.evaluation.is_settled(clause.plan, store) }
 }
 
 // Checks a new rule against all the records.
@@ -86,9 +86,9 @@ fn Rule.update(
 
   var work = Work {}
   for done, edit clause in @clauses {
-    invariant every i in 0..done { @clauses[i].evaluation.is_current(@clauses[i].plan, store) }
+    invariant every i in 0..done { @clauses[i].evaluation.is_settled(@clauses[i].plan, store) }
     invariant every i in done..@clauses.size {
-      @clauses[i].evaluation.is_current(@clauses[i].plan, before)
+      @clauses[i].evaluation.is_settled(@clauses[i].plan, before)
     }
 
     clause.evaluation.update(clause.plan, before, store, touched, edit work)

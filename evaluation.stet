@@ -6,14 +6,14 @@
 // tallies are in *groups*, by the values that the plan joins them on, and have branches only within
 // one.
 
-part invariants, proofs/counts
+part invariants, proofs/counts, proofs/violations
 
 import idmap { Id, NamedIdMap }
 import ./plan { Expr, Operand, Plan, Subject }
 import ./records { RecordId, Store }
 import ./tallying {
-  Scene, answer, candidates, count_among, counts, depth, filtering, row, row_key, same_answers,
-  scene, tally_key,
+  Scene, answer, candidates, count_among, counts, depth, filtering, finds, finds_at,
+  leads_by_asking, named, row, row_key, same_answers, scene, tally_key,
 }
 import ./values { Scalar, Value, text_of }
 
@@ -56,17 +56,22 @@ internal fn Evaluation.start(
   edit work: Work,
 ) -> Evaluation<R> {
   proved require store.differs_only_in(everything, Store<R>.new())
-  claim result.is_current(plan, store)
+  claim result.is_settled(plan, store)
+  claim every records: List<RecordId> {
+    result.reported(records) == work.net(records) - (old work).net(records)
+  }
 
   var root = Evaluation<R>.empty(plan)
   _ = root.propagate(plan, proof_only(Store<R>.new()), store, everything, edit work)
   _ = root.ask(plan, [], Asker { branch: nobody, store: proof_only(store) }, edit work)
+  root.sweep(plan, proof_only(store), edit work)
   root
 }
 
 fn Evaluation.empty(plan: Plan<R>) -> Evaluation<R> {
   claim result.is_current(plan, Store<R>.new())
   claim every id: Id<Tally> { not result.tallies.has(id) }
+  claim every records: List<RecordId> { result.reported(records) == 0 }
 
   var inner = List<Evaluation<R>>()
   for i, part in plan.inner {
@@ -75,6 +80,8 @@ fn Evaluation.empty(plan: Plan<R>) -> Evaluation<R> {
     invariant every j in 0..i {
       every id: Id<Tally> { not inner[j].tallies.has(id) }
     }
+
+    invariant every records: List<RecordId> { reported_by(inner, records) == 0 }
 
     inner.push(Evaluation<R>.empty(part))
   }
@@ -94,8 +101,9 @@ internal fn Evaluation.update(
   touched: [RecordId],
   edit work: Work,
 ) {
-  proved require @is_current(plan, before), store.differs_only_in(touched, before)
-  claim @is_current(plan, store)
+  proved require @is_settled(plan, before), store.differs_only_in(touched, before)
+  claim @is_settled(plan, store)
+  claim @has_reported(work, old self, old work)
 
   _ = @propagate(plan, before, store, touched, edit work)
   @sweep(plan, proof_only(store), edit work)
@@ -129,6 +137,8 @@ fn Evaluation.propagate(
     }
   }
 
+  claim @has_reported(work, old self, old work)
+
   spec start = self
   var pending = Pending { stale: @propagate_inner(plan, before, store, touched, edit work) }
   @update_rows(plan, before, store, touched, edit pending, edit work)
@@ -160,6 +170,7 @@ fn Evaluation.propagate_inner(
   proved require @is_current(plan, before), store.differs_only_in(touched, before)
   claim @is_current_but_for(plan, store, result)
   claim identical(self, Evaluation { ..old self, inner: @inner })
+  claim @has_reported(work, old self, old work)
 
   spec start = self
   var stale = Set<BranchId>()
@@ -182,6 +193,8 @@ fn Evaluation.propagate_inner(
         }
       }
     }
+
+    invariant @has_reported(work, old self, old work)
 
     stale.extend(@inner[i].propagate(inner, before, store, touched, edit work))
   }
@@ -210,6 +223,7 @@ fn Evaluation.update_rows(
   claim @is_current_but_for(plan, store, pending.stale)
   claim every target: RecordId { @columns_of(plan, target) == row(plan, store, target) }
   claim @has_followed(pending.counts_before, old self, old pending.counts_before)
+  claim @has_reported(work, old self, old work)
 
   for done, target in touched {
     invariant @is_current_but_for(plan, store, pending.stale)
@@ -222,6 +236,8 @@ fn Evaluation.update_rows(
           row(plan, before, other)
         }
     }
+
+    invariant @has_reported(work, old self, old work)
 
     if plan.collection != target.collection { continue }
     @update_row(plan, store, target, edit pending, edit work)
@@ -243,6 +259,7 @@ fn Evaluation.recheck_stale(
   claim every branch: BranchId { @is_right(plan, store, branch) }
   claim @has_followed(pending.counts_before, old self, old pending.counts_before)
   claim identical(@rows, old @rows)
+  claim @has_reported(work, old self, old work)
 
   for branch in pending.stale {
     invariant @is_consistent(plan),
@@ -256,6 +273,7 @@ fn Evaluation.recheck_stale(
 
     invariant @has_followed(pending.counts_before, old self, old pending.counts_before)
     invariant identical(@rows, old @rows)
+    invariant @has_reported(work, old self, old work)
 
     @recheck(plan, store, branch, edit pending.counts_before, edit work)
   }
@@ -336,6 +354,7 @@ fn Evaluation.update_row(
   }
 
   claim @has_followed(pending.counts_before, old self, old pending.counts_before)
+  claim @has_reported(work, old self, old work)
 
   values = store.get(target).map(record => read_columns(plan, target, record))
   if @rows.find(target.id) is some(found) {
@@ -356,6 +375,7 @@ fn read_columns<R: Owned + Copy>(plan: Plan<R>, target: RecordId, record: R) -> 
 
 fn passes_filters<R: Owned + Copy>(plan: Plan<R>, columns: [Value], edit work: Work) -> Bool {
   claim result == filtering<R>(columns).all_hold(plan.filters)
+  claim every records: List<RecordId> { work.net(records) == (old work).net(records) }
 
   // These stay empty, since a filter asks nothing.
   var inner = List<Evaluation<R>>(), reads = List<Read>()
@@ -389,6 +409,7 @@ fn Evaluation.insert_row(
   }
 
   claim @has_followed(pending.counts_before, old self, old pending.counts_before)
+  claim @has_reported(work, old self, old work)
 
   added = @add_row(plan, record_id, values)
   spec rows = @rows
@@ -402,6 +423,8 @@ fn Evaluation.insert_row(
         == (is_pair(@rows, @tallies, branch)
           and not (branch.row == added and tallies[done..].has(branch.tally)))
     }
+
+    invariant @has_reported(work, old self, old work)
 
     @recheck(plan, store, BranchId { tally, row: added }, edit pending.counts_before, edit work)
   }
@@ -455,6 +478,7 @@ fn Evaluation.remove_row(
   }
 
   claim @has_followed(pending.counts_before, old self, old pending.counts_before)
+  claim @has_reported(work, old self, old work)
 
   tallies = @groups.at(@rows.at(gone).group).tallies.keys()
   for done, tally in tallies {
@@ -466,6 +490,8 @@ fn Evaluation.remove_row(
         == (is_pair(@rows, @tallies, branch)
           and not (branch.row == gone and tallies[..done].has(branch.tally)))
     }
+
+    invariant @has_reported(work, old self, old work)
 
     branch = BranchId { tally, row: gone }
     pending.stale.swap_remove(branch)
@@ -516,6 +542,7 @@ fn Evaluation.recheck(
   claim @is_consistent(plan), are_current(@inner, plan.inner, store), @counts_add_up()
   claim @checked.has(branch), @changed_only(branch, plan, store, old self)
   claim @has_followed(counts_before, old self, old counts_before)
+  claim @has_reported(work, old self, old work)
 
   difference = @check(plan, store, branch, edit work)
   @recount(plan, branch, difference, edit counts_before)
@@ -535,6 +562,7 @@ fn Evaluation.retract(
   claim @is_consistent(plan), are_current(@inner, plan.inner, store), @counts_add_up()
   claim not @checked.has(branch), @changed_only(branch, plan, store, old self)
   claim @has_followed(counts_before, old self, old counts_before)
+  claim @has_reported(work, old self, old work)
 
   found_again = if keeps_branches(plan) { 0 } else { @check(plan, store, branch, edit work) }
   difference = @forget(plan, store, branch, edit work) - found_again
@@ -591,6 +619,7 @@ fn Evaluation.ask(
   proved require @is_current(plan, asker.store)
   claim @is_current(plan, asker.store), @has_new_reader(asker.branch, arguments, result, old self)
   claim @tallies.has(result) and @tallies.name_of(result) == arguments
+  claim @has_reported(work, old self, old work)
 
   if @tallies.find(arguments) is some(tally) {
     @add_reader(plan, tally, asker.branch)
@@ -672,6 +701,7 @@ fn Evaluation.count_afresh(
   claim identical(@rows, old @rows),
     differ_only_in_counts(@tallies, old @tallies),
     @has_same_readers(old self)
+  claim @has_reported(work, old self, old work)
 
   rows = @groups.at(@tallies.at(tally).group).rows.keys()
   var count = 0
@@ -689,6 +719,8 @@ fn Evaluation.count_afresh(
         == (is_pair(@rows, @tallies, branch)
           and not (branch.tally == tally and rows[done..].has(branch.row)))
     }
+
+    invariant @has_reported(work, old self, old work)
 
     // allow(may-not-terminate): a check only asks the plans inside its own.
     count += @check(plan, store, BranchId { tally, row: each_row }, edit work)
@@ -716,6 +748,7 @@ fn Evaluation.check(
     differs_only_at(branch, @checked, old @checked)
   claim result
     == Int(matched(@checked, branch)) - Int(keeps_branches(plan) and matched(old @checked, branch))
+  claim @has_reported(work, old self, old work)
 
   forgotten = @forget(plan, store, branch, edit work)
   work.checks += 1
@@ -733,7 +766,19 @@ fn Evaluation.check(
     @branches[branch] = Branch { matches, reads }
   }
 
-  spec outcome = Outcome { arguments: inputs.arguments, columns: inputs.columns, matches }
+  spec violation = if matches {
+    named(plan.subjects, inputs.arguments, inputs.columns)
+  } else {
+    none
+  }
+
+  spec outcome = Outcome {
+    arguments: inputs.arguments,
+    columns: inputs.columns,
+    matches,
+    violation,
+  }
+
   proof recording(@checked, branch, outcome)
   @checked = proof_only(@checked.with_entry(branch, outcome))
   proof others_stay_right(plan, store, branch, @inner, old @inner)
@@ -763,6 +808,7 @@ fn Evaluation.forget(
     differs_only_at(branch, @checked, old @checked)
   claim has_same_readers_but(branch, @inner, old @inner)
   claim result == -Int(keeps_branches(plan) and matched(old @checked, branch))
+  claim @has_reported(work, old self, old work)
 
   proof erasing(@checked, branch)
   @checked = proof_only(@checked.without(branch))
@@ -789,9 +835,15 @@ fn stop_reading<R: Owned + Copy>(
 ) {
   proved require are_current(inner, plans, store)
   claim are_current(inner, plans, store), has_stopped(reader, reads, inner, old inner)
+  claim every records: List<RecordId> {
+    reported_by(inner, records) == reported_by(old inner, records)
+  }
 
   for done, read in reads {
     invariant are_current(inner, plans, store), has_stopped(reader, reads[..done], inner, old inner)
+    invariant every records: List<RecordId> {
+      reported_by(inner, records) == reported_by(old inner, records)
+    }
 
     inner[read.inner].remove_reader(plans[read.inner], store, read.tally, reader)
   }
@@ -817,6 +869,8 @@ fn Evaluation.remove_reader(
     }
   }
 
+  claim identical(@inner, old @inner), identical(@checked, old @checked)
+
   edit readers = @tallies.at(tally).readers
   readers.swap_remove(reader)
   if readers.is_empty() { @unread.push(tally) }
@@ -828,10 +882,12 @@ fn Evaluation.remove_reader(
 // that's rechecked usually reads the same tally again, and counting it anew could be slow.
 fn Evaluation.sweep(edit self, plan: Plan<R>, store: ProofOnly<Store<R>>, edit work: Work) {
   proved require @is_current(plan, store)
-  claim @is_current(plan, store), @has_same_readers(old self)
+  claim @is_current(plan, store), @is_swept(), @has_same_readers(old self)
+  claim @has_reported(work, old self, old work)
 
   while @unread.last() is some(tally) {
     invariant @is_current(plan, store), @has_same_readers(old self)
+    invariant @has_reported(work, old self, old work)
     decreases @unread.size
 
     if @tallies.get(tally)?.readers.is_empty() == true {
@@ -844,8 +900,9 @@ fn Evaluation.sweep(edit self, plan: Plan<R>, store: ProofOnly<Store<R>>, edit w
 
   spec swept = self
   for i, inner in plan.inner {
-    invariant are_current(@inner, plan.inner, store)
+    invariant are_current(@inner, plan.inner, store), every j in 0..i { @inner[j].is_swept() }
     invariant every j in 0..@inner.size { @inner[j].has_same_readers(swept.inner[j]) }
+    invariant @has_reported(work, old self, old work)
 
     @inner[i].sweep(inner, store, edit work)
   }
@@ -871,6 +928,8 @@ fn Evaluation.forget_all(
     id == tally or matches_for(@checked, id) == matches_for(old @checked, id)
   }
 
+  claim @has_reported(work, old self, old work)
+
   if not keeps_branches(plan) {
     spec members = @groups.at(@tallies.at(tally).group).rows.keys()
     proof erasing_all(@checked, tally, members)
@@ -893,6 +952,8 @@ fn Evaluation.forget_all(
         == (is_pair(@rows, @tallies, branch)
           and not (branch.tally == tally and rows[..done].has(branch.row)))
     }
+
+    invariant @has_reported(work, old self, old work)
 
     _ = @forget(plan, store, BranchId { tally, row: each_row }, edit work)
   }
@@ -954,6 +1015,8 @@ fn all_hold<R: Owned + Copy>(
     }
   }
 
+  claim have_reported(inner, work, old inner, old work)
+
   for done, part in parts {
     invariant here.all_hold(parts[..done]), are_current(inner, plans, asker.store)
     invariant has_noted(asker.branch, reads, inner, old inner),
@@ -964,6 +1027,8 @@ fn all_hold<R: Owned + Copy>(
           == ((old inner)[i].is_read(asker.branch, given) or here.any_asks(parts[..done], i, given))
       }
     }
+
+    invariant have_reported(inner, work, old inner, old work)
 
     proof asking_in_turn(here, parts, done)
     value = evaluate(part, inputs, asker, plans, edit inner, edit reads, edit work)
@@ -1000,6 +1065,8 @@ fn evaluate<R: Owned + Copy>(
     }
   }
 
+  claim have_reported(inner, work, old inner, old work)
+
   match expr {
     :constant(value) => value
     :operand(operand) => inputs.get(operand)
@@ -1028,9 +1095,16 @@ fn evaluate<R: Owned + Copy>(
 }
 
 fn Work.note(edit self, subjects: List<Subject>?, inputs: Inputs, difference: Int) {
+  claim every records: List<RecordId> {
+    @net(records)
+      == (old self).net(records)
+        + if named(subjects, inputs.arguments, inputs.columns) == records { difference } else { 0 }
+  }
+
   records = (subjects else return).map(subject => {
     RecordId { collection: subject.collection, id: text_of(inputs.get(subject.id)) }
   })
 
+  prove named(subjects, inputs.arguments, inputs.columns) == records
   @violations.get_or_insert(records, 0) += difference
 }

@@ -3,7 +3,72 @@
 part of evaluation
 
 // What a branch found when it was last checked. Proofs remember this even where the code doesn't.
-type Outcome { arguments: List<Value>, columns: List<Value>, matches: Bool }
+type Outcome {
+  arguments: List<Value>,
+  columns: List<Value>,
+  matches: Bool,
+  violation: List<RecordId>?,
+}
+
+// Whether a clause's evaluation is up to date, and holds only what its one question leads to.
+internal spec fn Evaluation.is_settled(self, plan: Plan<R>, store: Store<R>) -> Bool {
+  @is_current(plan, store) and @is_swept() and every reader: BranchId {
+    every given: List<Value> {
+      @is_read(reader, given) == (reader == nobody and given.is_empty())
+    }
+  }
+}
+
+spec fn Evaluation.is_swept(self) -> Bool {
+  @unread.is_empty() and every inner in @inner { inner.is_swept() }
+}
+
+// How many branches, here and in the quantifiers inside, find these records in violation.
+internal spec fn Evaluation.reported(self, records: List<RecordId>) -> Int {
+  opaque
+
+  found_in(@checked, records) + reported_by(@inner, records)
+}
+
+spec fn reported_by<R: Owned + Copy>(inner: [Evaluation<R>], records: List<RecordId>) -> Int {
+  inner.sum(each => each.reported(records))
+}
+
+spec fn found_in(checked: Checked, records: List<RecordId>) -> Int {
+  opaque
+
+  checked.entry_list().count(entry => entry.value.violation == records)
+}
+
+spec fn has_found(checked: Checked, branch: BranchId, records: List<RecordId>) -> Bool {
+  checked.get(branch) is some(outcome) and outcome.violation == records
+}
+
+internal spec fn Work.net(self, records: List<RecordId>) -> Int { @violations.get(records) else 0 }
+
+// Whether the work has taken note of each violation that a branch has found or given up.
+internal spec fn Evaluation.has_reported(
+  self,
+  work: Work,
+  before: Evaluation<R>,
+  earlier: Work,
+) -> Bool {
+  every records: List<RecordId> {
+    @reported(records) - before.reported(records) == work.net(records) - earlier.net(records)
+  }
+}
+
+spec fn have_reported<R: Owned + Copy>(
+  inner: [Evaluation<R>],
+  work: Work,
+  before: [Evaluation<R>],
+  earlier: Work,
+) -> Bool {
+  every records: List<RecordId> {
+    reported_by(inner, records) - reported_by(before, records)
+      == work.net(records) - earlier.net(records)
+  }
+}
 
 // Every partial result, here and in the quantifiers inside, is what a recheck of the store gives.
 internal spec fn Evaluation.is_current(self, plan: Plan<R>, store: Store<R>) -> Bool {
@@ -63,6 +128,7 @@ spec fn Evaluation.is_consistent(self, plan: Plan<R>) -> Bool {
     and lists_unread(@tallies, @unread)
     and are_of_pairs(@checked, @rows, @tallies)
     and are_kept(plan, @checked, @branches)
+    and name_their_subjects(plan, @checked)
     and list_their_reads(@branches, @inner)
 }
 
@@ -158,6 +224,21 @@ spec fn are_kept<R: Owned + Copy>(
       keeps_branches(plan) and checked.has(branch) and kept.matches == matched(checked, branch)
     } else {
       not keeps_branches(plan) or not matched(checked, branch)
+    }
+  }
+}
+
+spec fn name_their_subjects<R: Owned + Copy>(plan: Plan<R>, checked: Checked) -> Bool {
+  opaque
+
+  every branch: BranchId {
+    if checked.get(branch) is some(outcome) {
+      outcome.violation
+        == if outcome.matches {
+          named(plan.subjects, outcome.arguments, outcome.columns)
+        } else {
+          none
+        }
     }
   }
 }
@@ -294,6 +375,10 @@ spec fn would_repeat<R: Owned + Copy>(
 spec fn differs_only_at(branch: BranchId, checked: Checked, before: Checked) -> Bool {
   change = Int(matched(checked, branch)) - Int(matched(before, branch))
   (every other: BranchId { other == branch or checked.get(other) == before.get(other) })
+    and (every records: List<RecordId> {
+      found_in(checked, records) - found_in(before, records)
+        == Int(has_found(checked, branch, records)) - Int(has_found(before, branch, records))
+    })
     and every id: Id<Tally> {
       matches_for(checked, id)
         == matches_for(before, id) + if id == branch.tally { change } else { 0 }

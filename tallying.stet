@@ -1,7 +1,7 @@
 // What a plan counts and finds in a store, worked out from scratch. This is only for proofs, and is
 // what evaluation.stet's partial results have to agree with.
 
-import ./plan { Expr, Operand, Plan }
+import ./plan { Expr, Operand, Plan, Subject }
 import ./records { RecordId, Store }
 import ./values { Value }
 
@@ -157,6 +157,74 @@ internal spec fn tally_key<R: Owned + Copy>(plan: Plan<R>, arguments: [Value]) -
   plan.joins.map(join => arguments.get(join.argument) else :absent)
 }
 
+// Whether a plan that's asked about these arguments finds the records in violation, by itself or
+// through the plans that it goes on to ask.
+internal spec fn finds<R: Owned + Copy>(
+  plan: Plan<R>,
+  store: Store<R>,
+  arguments: [Value],
+  records: [RecordId],
+) -> Bool {
+  decreases (depth(plan.inner), total_size(plan.conditions), 3)
+
+  any target in candidates(plan, store) {
+    row(plan, store, target) is some(columns)
+      and row_key(plan, columns) == tally_key(plan, arguments)
+      and finds_at(plan, store, arguments, columns, records)
+  }
+}
+
+internal spec fn finds_at<R: Owned + Copy>(
+  plan: Plan<R>,
+  store: Store<R>,
+  arguments: [Value],
+  columns: [Value],
+  records: [RecordId],
+) -> Bool {
+  decreases (depth(plan.inner), total_size(plan.conditions), 2)
+
+  here = scene(plan, store, arguments, columns)
+  (here.all_hold(plan.conditions) and named(plan.subjects, arguments, columns) == records)
+    or here.any_leads_to(plan.conditions, records)
+}
+
+// Whether working out the expression asks a plan that finds the records in violation.
+internal spec fn Scene.leads_to(self, expr: Expr, records: [RecordId]) -> Bool {
+  decreases (depth(@plans), size(expr), 0)
+
+  match expr {
+    :constant(_) | :operand(_) => false
+    :negation(part) => @leads_to(part, records)
+    :conjunction(parts) => @any_leads_to(parts, records)
+    :binary(_, left, right) => @leads_to(left, records) or @leads_to(right, records)
+    :ask(i, operands) =>
+      0 <= i < @plans.size and finds(@plans[i], @store, @pick_all(operands), records)
+  }
+}
+
+internal spec fn Scene.any_leads_to(self, parts: [Expr], records: [RecordId]) -> Bool {
+  decreases (depth(@plans), total_size(parts), 1)
+
+  any k in 0..parts.size { @all_hold(parts[..k]) and @leads_to(parts[k], records) }
+}
+
+// The records that a match is a violation by, if it's one at all.
+internal spec fn named(
+  subjects: List<Subject>?,
+  arguments: [Value],
+  columns: [Value],
+) -> List<RecordId>? {
+  (try subjects).map(subject => record_named(subject, pick(subject.id, arguments, columns)))
+}
+
+internal spec fn record_named(subject: Subject, id: Value) -> RecordId {
+  if id is :text(text) {
+    RecordId { collection: subject.collection, id: text.value }
+  } else {
+    no_record
+  }
+}
+
 // These three say why the recursions above end.
 
 internal spec fn depth<R: Owned + Copy>(plans: [Plan<R>]) -> Int {
@@ -234,4 +302,42 @@ proof fn stop_together<R: Owned + Copy>(a: Scene<R>, b: Scene<R>, parts: [Expr],
   claim every k in 0..=count { a.all_hold(parts[..k]) == b.all_hold(parts[..k]) }
 
   if count > 0 { stop_together(a, b, parts, count - 1) }
+}
+
+internal proof fn leads_by_asking<R: Owned + Copy>(
+  here: Scene<R>,
+  expr: Expr,
+  records: [RecordId],
+) {
+  decreases size(expr)
+  claim here.leads_to(expr, records) == asks_one_that_finds(here, expr, records)
+
+  match expr {
+    :negation(part) => leads_by_asking(here, part, records)
+    :conjunction(parts) => {
+      prove every k in 0..parts.size {
+        here.leads_to(parts[k], records) == asks_one_that_finds(here, parts[k], records)
+      } by {
+        leads_by_asking(here, parts[k], records)
+      }
+    }
+    :binary(_, left, right) => {
+      leads_by_asking(here, left, records)
+      leads_by_asking(here, right, records)
+    }
+    :ask(i, operands) => prove here.asks(expr, i, here.pick_all(operands))
+    else => {}
+  }
+}
+
+internal spec fn asks_one_that_finds<R: Owned + Copy>(
+  here: Scene<R>,
+  expr: Expr,
+  records: [RecordId],
+) -> Bool {
+  any i in 0..here.plans.size {
+    any given: List<Value> {
+      here.asks(expr, i, given) and finds(here.plans[i], here.store, given, records)
+    }
+  }
 }

@@ -29,6 +29,12 @@ proof fn erasing_all(checked: Checked, tally: Id<Tally>, rows: [Id<Row>]) {
     id == tally or matches_for(rest, id) == matches_for(checked, id)
   }
 
+  claim every records: List<RecordId> {
+    if every branch: BranchId { not has_found(checked, branch, records) } {
+      found_in(rest, records) == found_in(checked, records)
+    }
+  }
+
   if rows.last() is some(last) {
     erasing_all(checked, tally, rows[..rows.size - 1])
     erasing(without_all(checked, tally, rows[..rows.size - 1]), BranchId { tally, row: last })
