@@ -2,7 +2,7 @@
 // for-all asks whether the number of records that break it is zero.
 
 import ./syntax { Binder, Field, Node }
-import ./values { Scalar, Value, is_less }
+import ./values { Combiner, Scalar, Value, compared, is_less }
 
 // What the enclosing condition wants to know about a count. It's only rechecked when the answer
 // changes, so a there-exists costs nothing more when it gets a second witness.
@@ -28,22 +28,25 @@ internal type Operand =
   | column(Int)    // A field of that record.
   | argument(Int)  // A field of a record that an enclosing quantifier chose.
 
-internal type Operator = equal | less | call(fn(Value, Value) -> Value)
+internal type Operator = equal | less | call(Combiner)
 
 internal fn Operator.apply(self, a: Value, b: Value) -> Value {
+  claim result == @outcome(a, b)
+
   match self {
     :equal => :flag(a == b)
     :less => :flag(is_less(a, b))
-    :call(function) => function(a, b)
+    :call(function) => function.call(a, b)
   }
 }
 
-// What `apply` returns. The app's function may panic, and a proof needs a value even then.
 internal spec fn Operator.outcome(self, a: Value, b: Value) -> Value {
-  @try_apply(a, b) else :absent
+  match self {
+    :equal => :flag(a == b)
+    :less => compared(a, b)
+    :call(function) => function.outcome(a, b)
+  }
 }
-
-fn Operator.try_apply(self, a: Value, b: Value) -> Value? { @apply(a, b) }
 
 internal type Expr =
   | constant(Value)
@@ -94,6 +97,8 @@ internal data Plan<R: Owned> {
 
 // A plan for each of the rule's clauses.
 internal fn plan_rule<R: Owned + Copy>(rule: Node<R>) -> List<Plan<R>> {
+  require rule.is_well_formed()
+
   rule.clauses().map(clause => {
     var scope = Scope<R> { binder: none }
     scope.plan(clause.conjuncts(false), :nothing)

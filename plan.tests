@@ -15,8 +15,8 @@ test "a field that's read twice is one column, and reaches inner plans as one ar
     left.field(itself).at_least(right.field(itself)).and(left.field(itself).at_most(constant(9)))
   })))
 
-  expect outer.columns == [:id, outer.columns[1]]
-  expect outer.subjects == [Subject { collection: "lefts", id: :column(0) }]
+  expect outer.columns == [outer.columns[0], :id]
+  expect outer.subjects == [Subject { collection: "lefts", id: :column(1) }]
   expect outer.inner[0].columns.size == 1 and outer.inner[0].subjects is none
 }
 

@@ -1,7 +1,10 @@
 // A rule as its author wrote it, without its types.
 
+part proofs/rewriting
+
+import ./meaning { World, total_weight, weight }
 import ./records { RecordId }
-import ./values { Value }
+import ./values { Combiner, Value, id_in }
 
 // Something that a rule reads from a record.
 internal type Field<R: Owned> = id | computed(fn(R) -> Value)
@@ -32,10 +35,11 @@ internal type Node<R: Owned> =
   | implication(Node<R>, Node<R>)
   | equal(Node<R>, Node<R>)
   | less(Node<R>, Node<R>)
-  | call(fn(Value, Value) -> Value, Node<R>, Node<R>)
+  | call(Combiner, Node<R>, Node<R>)
   | for_all(Binder, Node<R>)
   | count(Binder, Node<R>)
-  // Always true. `clauses` puts it where a violation is found, to say whose records that names.
+  // Whether the chain's records are those of a given violation. `clauses` puts it at the end of
+  // each clause, and a plan doesn't test it but reports the records that get that far.
   | subject(List<Binder>)
 
 // The highest number that a quantifier in this node gives its variable, or 0 if it has none.
@@ -49,39 +53,189 @@ internal fn Node.height(self) -> Int {
   }
 }
 
-// Splits a rule into clauses, each of which is a chain of for-alls and implications that ends in a
-// plain condition. A clause's violations are the records of its chain for which that's false.
-internal fn Node.clauses<R: Owned + Copy>(self, chain: [Binder] = []) -> List<Node<R>> {
+// Whether this could be an app's rule, inside these for-alls: it has no `:subject`, and no for-all
+// of its chain hides another's variable.
+internal fn Node.is_well_formed<R: Owned + Copy>(self, chain: [Binder] = []) -> Bool {
+  claim if result { is_rule(self, chain) }
+
   match self {
-    :conjunction(parts) => parts.flat_map(part => part.clauses(chain))
-    :implication(guard, rest) => rest.clauses(chain).map(clause => :implication(guard, clause))
-    :for_all(binder, rest) => rest.clauses(chain + [binder]).map(clause => :for_all(binder, clause))
-    else => [:implication(:subject(copy chain), self)]
+    :conjunction(parts) => {
+      for done, part in parts {
+        invariant every i in 0..done { is_rule(parts[i], chain) }
+
+        if not part.is_well_formed(chain) { return false }
+      }
+
+      true
+    }
+    :implication(guard, rest) => not guard.has_subject() and rest.is_well_formed(chain)
+    :for_all(binder, rest) => {
+      chain.all(outer => outer.variable != binder.variable)
+        and rest.is_well_formed(chain + [binder])
+    }
+    else => not @has_subject()
   }
 }
 
-// Conditions that all hold exactly when this one is `wanted`. In a clause, the count for the
-// next for-all of the chain always comes last.
+fn Node.has_subject<R: Owned + Copy>(self) -> Bool {
+  claim result == not is_plain(self)
+
+  match self {
+    :constant(_) | :field(..) => false
+    :negation(inner) | :for_all(_, inner) | :count(_, inner) => inner.has_subject()
+    :conjunction(parts) => parts.any(part => part.has_subject())
+    :implication(a, b) | :equal(a, b) | :less(a, b) | :call(_, a, b) =>
+      a.has_subject() or b.has_subject()
+    :subject(_) => true
+  }
+}
+
+// Splits a rule into clauses, each of which is a chain of for-alls and implications that ends in a
+// plain condition. A clause's violations are the records of its chain for which that's false.
+internal fn Node.clauses<R: Owned + Copy>(self, chain: [Binder] = []) -> List<Node<R>> {
+  proved require is_rule(self, chain)
+  claim are_clauses(result, chain)
+  claim every world: World<R> {
+    world.all_hold(result) == not is_broken_under(world, chain, self)
+  }
+
+  match self {
+    :conjunction(parts) => {
+      var clauses = List<Node<R>>()
+      for done, part in parts {
+        invariant are_clauses(clauses, chain)
+        invariant every world: World<R> {
+          world.all_hold(clauses)
+            == every i in 0..done { not is_broken_under(world, chain, parts[i]) }
+        }
+
+        more = part.clauses(chain)
+        proof joining(clauses, more)
+        clauses.append(more)
+      }
+
+      clauses
+    }
+
+    :implication(guard, rest) => {
+      inner = rest.clauses(chain)
+      clauses: List<Node<R>> = inner.map(clause => :implication(guard, clause))
+      proof guarding(guard, inner, clauses)
+      clauses
+    }
+
+    :for_all(binder, rest) => {
+      inner = rest.clauses(chain + [binder])
+      clauses: List<Node<R>> = inner.map(clause => :for_all(binder, clause))
+      proof quantifying(chain, binder, rest, inner, clauses)
+      clauses
+    }
+
+    else => {
+      clause = Node<R>.implication(:negation(self), :negation(:subject(copy chain)))
+      prove is_clause(clause), every outer in chain { ends_naming(clause, outer.variable) }
+      prove every world: World<R> {
+        world.holds(clause)
+          == (world.holds(self)
+            or not (chain.size == world.suspects.size and world.has_chosen_suspects(chain)))
+      }
+
+      [clause]
+    }
+  }
+}
+
+// Conditions that all hold exactly when this one is `wanted`. In a clause, the subject or the count
+// for the next for-all of the chain always comes last.
 internal fn Node.conjuncts<R: Owned + Copy>(self, wanted: Bool) -> List<Node<R>> {
+  claim every world: World<R> { world.all_hold(result) == (world.holds(self) == wanted) }
+  claim if is_plain(self) { are_plain(result) }
+  claim if wanted and is_link(self) { identical(result, [self]) }
+  claim if wanted and self is :conjunction(parts) and is_chain(parts) { is_chain(result) }
+  claim if not wanted and is_clause(self) {
+    is_chain(result) and every variable: Int {
+      if ends_naming(self, variable) { result.last() is some(last) and reads(last, variable) }
+    }
+  }
+
   match self {
     :negation(inner) => inner.conjuncts(not wanted)
-    :conjunction(parts) if wanted => parts.flat_map(part => part.conjuncts(true))
-    :implication(guard, rest) if not wanted => guard.conjuncts(true) + rest.conjuncts(false)
+    :conjunction(parts) if wanted => all_conjuncts(parts)
+    :implication(guard, rest) if not wanted => {
+      first = guard.conjuncts(true)
+      second = rest.conjuncts(false)
+      proof joining(first, second)
+      first + second
+    }
     :for_all(binder, body) if not wanted => some_record_meets(binder, body.conjuncts(false))
     else => [if wanted { self } else { :negation(self) }]
   }
 }
 
+fn all_conjuncts<R: Owned + Copy>(parts: [Node<R>]) -> List<Node<R>> {
+  claim every world: World<R> { world.all_hold(result) == world.all_hold(parts) }
+  claim if are_plain(parts) { are_plain(result) }
+  claim if is_chain(parts) { is_chain(result) }
+
+  var conjuncts = List<Node<R>>()
+  for done, part in parts {
+    invariant every world: World<R> { world.all_hold(conjuncts) == world.all_hold(parts[..done]) }
+    invariant if are_plain(parts[..done]) { are_plain(conjuncts) }
+    invariant if is_chain(parts) and done == parts.size { is_chain(conjuncts) }
+
+    more = part.conjuncts(true)
+    proof joining(conjuncts, more)
+    proof one_more(parts, done)
+    conjuncts.append(more)
+  }
+
+  conjuncts
+}
+
 // What isn't about the quantifier's own record moves out in front of it, where the enclosing
 // quantifier can use it as a filter or a join.
 fn some_record_meets<R: Owned + Copy>(binder: Binder, conjuncts: [Node<R>]) -> List<Node<R>> {
-  inside = conjuncts.filter(conjunct => conjunct.mentions(binder.variable))
-  var outside = conjuncts.filter(conjunct => not conjunct.mentions(binder.variable))
-  outside.push(:less(:constant(:number(0)), :count(binder, :conjunction(inside))))
+  claim every world: World<R> { world.all_hold(result) == is_met(world, binder, conjuncts) }
+  claim if are_plain(conjuncts) { are_plain(result) }
+  claim if is_chain(conjuncts) and conjuncts.last() is some(link) and reads(link, binder.variable) {
+    is_chain(result) and every variable: Int {
+      if variable != binder.variable and reads(link, variable) {
+        result.last() is some(last) and reads(last, variable)
+      }
+    }
+  }
+
+  var inside = List<Node<R>>(), outside = List<Node<R>>()
+  for done, conjunct in conjuncts {
+    invariant every world: World<R> {
+      world.all_hold(conjuncts[..done]) == (world.all_hold(inside) and world.all_hold(outside))
+    }
+
+    invariant every moved in outside { not reads(moved, binder.variable) }
+    invariant if are_plain(conjuncts[..done]) { are_plain(inside) and are_plain(outside) }
+    invariant if is_chain(conjuncts)
+        and done == conjuncts.size
+        and reads(conjuncts[done - 1], binder.variable) {
+      are_plain(outside) and is_chain(inside) and identical(inside.last(), conjuncts.last())
+    }
+
+    proof one_more(conjuncts, done)
+    proof joining(inside, [conjunct])
+    proof joining(outside, [conjunct])
+    if conjunct.mentions(binder.variable) { inside.push(conjunct) } else { outside.push(conjunct) }
+  }
+
+  spec counted = inside
+  is_counted = Node<R>.less(:constant(:number(0)), :count(binder, :conjunction(inside)))
+  proof moving_out(binder, conjuncts, counted, outside, is_counted)
+  proof joining(outside, [is_counted])
+  outside.push(is_counted)
   outside
 }
 
-fn Node.mentions(self, variable: Int) -> Bool {
+fn Node.mentions<R: Owned + Copy>(self, variable: Int) -> Bool {
+  claim result == reads(self, variable)
+
   match self {
     :constant(_) => false
     :field(owner, _) => owner == variable

@@ -3,7 +3,7 @@
 
 import ./plan { Expr, Operand, Plan, Subject }
 import ./records { RecordId, Store }
-import ./values { Value }
+import ./values { Value, id_in }
 
 // All that the value of a plan's expression depends on.
 internal spec data Scene<R: Owned + Copy> {
@@ -218,11 +218,7 @@ internal spec fn named(
 }
 
 internal spec fn record_named(subject: Subject, id: Value) -> RecordId {
-  if id is :text(text) {
-    RecordId { collection: subject.collection, id: text.value }
-  } else {
-    no_record
-  }
+  RecordId { collection: subject.collection, id: id_in(id) }
 }
 
 // These three say why the recursions above end.

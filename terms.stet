@@ -1,7 +1,7 @@
 // The typed expressions that rules are built from.
 
 import ./syntax { Node }
-import ./values { Codec, Required, Scalar, Sortable, Value }
+import ./values { Codec, Combiner, Required, Scalar, Sortable, Value }
 
 // An expression of type V, about records of the app's variant R.
 pub type Term<R: Owned + Copy, V: Scalar> { internal node: Node<R> }
@@ -45,9 +45,8 @@ pub fn Term.combine<R: Owned + Copy, V: Scalar, W: Scalar, X: Scalar>(
   other: Term<R, W>,
   take function: fn(V, W) -> X,
 ) -> Term<R, X> {
-  Term {
-    node: :call(call_typed(_, _, function, V.codec(), W.codec(), X.codec()), @node, other.node),
-  }
+  call = call_typed(_, _, function, V.codec(), W.codec(), X.codec())
+  Term { node: :call(Combiner { call }, @node, other.node) }
 }
 
 // Holds if a test of your own passes, such as one for overlap. As with `combine`, it mustn't panic.

@@ -35,6 +35,27 @@ internal fn is_less(a: Value, b: Value) -> Bool {
   }
 }
 
+// What `is_less` says, for proofs. Only two numbers or two texts have an order.
+internal spec fn compared(a: Value, b: Value) -> Value {
+  if a is :number(first) and b is :number(second) { return :flag(first < second) }
+  if a is :text(first) and b is :text(second) { return :flag(first.value < second.value) }
+  :absent
+}
+
+// An app's function of two values.
+internal data Combiner { call: fn(Value, Value) -> Value }
+
+// What it returns. It may panic, and a proof needs a value even then.
+internal spec fn Combiner.outcome(self, a: Value, b: Value) -> Value {
+  @try_call(a, b) else :absent
+}
+
+fn Combiner.try_call(self, a: Value, b: Value) -> Value? { @call(a, b) }
+
+internal spec fn id_in(value: Value) -> Text {
+  if value is :text(text) { text.value } else { "" }
+}
+
 internal fn text_of(value: Value) -> Str {
   if value is :text(text) { text.value } else { mistyped() }
 }
