@@ -179,16 +179,19 @@ fn Scope.ask(edit self, binder: Binder, body: Node<R>, question: Question) -> Ex
   :ask(@inner.size - 1, scope.arguments.map(((variable, field)) => @operand(variable, field)))
 }
 
+// Only an id is shared by those who read it. Two of the app's functions may be `==` and yet give
+// different values, if they hold Sets in different orders, or 0.0 and -0.0.
 fn Scope.operand(edit self, variable: Int, field: Field<R>) -> Operand {
   if @binder?.variable == variable {
-    :column(position_or_push(edit @columns, field))
-  } else {
-    :argument(position_or_push(edit @arguments, (variable, field)))
+    if field is :id and @columns.find(:id) is some(position) { return :column(position) }
+    @columns.push(field)
+    return :column(@columns.size - 1)
   }
-}
 
-fn position_or_push<T: Owned + Copy + Equal>(edit items: List<T>, item: T) -> Int {
-  if items.find(item) is some(position) { return position }
-  items.push(item)
-  items.size - 1
+  if field is :id and @arguments.find((variable, :id)) is some(position) {
+    return :argument(position)
+  }
+
+  @arguments.push((variable, field))
+  :argument(@arguments.size - 1)
 }

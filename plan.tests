@@ -10,14 +10,18 @@ const rights = Collection.new("rights", itself, unwrap)
 // The plan of the rule's first quantifier.
 fn first_plan(rule: Condition<Int>) -> Plan<Int> { plan_rule(rule.node)[0].inner[0] }
 
-test "a field that's read twice is one column, and reaches inner plans as one argument" {
+test "an id that's read twice is one column, and reaches inner plans as one argument" {
   outer = first_plan(lefts.for_all(left => rights.exists(right => {
-    left.field(itself).at_least(right.field(itself)).and(left.field(itself).at_most(constant(9)))
+    left.id().at_least(right.id()).and(left.id().differs_from(right.id()))
   })))
 
-  expect outer.columns == [outer.columns[0], :id]
-  expect outer.subjects == [Subject { collection: "lefts", id: :column(1) }]
-  expect outer.inner[0].columns.size == 1 and outer.inner[0].subjects is none
+  expect outer.columns == [:id]
+  expect outer.subjects == [Subject { collection: "lefts", id: :column(0) }]
+  expect outer.inner[0].columns == [:id] and outer.inner[0].subjects is none
+  expect outer.inner[0].conditions[0]
+    == :negation(:binary(:less, :operand(:argument(0)), :operand(:column(0))))
+  expect outer.inner[0].conditions[1]
+    == :negation(:binary(:equal, :operand(:argument(0)), :operand(:column(0))))
 }
 
 test "the innermost of a chain of for-alls names the records of them all" {

@@ -145,3 +145,19 @@ test "strict mode accepts a rule that's already broken" {
   model.is_strict = true
   expect shown(model.add_rule("again", fits())) == ["#2 again (bookings/1, rooms/attic), inherited"]
 }
+
+fn rank(room: Room, sizes: Set<Int>) -> Int? { sizes.keys().find(room.seats) }
+fn seats_per(room: Room, area: F64) -> F64 { F64(room.seats) / area }
+
+test "two fields aren't mixed up because their functions compare equal" {
+  var model = Model.new([rooms.put("attic", Room { seats: 4 })])
+  model.add_rule("same rank", rooms.for_all(room => {
+    room.field(rank(_, Set.of([4, 50]))).equals(room.field(rank(_, Set.of([50, 4]))))
+  }))
+
+  model.add_rule("same density", rooms.for_all(room => {
+    room.field(seats_per(_, 0.0)).equals(room.field(seats_per(_, -0.0)))
+  }))
+
+  expect model.violation_count() == 2
+}
