@@ -1,8 +1,19 @@
 // Turns a rule into a tree of plans, one for each quantifier. Every quantifier becomes a count: a
 // for-all asks whether the number of records that break it is zero.
 
-import ./syntax { Binder, Field, Node }
-import ./values { Combiner, Scalar, Value, compared, is_less }
+part proofs/planning
+
+import ./meaning { World, breaks }
+import ./records { RecordId, Store }
+import ./syntax {
+  Binder, Field, Node, are_plain, counting_some, is_broken_under, is_chain, is_clause, is_link,
+  is_plain, one_more,
+}
+import ./tallying {
+  Scene, answer, count_among, counts, filtering, finds, finds_at, named, no_record, pick, row,
+  row_key, scene, size, tally_key,
+}
+import ./values { Combiner, Scalar, Value, compared, id_in, is_less }
 
 // What the enclosing condition wants to know about a count. It's only rechecked when the answer
 // changes, so a there-exists costs nothing more when it gets a second witness.
@@ -58,6 +69,8 @@ internal type Expr =
 
 // Whether an expression reads nothing but the record that's being checked.
 fn Expr.is_local(self) -> Bool {
+  claim result == reads_only_columns(self)
+
   match self {
     :constant(_) | :operand(:column(_)) => true
     :operand(:argument(_)) | :ask(..) => false
@@ -98,11 +111,33 @@ internal data Plan<R: Owned> {
 // A plan for each of the rule's clauses.
 internal fn plan_rule<R: Owned + Copy>(rule: Node<R>) -> List<Plan<R>> {
   require rule.is_well_formed()
+  claim every store: Store<R> {
+    every records: List<RecordId> {
+      breaks(store, rule, records) == any plan in result { finds(plan, store, [], records) }
+    }
+  }
 
-  rule.clauses().map(clause => {
-    var scope = Scope<R> { binder: none }
-    scope.plan(clause.conjuncts(false), :nothing)
-  })
+  var plans = List<Plan<R>>()
+  clauses = rule.clauses()
+  for done, clause in clauses {
+    invariant plans.size == done, every i in 0..done { finds_exceptions(plans[i], clauses[i]) }
+
+    plans.push(plan_clause(clause))
+  }
+
+  proof covering(rule, clauses, plans)
+  plans
+}
+
+fn plan_clause<R: Owned + Copy>(clause: Node<R>) -> Plan<R> {
+  proved require is_clause(clause)
+  claim finds_exceptions(result, clause)
+
+  var scope = Scope<R> { binder: none }
+  conjuncts = clause.conjuncts(false)
+  plan = scope.plan(conjuncts, :nothing)
+  proof starting(scope, plan, conjuncts, clause)
+  plan
 }
 
 // Collects what one quantifier's condition reads, as that is compiled.
@@ -113,39 +148,94 @@ type Scope<R: Owned + Copy> {
   subjects: List<Subject>? = none,
   inner: List<Plan<R>> = [],
 }
+  claim @binder is not none or @columns.is_empty()
+  claim every argument in @arguments { @binder?.variable != argument.0 }
+
+// What a record has to meet to be counted.
+type Tests { filters: List<Expr> = [], joins: List<Join> = [], conditions: List<Expr> = [] }
+
+fn Tests.add(edit self, take expr: Expr, has_record: Bool) {
+  claim @are_extended(old self, expr), has_record or @filters.size == old @filters.size
+
+  if expr.as_join() is some(join) {
+    @joins.push(join)
+  } else if has_record and expr.is_local() {
+    @filters.push(expr)
+  } else {
+    @conditions.push(expr)
+  }
+}
 
 fn Scope.plan(edit self, conjuncts: [Node<R>], question: Question) -> Plan<R> {
-  var filters = List<Expr>(), joins = List<Join>(), conditions = List<Expr>()
-  for conjunct in conjuncts {
+  proved require not @is_in_chain()
+  claim @binder == old @binder, @has_made(result, conjuncts)
+  claim if are_plain(conjuncts) { result.question == question }
+
+  var tests = Tests {}
+  for done, conjunct in conjuncts {
+    invariant @binder == old @binder, @binder is not none or tests.filters.is_empty()
+    invariant if are_plain(conjuncts[..done]) {
+      not @is_in_chain() and @counts_by(tests, conjuncts[..done])
+    }
+
+    invariant if is_chain(conjuncts) and done == conjuncts.size { @finds_by(tests, conjuncts) }
+
+    spec (earlier, tested) = (self, tests)
+
     // allow(may-not-terminate): each call gets a part of the rule, or conjuncts made of its parts.
     expr = @compile(conjunct)
-    if expr.as_join() is some(join) {
-      joins.push(join)
-    } else if @binder is not none and expr.is_local() {
-      filters.push(expr)
-    } else {
-      conditions.push(expr)
-    }
+    spec added = expr
+    tests.add(expr, @binder is not none)
+    proof one_more(conjuncts, done)
+    proof testing_one_more(earlier, self, tested, tests, conjuncts, done, added)
   }
 
-  is_in_chain = @subjects is not none or @inner.any(plan => plan.question is :nothing)
   Plan {
     collection: @binder?.collection,
     columns: @columns,
-    filters,
-    joins,
-    conditions,
-    question: if is_in_chain { :nothing } else { question },
+    filters: tests.filters,
+    joins: tests.joins,
+    conditions: tests.conditions,
+    question: if @is_in_chain() { :nothing } else { question },
     subjects: @subjects,
     inner: @inner,
   }
 }
 
+fn Scope.is_in_chain(self) -> Bool {
+  @subjects is not none or @inner.any(plan => plan.question is :nothing)
+}
+
 fn Scope.compile_all(edit self, conjuncts: [Node<R>]) -> Expr {
-  :conjunction(conjuncts.map(conjunct => @compile(conjunct)))
+  claim @grew_from(old self)
+  claim if are_plain(conjuncts) {
+    @kept_its_place(old self) and every at: Setting<R> {
+      if @describes(at) { at.gives(result, :flag(at.world.all_hold(conjuncts))) }
+    }
+  }
+
+  var parts = List<Expr>()
+  for done, conjunct in conjuncts {
+    invariant @grew_from(old self), parts.size == done
+    invariant if are_plain(conjuncts) {
+      @kept_its_place(old self) and every at: Setting<R> {
+        if @describes(at) {
+          every i in 0..done { at.gives(parts[i], at.world.value(conjuncts[i])) }
+        }
+      }
+    }
+
+    parts.push(@compile(conjunct))
+  }
+
+  :conjunction(parts)
 }
 
 fn Scope.compile(edit self, node: Node<R>) -> Expr {
+  claim @grew_from(old self)
+  claim if is_plain(node) { @has_compiled(node, result, old self) }
+  claim if is_link(node) { @has_linked(node, result, old self) }
+
   match node {
     :constant(value) => :constant(value)
     :field(variable, field) => :operand(@operand(variable, field))
@@ -159,29 +249,131 @@ fn Scope.compile(edit self, node: Node<R>) -> Expr {
     :equal(:constant(:number(n)), :count(binder, body)) => @ask(binder, body, :exactly(n))
     :count(binder, body) => @ask(binder, body, :how_many)
 
-    :equal(a, b) => :binary(:equal, @compile(a), @compile(b))
-    :less(a, b) => :binary(:less, @compile(a), @compile(b))
-    :call(function, a, b) => :binary(:call(function), @compile(a), @compile(b))
+    :equal(a, b) => @compile_binary(:equal, a, b)
+    :less(a, b) => @compile_binary(:less, a, b)
+    :call(function, a, b) => @compile_binary(:call(function), a, b)
 
     :subject(chain) => {
-      @subjects = chain.map(binder => {
-        Subject { collection: binder.collection, id: @operand(binder.variable, :id) }
-      })
-
+      @name_subjects(chain)
       :constant(true.to_value())
     }
   }
 }
 
+fn Scope.compile_binary(edit self, operator: Operator, a: Node<R>, b: Node<R>) -> Expr {
+  claim @grew_from(old self)
+  claim if is_plain(a) and is_plain(b) {
+    @kept_its_place(old self) and every at: Setting<R> {
+      if @describes(at) {
+        at.gives(result, operator.outcome(at.world.value(a), at.world.value(b)))
+      }
+    }
+  }
+
+  :binary(operator, @compile(a), @compile(b))
+}
+
+fn Scope.name_subjects(edit self, chain: [Binder]) {
+  claim @grew_from(old self)
+  claim every at: Setting<R> {
+    if @describes(at) {
+      at.names_the_suspects(@subjects)
+        == (chain.size == at.world.suspects.size and at.world.has_chosen_suspects(chain))
+    }
+  }
+
+  ids = @operands(chain.map(binder => (binder.variable, Field<R>.id)))
+  subjects =
+    List.filled_by(chain.size, i => Subject { collection: chain[i].collection, id: ids[i] })
+  proof naming(self, chain, ids, subjects)
+  @subjects = subjects
+}
+
 fn Scope.ask(edit self, binder: Binder, body: Node<R>, question: Question) -> Expr {
+  claim @grew_from(old self), @subjects == old @subjects
+  claim if is_plain(body) and question is not :nothing {
+    @kept_its_place(old self) and every at: Setting<R> {
+      if @describes(at) {
+        at.gives(result, question.answer(at.world.count(binder, body, at.world.store.targets())))
+      }
+    }
+  }
+
+  claim if body is :conjunction(parts) and is_chain(parts) {
+    every at: Setting<R> {
+      if @describes(at) {
+        at.leads(result) == (at.world.count(binder, body, at.world.store.targets()) > 0)
+      }
+    }
+  }
+
   var scope = Scope<R> { binder }
-  @inner.push(scope.plan(body.conjuncts(true), question))
-  :ask(@inner.size - 1, scope.arguments.map(((variable, field)) => @operand(variable, field)))
+  conjuncts = body.conjuncts(true)
+  plan = scope.plan(conjuncts, question)
+  spec asked = plan
+  operands = @operands(scope.arguments)
+  position = @add_inner(plan)
+  prove every at: Setting<R> {
+    if @describes(at) {
+      answers_for(asked, at.here.pick_all(operands), at.world, binder, body, conjuncts)
+    }
+  } by {
+    asking(scope, asked, at.here.pick_all(operands), at.world, binder, body, conjuncts)
+  }
+
+  :ask(position, operands)
+}
+
+fn Scope.add_inner(edit self, take plan: Plan<R>) -> Int {
+  claim @grew_from(old self), @subjects == old @subjects
+  claim plan.question is :nothing or @kept_its_place(old self)
+  claim every at: Setting<R> {
+    if @describes(at) {
+      0 <= result < at.here.plans.size
+        and identical(at.here.plans[result], plan)
+        and identical(at.here.store, at.world.store)
+    }
+  }
+
+  @inner.push(plan)
+  @inner.size - 1
+}
+
+fn Scope.operands(edit self, fields: [(Int, Field<R>)]) -> List<Operand> {
+  claim @grew_from(old self), @kept_its_place(old self), result.size == fields.size
+  claim every at: Setting<R> {
+    if @describes(at) {
+      every i in 0..fields.size {
+        at.pick(result[i]) == at.world.read(fields[i].0, fields[i].1)
+      }
+    }
+  }
+
+  var operands = List<Operand>()
+  for done, (variable, field) in fields {
+    invariant @grew_from(old self), @kept_its_place(old self), operands.size == done
+    invariant every at: Setting<R> {
+      if @describes(at) {
+        every i in 0..done {
+          at.pick(operands[i]) == at.world.read(fields[i].0, fields[i].1)
+        }
+      }
+    }
+
+    operands.push(@operand(variable, field))
+  }
+
+  operands
 }
 
 // Only an id is shared by those who read it. Two of the app's functions may be `==` and yet give
 // different values, if they hold Sets in different orders, or 0.0 and -0.0.
 fn Scope.operand(edit self, variable: Int, field: Field<R>) -> Operand {
+  claim @grew_from(old self), @kept_its_place(old self)
+  claim every at: Setting<R> {
+    if @describes(at) { at.pick(result) == at.world.read(variable, field) }
+  }
+
   if @binder?.variable == variable {
     if field is :id and @columns.find(:id) is some(position) { return :column(position) }
     @columns.push(field)
