@@ -88,3 +88,28 @@ internal spec fn Store.differs_only_in(self, touched: [RecordId], other: Store<R
     touched.has(target) or identical(@get(target), other.get(target))
   }
 }
+
+internal spec fn Store.has_same_records(self, other: Store<R>) -> Bool {
+  every target: RecordId { identical(@get(target), other.get(target)) }
+}
+
+// What the store would be after these changes. Only claims use this.
+internal fn Store.after(self, changes: [Change<R>]) -> Store<R> {
+  var changed = copy self
+  _ = changed.apply(changes)
+  changed
+}
+
+// Whether restoring these records would turn the changed store back into the original.
+internal spec fn restores<R: Owned + Copy>(
+  earlier: Earlier<R>,
+  changed: Store<R>,
+  original: Store<R>,
+) -> Bool {
+  every target: RecordId {
+    identical(
+      original.get(target),
+      if earlier.has(target) { earlier[target] } else { changed.get(target) },
+    )
+  }
+}

@@ -5,7 +5,8 @@ pub module
 import ./checker { Checker }
 import ./collection
 import ./ledger { Ledger, is_oldest_first, only_in }
-import ./records { Earlier, Store }
+import ./records { Earlier, Store, restores }
+import ./syntax { order_is_ignored }
 import ./terms
 import ./values
 
@@ -36,6 +37,9 @@ pub type Model<R: Owned + Copy> {
   pub readonly edit_count: Int,  // Also the number of the latest edit.
   pub is_strict: Bool = false,   // Whether `apply` refuses an edit that would open a violation.
 }
+  // The list of violations is exactly what checking every rule from scratch would find.
+  claim lists_exactly(@ledger, @checker, @store)
+
   // The partial results are right for the records, after a preview or a refusal too.
   claim @checker.is_current(@store)
 
@@ -155,9 +159,10 @@ pub fn Model.apply(edit self, label: Str, changes: [Change<R>]) -> ignorable Rep
   claim @is_strict == old @is_strict
   claim if fails { @looks_like(old self) }
 
-  trial = @try_out(changes)
+  trial = try_out(changes, edit @store, edit @checker, @ledger)
   if @is_strict and not trial.effect.opens.is_empty() {
-    @take_back(trial.earlier)
+    take_back(trial.earlier, edit @store, edit @checker)
+    proof order_is_ignored(@store, old @store)
     fail Refused { opens: trial.effect.opens }
   }
 
@@ -172,25 +177,47 @@ pub fn Model.apply(edit self, label: Str, changes: [Change<R>]) -> ignorable Rep
 pub fn Model.preview(edit self, changes: [Change<R>]) -> Preview {
   claim @looks_like(old self)
 
-  trial = @try_out(changes)
-  @take_back(trial.earlier)
+  trial = try_out(changes, edit @store, edit @checker, @ledger)
+  take_back(trial.earlier, edit @store, edit @checker)
+  proof order_is_ignored(@store, old @store)
   trial.effect
 }
 
 // Changes that the store and the checker have had, and the ledger hasn't.
 type Trial<R: Owned> { earlier: Earlier<R>, effect: Preview, checks: Int }
 
-fn Model.try_out(edit self, changes: [Change<R>]) -> Trial<R> {
-  before: ProofOnly<Store<R>> = proof_only(@store)
-  earlier = @store.apply(changes)
-  recheck = @checker.update(before, @store, earlier.keys())
-  Trial { earlier, effect: @ledger.compare(recheck.findings), checks: recheck.checks }
+fn try_out<R: Owned + Copy>(
+  changes: [Change<R>],
+  edit store: Store<R>,
+  edit checker: Checker<R>,
+  ledger: Ledger,
+) -> Trial<R> {
+  proved require checker.is_current(store), lists_exactly(ledger, checker, store)
+  claim identical(store, (old store).after(changes)), restores(result.earlier, store, old store)
+  claim checker.is_current(store), checker.has_same_rules(old checker)
+  claim every breach: Breach {
+    result.effect.opens.has(breach)
+        == (checker.recheck_finds(store, breach) and ledger.get(breach) is none)
+      and result.effect.closes.has(breach)
+        == (not checker.recheck_finds(store, breach) and ledger.get(breach) is not none)
+  }
+
+  before: ProofOnly<Store<R>> = proof_only(store)
+  earlier = store.apply(changes)
+  recheck = checker.update(before, store, earlier.keys())
+  Trial { earlier, effect: ledger.compare(recheck.findings), checks: recheck.checks }
 }
 
-fn Model.take_back(edit self, earlier: Earlier<R>) {
-  before: ProofOnly<Store<R>> = proof_only(@store)
-  @store.restore(earlier)
-  _ = @checker.update(before, @store, earlier.keys())
+fn take_back<R: Owned + Copy>(earlier: Earlier<R>, edit store: Store<R>, edit checker: Checker<R>) {
+  proved require checker.is_current(store)
+  claim checker.is_current(store), checker.has_same_rules(old checker)
+  claim every original: Store<R> {
+    if restores(earlier, old store, original) { store.has_same_records(original) }
+  }
+
+  before: ProofOnly<Store<R>> = proof_only(store)
+  store.restore(earlier)
+  _ = checker.update(before, store, earlier.keys())
 }
 
 // The live violations, oldest first.
@@ -234,4 +261,15 @@ spec fn Model.looks_like(self, other: Model<R>) -> Bool {
     and @edit_count == other.edit_count
     and @is_strict == other.is_strict
     and every target: RecordId { identical(@store.get(target), other.store.get(target)) }
+}
+
+// Whether the ledger has a violation for each breach that a complete recheck finds, and no others.
+spec fn lists_exactly<R: Owned + Copy>(
+  ledger: Ledger,
+  checker: Checker<R>,
+  store: Store<R>,
+) -> Bool {
+  every breach: Breach {
+    (ledger.get(breach) is not none) == checker.recheck_finds(store, breach)
+  }
 }

@@ -2,8 +2,8 @@
 
 part proofs/rewriting
 
-import ./meaning { World, total_weight, weight }
-import ./records { RecordId }
+import ./meaning { World, breaks, total_weight, weight }
+import ./records { RecordId, Store }
 import ./values { Combiner, Value, id_in }
 
 // Something that a rule reads from a record.

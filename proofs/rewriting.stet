@@ -276,9 +276,9 @@ internal proof fn counting_some<R: Owned + Copy>(
   }
 }
 
-// A node's value depends only on the variables that it reads.
+// A node's value depends only on the variables that it reads, and not on the order of the records.
 proof fn ignores_the_rest<R: Owned + Copy>(a: World<R>, b: World<R>, node: Node<R>) {
-  require identical(a.store, b.store), a.suspects == b.suspects
+  require a.store.has_same_records(b.store), a.suspects == b.suspects
   require every variable: Int {
     if reads(node, variable) { a.chosen.get(variable) == b.chosen.get(variable) }
   }
@@ -307,7 +307,11 @@ proof fn ignores_the_rest<R: Owned + Copy>(a: World<R>, b: World<R>, node: Node<
         ignores_the_rest(a.choosing(binder, target), b.choosing(binder, target), body)
       }
 
-      counting_alike(a, b, binder, body, a.store.targets())
+      prove every target: RecordId {
+        a.store.targets().has(target) == b.store.targets().has(target)
+      }
+
+      counting_alike(a, b, binder, body, a.store.targets(), b.store.targets())
     }
     :subject(chain) => prove every i in 0..chain.size { reads(node, chain[i].variable) }
   }
@@ -318,17 +322,95 @@ proof fn counting_alike<R: Owned + Copy>(
   b: World<R>,
   binder: Binder,
   body: Node<R>,
-  targets: [RecordId],
+  first: [RecordId],
+  second: [RecordId],
 ) {
-  require identical(a.store, b.store)
-  require every target in targets {
+  require a.store.has_same_records(b.store),
+    first.all_distinct(target => target),
+    second.all_distinct(target => target)
+  require every target: RecordId { first.has(target) == second.has(target) }
+  require every target in first {
     a.choosing(binder, target).value(body) == b.choosing(binder, target).value(body)
   }
 
-  decreases targets.size
-  claim a.count(binder, body, targets) == b.count(binder, body, targets)
+  decreases first.size
+  claim a.count(binder, body, first) == b.count(binder, body, second)
 
-  if targets.size > 0 {
-    counting_alike(a, b, binder, body, targets[..targets.size - 1])
+  if first.last() is some(last) {
+    prove second.has(last)
+    if second.find(last) is some(at) {
+      distinct_without(second, at, target => target)
+      prove every target: RecordId {
+        second.without(at).has(target) == (second.has(target) and target != last)
+      }
+
+      counting_alike(a, b, binder, body, first[..first.size - 1], second.without(at))
+      counting_without(b, binder, body, second, at)
+    }
+  } else if second.first() is some(target) {
+    prove second.has(target)
+  }
+}
+
+proof fn counting_without<R: Owned + Copy>(
+  world: World<R>,
+  binder: Binder,
+  body: Node<R>,
+  targets: [RecordId],
+  at: Int,
+) {
+  require 0 <= at < targets.size
+  decreases targets.size
+  claim world.count(binder, body, targets)
+    == world.count(binder, body, targets.without(at)) + Int(
+      world.ranges_over(binder, targets[at]) and world.choosing(binder, targets[at]).holds(body)
+    )
+
+  rest = targets[..targets.size - 1]
+  if at < rest.size {
+    counting_without(world, binder, body, rest, at)
+    prove targets.without(at)[..rest.size - 1] == rest.without(at)
+  } else {
+    prove targets.without(at) == rest
+  }
+}
+
+proof fn is_broken_alike<R: Owned + Copy>(
+  a: World<R>,
+  b: World<R>,
+  rule: Node<R>,
+  records: [RecordId],
+) {
+  require a.store.has_same_records(b.store), a.suspects == b.suspects, identical(a.chosen, b.chosen)
+  decreases weight(rule)
+  claim a.is_broken_by(rule, records) == b.is_broken_by(rule, records)
+
+  match rule {
+    :conjunction(parts) => prove every part in parts {
+      a.is_broken_by(part, records) == b.is_broken_by(part, records)
+    } by {
+      is_broken_alike(a, b, part, records)
+    }
+    :implication(guard, rest) => {
+      ignores_the_rest(a, b, guard)
+      is_broken_alike(a, b, rest, records)
+    }
+    :for_all(binder, rest) => if records.first() is some(first) {
+      is_broken_alike(a.choosing(binder, first), b.choosing(binder, first), rest, records[1..])
+    }
+    else => ignores_the_rest(a, b, rule)
+  }
+}
+
+// Taking back a trial may leave the records in another order, which no rule can tell.
+internal proof fn order_is_ignored<R: Owned + Copy>(first: Store<R>, second: Store<R>) {
+  require first.has_same_records(second)
+  claim every rule: Node<R> {
+    every records: List<RecordId> {
+      breaks(first, rule, records) == breaks(second, rule, records)
+    }
+  } by {
+    world = World { store: first, chosen: SpecMap(), suspects: records }
+    is_broken_alike(world, World { ..world, store: second }, rule, records)
   }
 }
