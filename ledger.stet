@@ -68,7 +68,7 @@ internal fn Ledger.oldest_first(self, is_wanted: fn(Violation) -> Bool) -> List<
     result.has(violation) == (@get(violation.breach) == violation and is_wanted(violation))
   }
 
-  claim is_oldest_first(result)
+  claim is_oldest_first(result), result.size == @live.values().count(is_wanted)
 
   var violations =
     @live.filter_map((_, violation) => if is_wanted(violation) { copy violation } else { none })

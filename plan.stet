@@ -242,17 +242,10 @@ fn Scope.compile(edit self, node: Node<R>) -> Expr {
     :negation(inner) => :negation(@compile(inner))
     :conjunction(_) => @compile_all(node.conjuncts(true))
     :implication(..) | :for_all(..) => :negation(@compile_all(node.conjuncts(false)))
-
-    :less(:constant(:number(n)), :count(binder, body)) => @ask(binder, body, :more_than(n))
-    :less(:count(binder, body), :constant(:number(n))) => @ask(binder, body, :fewer_than(n))
-    :equal(:count(binder, body), :constant(:number(n))) => @ask(binder, body, :exactly(n))
-    :equal(:constant(:number(n)), :count(binder, body)) => @ask(binder, body, :exactly(n))
     :count(binder, body) => @ask(binder, body, :how_many)
-
-    :equal(a, b) => @compile_binary(:equal, a, b)
-    :less(a, b) => @compile_binary(:less, a, b)
+    :equal(a, b) => @compile_equal(a, b)
+    :less(a, b) => @compile_less(a, b)
     :call(function, a, b) => @compile_binary(:call(function), a, b)
-
     :subject(chain) => {
       @name_subjects(chain)
       :constant(true.to_value())
@@ -260,15 +253,37 @@ fn Scope.compile(edit self, node: Node<R>) -> Expr {
   }
 }
 
-fn Scope.compile_binary(edit self, operator: Operator, a: Node<R>, b: Node<R>) -> Expr {
-  claim @grew_from(old self)
-  claim if is_plain(a) and is_plain(b) {
-    @kept_its_place(old self) and every at: Setting<R> {
-      if @describes(at) {
-        at.gives(result, operator.outcome(at.world.value(a), at.world.value(b)))
-      }
-    }
+fn Scope.compile_equal(edit self, a: Node<R>, b: Node<R>) -> Expr {
+  claim @grew_from(old self), @has_applied(:equal, a, b, result, old self)
+
+  if a is :count(binder, body) and b is :constant(:number(n)) {
+    return @ask(binder, body, :exactly(n))
   }
+
+  if a is :constant(:number(n)) and b is :count(binder, body) {
+    return @ask(binder, body, :exactly(n))
+  }
+
+  @compile_binary(:equal, a, b)
+}
+
+fn Scope.compile_less(edit self, a: Node<R>, b: Node<R>) -> Expr {
+  claim @grew_from(old self), @has_applied(:less, a, b, result, old self)
+  claim if is_link(:less(a, b)) { @has_linked(:less(a, b), result, old self) }
+
+  if a is :count(binder, body) and b is :constant(:number(n)) {
+    return @ask(binder, body, :fewer_than(n))
+  }
+
+  if a is :constant(:number(n)) and b is :count(binder, body) {
+    return @ask(binder, body, :more_than(n))
+  }
+
+  @compile_binary(:less, a, b)
+}
+
+fn Scope.compile_binary(edit self, operator: Operator, a: Node<R>, b: Node<R>) -> Expr {
+  claim @grew_from(old self), @has_applied(operator, a, b, result, old self)
 
   :binary(operator, @compile(a), @compile(b))
 }

@@ -95,6 +95,17 @@ internal spec fn Store.has_same_records(self, other: Store<R>) -> Bool {
 
 // What the store would be after these changes. Only claims use this.
 internal fn Store.after(self, changes: [Change<R>]) -> Store<R> {
+  claim every target: RecordId {
+    identical(
+      result.get(target),
+      if changes.last_where(change => change.target == target) is some(last) {
+        last.record
+      } else {
+        @get(target)
+      },
+    )
+  }
+
   var changed = copy self
   _ = changed.apply(changes)
   changed

@@ -77,6 +77,9 @@ DuplicateRule is Shown {
 
 // Starts with the records that these changes put.
 pub fn Model.new(initial: [Change<R>] = []) -> Model<R> {
+  claim identical(result.store, Store<R>.new().after(initial)), result.edit_count == 0
+  claim every name: Text { result.checker.rule(name) is none }
+
   var store = Store<R>.new()
   _ = store.apply(initial)
   Model { store, checker: Checker.new(), ledger: Ledger.new(), edit_count: 0 }
@@ -96,6 +99,15 @@ pub fn Model.add_rule(edit self, name: Str, condition: Condition<R>) -> ignorabl
     fails DuplicateRule {
   claim fails == (old @checker).has_rule(name)
   claim if fails { @looks_like(old self) }
+
+  // The rule is watched as it was given, and the records and the other rules stay as they are.
+  claim if succeeds { identical(@checker.rule(name), condition.node) }
+  claim every other: Text {
+    other == name or identical(@checker.rule(other), (old @checker).rule(other))
+  }
+
+  claim identical(@store, old @store), @edit_count == old @edit_count
+
   claim if succeeds {
     every violation: Violation {
       result.has(violation) == only_in(@ledger, old @ledger, violation)
@@ -119,6 +131,15 @@ pub fn Model.add_rule(edit self, name: Str, condition: Condition<R>) -> ignorabl
 // Makes the changes, in order, as one edit. Only the state after the last of them is judged. If
 // it's refused, none of them is kept.
 pub fn Model.apply(edit self, label: Str, changes: [Change<R>]) -> ignorable Report fails Refused {
+  claim if succeeds { identical(@store, (old @store).after(changes)) }
+  claim @checker.has_same_rules(old @checker)
+
+  // It's refused exactly if it's strict and something would be broken that isn't now.
+  claim fails == (@is_strict and any breach: Breach { (old self).would_open(changes, breach) })
+  claim if fails Refused { opens } {
+    every breach: Breach { opens.has(breach) == (old self).would_open(changes, breach) }
+  }
+
   // A violation that outlives the edit keeps its number and its blame.
   claim every breach: Breach {
     if (old self).violation(breach) is some(before) and @violation(breach) is some(after) {
@@ -161,6 +182,7 @@ pub fn Model.apply(edit self, label: Str, changes: [Change<R>]) -> ignorable Rep
 
   trial = try_out(changes, edit @store, edit @checker, @ledger)
   if @is_strict and not trial.effect.opens.is_empty() {
+    prove (old self).would_open(changes, trial.effect.opens[0])
     take_back(trial.earlier, edit @store, edit @checker)
     proof order_is_ignored(@store, old @store)
     fail Refused { opens: trial.effect.opens }
@@ -175,6 +197,11 @@ pub fn Model.apply(edit self, label: Str, changes: [Change<R>]) -> ignorable Rep
 // Says what `apply` would open and close, and leaves the model as it was. It takes `edit self`
 // because it makes the changes and then takes them back.
 pub fn Model.preview(edit self, changes: [Change<R>]) -> Preview {
+  claim every breach: Breach {
+    result.opens.has(breach) == (old self).would_open(changes, breach)
+      and result.closes.has(breach) == (old self).would_close(changes, breach)
+  }
+
   claim @looks_like(old self)
 
   trial = try_out(changes, edit @store, edit @checker, @ledger)
@@ -228,11 +255,17 @@ pub fn Model.violations(self) -> List<Violation> {
   @ledger.oldest_first(_ => true)
 }
 
-pub fn Model.violation_count(self) -> Size { @ledger.size() }
+pub fn Model.violation_count(self) -> Size {
+  claim result == @violations().size
+
+  @ledger.size()
+}
 
 // The live violation of this rule by these records, if there is one.
 pub fn Model.violation(self, breach: Breach) -> read Violation? {
   from self
+  claim (result is not none) == @is_broken(breach)
+  claim if result is some(found) { found.breach == breach }
 
   @ledger.get(breach)
 }
@@ -254,13 +287,25 @@ pub fn Model.violations_since(self, edit_number: Int) -> List<Violation> {
   )
 }
 
-// Whether two models have the same records, violations and numbering. Their partial results may be
-// laid out differently.
+// Whether a complete recheck finds this breach. meaning.stet says what that is.
+spec fn Model.is_broken(self, breach: Breach) -> Bool { @checker.recheck_finds(@store, breach) }
+
+internal spec fn Model.would_open(self, changes: [Change<R>], breach: Breach) -> Bool {
+  not @is_broken(breach) and @checker.recheck_finds(@store.after(changes), breach)
+}
+
+spec fn Model.would_close(self, changes: [Change<R>], breach: Breach) -> Bool {
+  @is_broken(breach) and not @checker.recheck_finds(@store.after(changes), breach)
+}
+
+// Whether two models have the same records, rules, violations and numbering. Their partial results
+// may be laid out differently, but Model's own claim says that they're right in both.
 spec fn Model.looks_like(self, other: Model<R>) -> Bool {
   identical(@ledger, other.ledger)
     and @edit_count == other.edit_count
     and @is_strict == other.is_strict
-    and every target: RecordId { identical(@store.get(target), other.store.get(target)) }
+    and @store.has_same_records(other.store)
+    and @checker.has_same_rules(other.checker)
 }
 
 // Whether the ledger has a violation for each breach that a complete recheck finds, and no others.
@@ -272,4 +317,20 @@ spec fn lists_exactly<R: Owned + Copy>(
   every breach: Breach {
     (ledger.get(breach) is not none) == checker.recheck_finds(store, breach)
   }
+}
+
+// Two models that look alike judge every edit alike.
+internal proof fn judge_alike<R: Owned + Copy>(
+  first: Model<R>,
+  second: Model<R>,
+  changes: [Change<R>],
+) {
+  require first.looks_like(second)
+  claim every breach: Breach {
+    first.would_open(changes, breach) == second.would_open(changes, breach)
+      and first.would_close(changes, breach) == second.would_close(changes, breach)
+  }
+
+  order_is_ignored(first.store, second.store)
+  order_is_ignored(first.store.after(changes), second.store.after(changes))
 }

@@ -18,6 +18,13 @@ internal fn Field.read(self, id: Str, record: R) -> Value {
 
 // What `read` returns. The app's function may panic, and a proof needs a value even then.
 internal spec fn Field.value_in(self, target: RecordId, record: R) -> Value {
+  @value_behind(0, target, record)
+}
+
+// This is recursive only so that the prover takes it whole. Otherwise it tries each of the app's
+// functions in turn, wherever a field is mentioned, and gets lost.
+spec fn Field.value_behind(self, layers: Int, target: RecordId, record: R) -> Value {
+  if layers > 0 { return @value_behind(layers - 1, target, record) }
   @try_read(target.id, record) else :absent
 }
 

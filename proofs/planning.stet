@@ -63,6 +63,22 @@ spec fn Scope.has_compiled(self, node: Node<R>, expr: Expr, earlier: Scope<R>) -
   }
 }
 
+spec fn Scope.has_applied(
+  self,
+  operator: Operator,
+  a: Node<R>,
+  b: Node<R>,
+  expr: Expr,
+  earlier: Scope<R>,
+) -> Bool {
+  if not is_plain(a) or not is_plain(b) { return true }
+  @kept_its_place(earlier) and every at: Setting<R> {
+    if @describes(at) {
+      at.gives(expr, operator.outcome(at.world.value(a), at.world.value(b)))
+    }
+  }
+}
+
 // Whether the suspects are reported, here or by the plan that's asked, exactly if the link holds.
 spec fn Scope.has_linked(self, link: Node<R>, expr: Expr, earlier: Scope<R>) -> Bool {
   earlier.subjects is not none or every at: Setting<R> {
