@@ -121,6 +121,11 @@ spec fn Evaluation.is_right_but_for(
   }
 }
 
+// What a check needs. The counts may be out of date, since it only reads those of inner plans.
+spec fn Evaluation.can_check(self, plan: Plan<R>, store: Store<R>) -> Bool {
+  @is_consistent(plan) and are_current(@inner, plan.inner, store)
+}
+
 // The parts agree with each other, whatever the store holds.
 spec fn Evaluation.is_consistent(self, plan: Plan<R>) -> Bool {
   rows_are_grouped(plan, @rows, @groups)
@@ -137,6 +142,7 @@ type Tallies = NamedIdMap<List<Value>, Tally>
 type Groups = NamedIdMap<List<Value>, Group>
 type Checked = SpecMap<BranchId, Outcome>
 
+// Each row is in the group for its joined values, and no other group has it.
 spec fn rows_are_grouped<R: Owned + Copy>(plan: Plan<R>, rows: Rows, groups: Groups) -> Bool {
   opaque
 
@@ -179,6 +185,7 @@ spec fn tallies_are_grouped<R: Owned + Copy>(
     }
 }
 
+// The next sweep will see each tally that has no reader.
 spec fn lists_unread(tallies: Tallies, unread: [Id<Tally>]) -> Bool {
   opaque
 
@@ -194,6 +201,7 @@ spec fn is_pair(rows: Rows, tallies: Tallies, branch: BranchId) -> Bool {
     and tallies.at(branch.tally).group == rows.at(branch.row).group
 }
 
+// Each outcome is for a pair that still exists, and for the values that it has now.
 spec fn are_of_pairs(checked: Checked, rows: Rows, tallies: Tallies) -> Bool {
   opaque
 
@@ -212,6 +220,7 @@ spec fn Evaluation.has_checked_every_pair(self) -> Bool {
   }
 }
 
+// The branches that the code keeps agree with their outcomes, and include all that matched.
 spec fn are_kept<R: Owned + Copy>(
   plan: Plan<R>,
   checked: Checked,
@@ -268,6 +277,7 @@ spec fn Evaluation.has_same_readers(self, other: Evaluation<R>) -> Bool {
   }
 }
 
+// Each reader of an inner tally is a branch that knows it, so `forget` leaves no reader behind.
 spec fn list_their_reads<R: Owned + Copy>(
   branches: Map<BranchId, Branch>,
   inner: [Evaluation<R>],
@@ -446,6 +456,7 @@ spec fn Evaluation.changed_only(
     }
 }
 
+// Whether the reader now reads this tally, and all the others read what they did.
 spec fn Evaluation.has_new_reader(
   self,
   reader: BranchId,
@@ -461,6 +472,7 @@ spec fn Evaluation.has_new_reader(
   }
 }
 
+// Whether a reader has given up these reads, and taken on no others.
 spec fn has_stopped<R: Owned + Copy>(
   reader: BranchId,
   reads: [Read],
