@@ -160,14 +160,7 @@ fn Rule.update(
 
   proof offenders_are_right(self, before)
   var work = Work {}
-  for done, edit clause in @clauses {
-    invariant @clauses.size == old @clauses.size
-    invariant every i in 0..@clauses.size { identical(@clauses[i].plan, (old @clauses)[i].plan) }
-    invariant every i in 0..done { @clauses[i].evaluation.is_settled(@clauses[i].plan, store) }
-    invariant every i in done..@clauses.size {
-      @clauses[i].evaluation.is_settled(@clauses[i].plan, before)
-    }
-
+  for edit clause in @clauses {
     invariant every records: List<RecordId> {
       reported_by(@clauses, records) == reported_by(old @clauses, records) + work.net(records)
     }

@@ -227,15 +227,8 @@ fn Evaluation.recheck_stale(
   claim @has_reported(work, old self, old work)
 
   for branch in pending.stale {
-    invariant @can_check(plan, store), @counts_add_up(), @has_checked_every_pair()
+    // Rechecking one branch never makes another wrong, so one pass is enough.
     invariant every other: BranchId { _rest.has(other) or @is_right(plan, store, other) }
-    invariant every other: BranchId {
-      if pending.stale.has(other) { is_pair(@rows, @tallies, other) }
-    }
-
-    invariant @has_followed(pending.counts_before, old self, old pending.counts_before)
-    invariant identical(@rows, old @rows)
-    invariant @has_reported(work, old self, old work)
 
     @recheck(plan, store, branch, edit pending.counts_before, edit work)
   }

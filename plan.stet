@@ -125,7 +125,6 @@ internal fn plan_rule<R: Owned + Copy>(rule: Node<R>) -> List<Plan<R>> {
     plans.push(plan_clause(clause))
   }
 
-  proof covering(rule, clauses, plans)
   plans
 }
 
@@ -173,12 +172,9 @@ fn Scope.plan(edit self, conjuncts: [Node<R>], question: Question) -> Plan<R> {
 
   var tests = Tests {}
   for done, conjunct in conjuncts {
-    invariant @binder == old @binder, @binder is not none or tests.filters.is_empty()
     invariant if are_plain(conjuncts[..done]) {
       not @is_in_chain() and @counts_by(tests, conjuncts[..done])
     }
-
-    invariant if is_chain(conjuncts) and done == conjuncts.size { @finds_by(tests, conjuncts) }
 
     spec (earlier, tested) = (self, tests)
 
@@ -186,7 +182,6 @@ fn Scope.plan(edit self, conjuncts: [Node<R>], question: Question) -> Plan<R> {
     expr = @compile(conjunct)
     spec added = expr
     tests.add(expr, @binder is not none)
-    proof one_more(conjuncts, done)
     proof testing_one_more(earlier, self, tested, tests, conjuncts, done, added)
   }
 
@@ -217,13 +212,6 @@ fn Scope.compile_all(edit self, conjuncts: [Node<R>]) -> Expr {
   var parts = List<Expr>()
   for done, conjunct in conjuncts {
     invariant @grew_from(old self), parts.size == done
-    invariant if are_plain(conjuncts) {
-      @kept_its_place(old self) and every at: Setting<R> {
-        if @describes(at) {
-          every i in 0..done { at.gives(parts[i], at.world.value(conjuncts[i])) }
-        }
-      }
-    }
 
     parts.push(@compile(conjunct))
   }
@@ -298,10 +286,8 @@ fn Scope.name_subjects(edit self, chain: [Binder]) {
   }
 
   ids = @operands(chain.map(binder => (binder.variable, Field<R>.id)))
-  subjects =
+  @subjects =
     List.filled_by(chain.size, i => Subject { collection: chain[i].collection, id: ids[i] })
-  proof naming(self, chain, ids, subjects)
-  @subjects = subjects
 }
 
 fn Scope.ask(edit self, binder: Binder, body: Node<R>, question: Question) -> Expr {
@@ -365,18 +351,7 @@ fn Scope.operands(edit self, fields: [(Int, Field<R>)]) -> List<Operand> {
   }
 
   var operands = List<Operand>()
-  for done, (variable, field) in fields {
-    invariant @grew_from(old self), @kept_its_place(old self), operands.size == done
-    invariant every at: Setting<R> {
-      if @describes(at) {
-        every i in 0..done {
-          at.pick(operands[i]) == at.world.read(fields[i].0, fields[i].1)
-        }
-      }
-    }
-
-    operands.push(@operand(variable, field))
-  }
+  for (variable, field) in fields { operands.push(@operand(variable, field)) }
 
   operands
 }

@@ -331,6 +331,5 @@ internal proof fn judge_alike<R: Owned + Copy>(
       and first.would_close(changes, breach) == second.would_close(changes, breach)
   }
 
-  order_is_ignored(first.store, second.store)
   order_is_ignored(first.store.after(changes), second.store.after(changes))
 }

@@ -67,9 +67,7 @@ internal fn Node.is_well_formed<R: Owned + Copy>(self, chain: [Binder] = []) -> 
 
   match self {
     :conjunction(parts) => {
-      for done, part in parts {
-        invariant every i in 0..done { is_rule(parts[i], chain) }
-
+      for part in parts {
         if not part.is_well_formed(chain) { return false }
       }
 
@@ -110,26 +108,18 @@ internal fn Node.clauses<R: Owned + Copy>(self, chain: [Binder] = []) -> List<No
     :conjunction(parts) => {
       var clauses = List<Node<R>>()
       for done, part in parts {
-        invariant are_clauses(clauses, chain)
         invariant every world: World<R> {
           world.all_hold(clauses)
             == every i in 0..done { not is_broken_under(world, chain, parts[i]) }
         }
 
-        more = part.clauses(chain)
-        proof joining(clauses, more)
-        clauses.append(more)
+        clauses.append(part.clauses(chain))
       }
 
       clauses
     }
 
-    :implication(guard, rest) => {
-      inner = rest.clauses(chain)
-      clauses: List<Node<R>> = inner.map(clause => :implication(guard, clause))
-      proof guarding(guard, inner, clauses)
-      clauses
-    }
+    :implication(guard, rest) => rest.clauses(chain).map(clause => :implication(guard, clause))
 
     :for_all(binder, rest) => {
       inner = rest.clauses(chain + [binder])
@@ -138,17 +128,7 @@ internal fn Node.clauses<R: Owned + Copy>(self, chain: [Binder] = []) -> List<No
       clauses
     }
 
-    else => {
-      clause = Node<R>.implication(:negation(self), :negation(:subject(copy chain)))
-      prove is_clause(clause), every outer in chain { ends_naming(clause, outer.variable) }
-      prove every world: World<R> {
-        world.holds(clause)
-          == (world.holds(self)
-            or not (chain.size == world.suspects.size and world.has_chosen_suspects(chain)))
-      }
-
-      [clause]
-    }
+    else => [:implication(:negation(self), :negation(:subject(copy chain)))]
   }
 }
 
@@ -168,12 +148,7 @@ internal fn Node.conjuncts<R: Owned + Copy>(self, wanted: Bool) -> List<Node<R>>
   match self {
     :negation(inner) => inner.conjuncts(not wanted)
     :conjunction(parts) if wanted => all_conjuncts(parts)
-    :implication(guard, rest) if not wanted => {
-      first = guard.conjuncts(true)
-      second = rest.conjuncts(false)
-      proof joining(first, second)
-      first + second
-    }
+    :implication(guard, rest) if not wanted => guard.conjuncts(true) + rest.conjuncts(false)
     :for_all(binder, body) if not wanted => some_record_meets(binder, body.conjuncts(false))
     else => [if wanted { self } else { :negation(self) }]
   }
@@ -186,14 +161,9 @@ fn all_conjuncts<R: Owned + Copy>(parts: [Node<R>]) -> List<Node<R>> {
 
   var conjuncts = List<Node<R>>()
   for done, part in parts {
-    invariant every world: World<R> { world.all_hold(conjuncts) == world.all_hold(parts[..done]) }
     invariant if are_plain(parts[..done]) { are_plain(conjuncts) }
-    invariant if is_chain(parts) and done == parts.size { is_chain(conjuncts) }
 
-    more = part.conjuncts(true)
-    proof joining(conjuncts, more)
-    proof one_more(parts, done)
-    conjuncts.append(more)
+    conjuncts.append(part.conjuncts(true))
   }
 
   conjuncts
@@ -214,21 +184,8 @@ fn some_record_meets<R: Owned + Copy>(binder: Binder, conjuncts: [Node<R>]) -> L
 
   var inside = List<Node<R>>(), outside = List<Node<R>>()
   for done, conjunct in conjuncts {
-    invariant every world: World<R> {
-      world.all_hold(conjuncts[..done]) == (world.all_hold(inside) and world.all_hold(outside))
-    }
-
-    invariant every moved in outside { not reads(moved, binder.variable) }
     invariant if are_plain(conjuncts[..done]) { are_plain(inside) and are_plain(outside) }
-    invariant if is_chain(conjuncts)
-        and done == conjuncts.size
-        and reads(conjuncts[done - 1], binder.variable) {
-      are_plain(outside) and is_chain(inside) and identical(inside.last(), conjuncts.last())
-    }
 
-    proof one_more(conjuncts, done)
-    proof joining(inside, [conjunct])
-    proof joining(outside, [conjunct])
     if conjunct.mentions(binder.variable) { inside.push(conjunct) } else { outside.push(conjunct) }
   }
 

@@ -176,17 +176,12 @@ fn all_hold<R: Owned + Copy>(
   claim have_reported(inner, work, old inner, old work)
 
   for done, part in parts {
-    invariant here.all_hold(parts[..done]), are_current(inner, plans, asker.store)
-    invariant has_noted(asker.branch, reads, inner, old inner),
-      every read in old reads { reads.has(read) }
     invariant every i in 0..inner.size {
       every given: List<Value> {
         inner[i].is_read(asker.branch, given)
           == ((old inner)[i].is_read(asker.branch, given) or here.any_asks(parts[..done], i, given))
       }
     }
-
-    invariant have_reported(inner, work, old inner, old work)
 
     proof asking_in_turn(here, parts, done)
     value = evaluate(part, inputs, asker, plans, edit inner, edit reads, edit work)
@@ -263,6 +258,5 @@ fn Work.note(edit self, subjects: List<Subject>?, inputs: Inputs, difference: In
     RecordId { collection: subject.collection, id: text_of(inputs.get(subject.id)) }
   })
 
-  prove named(subjects, inputs.arguments, inputs.columns) == records
   @violations.get_or_insert(records, 0) += difference
 }

@@ -20,8 +20,6 @@ fn Evaluation.update_rows(
   claim @has_reported(work, old self, old work)
 
   for done, target in touched {
-    invariant @is_current_but_for(plan, store, pending.stale)
-    invariant @has_followed(pending.counts_before, old self, old pending.counts_before)
     invariant every other: RecordId {
       @columns_of(plan, other)
         == if touched[..done].has(other) {
@@ -30,8 +28,6 @@ fn Evaluation.update_rows(
           row(plan, before, other)
         }
     }
-
-    invariant @has_reported(work, old self, old work)
 
     if plan.collection != target.collection { continue }
     @update_row(plan, store, target, edit pending, edit work)

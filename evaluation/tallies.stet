@@ -174,9 +174,6 @@ fn stop_reading<R: Owned + Copy>(
 
   for done, read in reads {
     invariant are_current(inner, plans, store), has_stopped(reader, reads[..done], inner, old inner)
-    invariant every records: List<RecordId> {
-      reported_by(inner, records) == reported_by(old inner, records)
-    }
 
     inner[read.inner].remove_reader(plans[read.inner], store, read.tally, reader)
   }

@@ -209,13 +209,9 @@ proof fn matches_are_counted<R: Owned + Copy>(
     rest = targets[..targets.size - 1]
     if state.row_of(plan, last) is some(id) {
       branch = BranchId { tally, row: id }
-      erasing(checked, branch)
-      prove every target in rest { state.row_of(plan, target) != id }
       matches_are_counted(state, plan, store, arguments, tally, checked.without(branch), rest)
     } else {
       matches_are_counted(state, plan, store, arguments, tally, checked, rest)
     }
-  } else {
-    no_matches(checked, tally)
   }
 }

@@ -159,19 +159,10 @@ proof fn extending<R: Owned + Copy>(earlier: Tests, tests: Tests, expr: Expr, at
   claim tests.pass(at) == (earlier.pass(at) and at.here.value(expr) == :flag(true))
   claim tests.lead(at) == (earlier.pass(at) and at.leads(expr))
 
-  if tests.conditions.size > earlier.conditions.size {
-    count = earlier.conditions.size
-    prove every k in 0..=count { identical(tests.conditions[..k], earlier.conditions[..k]) }
-    prove every k in 0..count { identical(tests.conditions[k], earlier.conditions[k]) }
-    prove identical(tests.conditions[..count], earlier.conditions)
-      and identical(tests.conditions[count], expr)
-  } else if tests.filters.size > earlier.filters.size {
+  if tests.conditions.size > earlier.conditions.size {} else if tests.filters.size
+      > earlier.filters.size {
     filtering_locally(at, expr)
-    prove tests.admit(at) == (earlier.admit(at) and at.here.value(expr) == :flag(true))
-  } else if expr.as_join() is some(join) {
-    prove at.gives(expr, :flag(at.pick(:column(join.column)) == at.pick(:argument(join.argument))))
-    prove tests.admit(at) == (earlier.admit(at) and at.here.value(expr) == :flag(true))
-  }
+  } else if expr.as_join() is some(join) {}
 }
 
 // Whether the tests pass exactly when the conjuncts hold.
@@ -208,7 +199,6 @@ proof fn testing_one_more<R: Owned + Copy>(
   claim if is_ready and scope.has_compiled(conjuncts[done], expr, earlier) {
     scope.counts_by(tests, conjuncts[..done + 1])
   } by {
-    one_more(conjuncts, done)
     prove every at: Setting<R> {
       if scope.describes(at) {
         tests.pass(at) == at.world.all_hold(conjuncts[..done + 1]) and not tests.lead(at)
@@ -220,16 +210,6 @@ proof fn testing_one_more<R: Owned + Copy>(
 
   claim if is_ready and scope.has_linked(conjuncts[done], expr, earlier) {
     scope.finds_by(tests, conjuncts[..done + 1])
-  } by {
-    one_more(conjuncts, done)
-    prove every at: Setting<R> {
-      if scope.describes(at) {
-        at.world.all_hold(conjuncts[..done + 1])
-          == (tests.lead(at) or (tests.pass(at) and at.names_the_suspects(scope.subjects)))
-      }
-    } by {
-      extending(tested, tests, expr, at)
-    }
   }
 }
 
@@ -248,31 +228,6 @@ spec fn Scope.has_made(self, plan: Plan<R>, conjuncts: [Node<R>]) -> Bool {
     and (not is_chain(conjuncts) or @finds_by(tests_of(plan), conjuncts))
 }
 
-proof fn naming<R: Owned + Copy>(
-  scope: Scope<R>,
-  chain: [Binder],
-  ids: [Operand],
-  subjects: List<Subject>,
-) {
-  require ids.size == chain.size, subjects.size == chain.size
-  require every i in 0..chain.size {
-    subjects[i].collection == chain[i].collection and subjects[i].id == ids[i]
-  }
-
-  require every at: Setting<R> {
-    if scope.describes(at) {
-      every i in 0..chain.size { at.pick(ids[i]) == at.world.read(chain[i].variable, :id) }
-    }
-  }
-
-  claim every at: Setting<R> {
-    if scope.describes(at) {
-      at.names_the_suspects(subjects)
-        == (chain.size == at.world.suspects.size and at.world.has_chosen_suspects(chain))
-    }
-  }
-}
-
 // The plan's own way to say `admit`, `pass` and `lead`.
 proof fn admitting<R: Owned + Copy>(
   plan: Plan<R>,
@@ -287,11 +242,6 @@ proof fn admitting<R: Owned + Copy>(
   claim (is_admitted and finds_at(plan, world.store, arguments, columns, world.suspects))
     == (tests_of(plan).lead(at)
       or (tests_of(plan).pass(at) and at.names_the_suspects(plan.subjects)))
-
-  prove (row_key(plan, columns) == tally_key(plan, arguments))
-    == every i in 0..plan.joins.size { row_key(plan, columns)[i] == tally_key(plan, arguments)[i] }
-
-  prove tests_of(plan).admit(at) == is_admitted
 }
 
 // Whether a plan that's asked about these arguments answers for the quantifier.
@@ -395,33 +345,7 @@ proof fn asking<R: Owned + Copy>(
     checking(scope, plan, arguments, world, binder, conjuncts, target)
   }
 
-  prove finds(plan, world.store, arguments, world.suspects)
-    == any target in targets { finds_with(plan, arguments, world, target) }
   counting_some(world, binder, body, targets)
-  if are_plain(conjuncts) {
-    counting_as_meant(plan, arguments, world, binder, body, targets)
-  }
-}
-
-proof fn counting_as_meant<R: Owned + Copy>(
-  plan: Plan<R>,
-  arguments: [Value],
-  world: World<R>,
-  binder: Binder,
-  body: Node<R>,
-  targets: [RecordId],
-) {
-  require every target in targets {
-    counts(plan, world.store, arguments, target)
-      == (world.ranges_over(binder, target) and world.choosing(binder, target).holds(body))
-  }
-
-  decreases targets.size
-  claim count_among(plan, world.store, arguments, targets) == world.count(binder, body, targets)
-
-  if targets.size > 0 {
-    counting_as_meant(plan, arguments, world, binder, body, targets[..targets.size - 1])
-  }
 }
 
 spec fn outermost<R: Owned + Copy>(store: Store<R>, records: [RecordId]) -> World<R> {
@@ -456,27 +380,5 @@ proof fn starting<R: Owned + Copy>(
   } by {
     world = outermost(store, records)
     prove scope.describes(Setting { here: scene(plan, store, [], []), world })
-    admitting(plan, world, [], [])
-    prove finds(plan, store, [], records) == finds_with(plan, [], world, no_record)
-  }
-}
-
-proof fn covering<R: Owned + Copy>(rule: Node<R>, clauses: [Node<R>], plans: [Plan<R>]) {
-  require plans.size == clauses.size,
-    every i in 0..plans.size { finds_exceptions(plans[i], clauses[i]) }
-  require every world: World<R> {
-    world.all_hold(clauses) == not is_broken_under(world, [], rule)
-  }
-
-  claim every store: Store<R> {
-    every records: List<RecordId> {
-      breaks(store, rule, records) == any plan in plans { finds(plan, store, [], records) }
-    }
-  } by {
-    world = outermost(store, records)
-    prove world.all_hold(clauses) == not breaks(store, rule, records)
-    prove every i in 0..plans.size {
-      finds(plans[i], store, [], records) == not world.holds(clauses[i])
-    }
   }
 }

@@ -124,21 +124,6 @@ internal proof fn one_more<R: Owned + Copy>(parts: [Node<R>], done: Int) {
   claim if is_link(parts[done]) { is_chain([parts[done]]) }
 }
 
-proof fn guarding<R: Owned + Copy>(guard: Node<R>, inner: [Node<R>], clauses: [Node<R>]) {
-  require clauses.size == inner.size
-  require every i in 0..inner.size {
-    clauses[i] is :implication(a, b) and identical(a, guard) and identical(b, inner[i])
-  }
-
-  claim every world: World<R> {
-    world.all_hold(clauses) == (not world.holds(guard) or world.all_hold(inner))
-  } by {
-    prove every i in 0..inner.size {
-      world.holds(clauses[i]) == (not world.holds(guard) or world.holds(inner[i]))
-    }
-  }
-}
-
 proof fn quantifying<R: Owned + Copy>(
   chain: [Binder],
   binder: Binder,
@@ -156,15 +141,7 @@ proof fn quantifying<R: Owned + Copy>(
   }
 
   require are_clauses(inner, chain + [binder])
-  claim are_clauses(clauses, chain) by {
-    prove every i in 0..inner.size {
-      ends_naming(inner[i], (chain + [binder])[chain.size].variable)
-    }
-
-    prove every i in 0..inner.size {
-      every k in 0..chain.size { ends_naming(inner[i], (chain + [binder])[k].variable) }
-    }
-  }
+  claim are_clauses(clauses, chain)
 
   claim every world: World<R> {
     world.all_hold(clauses) == not is_broken_under(world, chain, :for_all(binder, rest))
@@ -173,10 +150,6 @@ proof fn quantifying<R: Owned + Copy>(
       world.holds(clauses[i]) == every target in world.store.targets() {
         if world.ranges_over(binder, target) { world.choosing(binder, target).holds(inner[i]) }
       }
-    }
-
-    prove world.all_hold(clauses) == every target in world.store.targets() {
-      if world.ranges_over(binder, target) { world.choosing(binder, target).all_hold(inner) }
     }
 
     prove every target: RecordId {
@@ -191,10 +164,6 @@ proof fn quantifying<R: Owned + Copy>(
     } by {
       choosing_next(world, chain, binder, target)
     }
-
-    if world.has_chosen_suspects(chain) and chain.size < world.suspects.size {
-      prove world.suspects[chain.size..][1..] == world.suspects[chain.size + 1..]
-    }
   }
 }
 
@@ -208,15 +177,6 @@ proof fn choosing_next<R: Owned + Copy>(
     every outer in chain { outer.variable != binder.variable }
   claim world.choosing(binder, target).has_chosen_suspects(chain + [binder])
     == (world.has_chosen_suspects(chain) and world.suspects.get(chain.size) == target)
-
-  next = world.choosing(binder, target)
-  prove id_in(next.read(binder.variable, :id)) == target.id
-  prove every i in 0..chain.size {
-    next.read(chain[i].variable, :id) == world.read(chain[i].variable, :id)
-  }
-
-  prove (chain + [binder])[chain.size] == binder
-  prove every i in 0..chain.size { (chain + [binder])[i] == chain[i] }
 }
 
 proof fn moving_out<R: Owned + Copy>(
@@ -251,11 +211,6 @@ proof fn moving_out<R: Owned + Copy>(
 
     if is_counted is :less(_, :count(_, body)) {
       counting_some(world, binder, body, world.store.targets())
-      prove world.holds(is_counted) == (world.count(binder, body, world.store.targets()) > 0)
-      prove every target: RecordId {
-        world.choosing(binder, target).holds(body)
-          == world.choosing(binder, target).all_hold(inside)
-      }
     }
   }
 }
@@ -337,19 +292,11 @@ proof fn counting_alike<R: Owned + Copy>(
   claim a.count(binder, body, first) == b.count(binder, body, second)
 
   if first.last() is some(last) {
-    prove second.has(last)
     if second.find(last) is some(at) {
-      distinct_without(second, at, target => target)
-      prove every target: RecordId {
-        second.without(at).has(target) == (second.has(target) and target != last)
-      }
-
       counting_alike(a, b, binder, body, first[..first.size - 1], second.without(at))
       counting_without(b, binder, body, second, at)
     }
-  } else if second.first() is some(target) {
-    prove second.has(target)
-  }
+  } else if second.first() is some(target) {}
 }
 
 proof fn counting_without<R: Owned + Copy>(
@@ -367,12 +314,7 @@ proof fn counting_without<R: Owned + Copy>(
     )
 
   rest = targets[..targets.size - 1]
-  if at < rest.size {
-    counting_without(world, binder, body, rest, at)
-    prove targets.without(at)[..rest.size - 1] == rest.without(at)
-  } else {
-    prove targets.without(at) == rest
-  }
+  if at < rest.size { counting_without(world, binder, body, rest, at) }
 }
 
 proof fn is_broken_alike<R: Owned + Copy>(

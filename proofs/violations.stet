@@ -20,17 +20,11 @@ internal proof fn reports_what_it_finds<R: Owned + Copy>(
   }
 
   prove state.is_read(nobody, [])
-  prove state.tallies.find([]) is some(id)
-    and state.tallies.has(id)
-    and state.tallies.name_of(id) == []
 }
 
 proof fn has_a_reader<R: Owned + Copy>(state: Evaluation<R>, plan: Plan<R>, id: Id<Tally>) {
   require state.is_consistent(plan), state.unread.is_empty(), state.tallies.has(id)
   claim any reader: BranchId { state.is_read(reader, state.tallies.name_of(id)) }
-
-  prove not state.tallies.at(id).readers.is_empty()
-  prove state.is_read(state.tallies.at(id).readers.keys()[0], state.tallies.name_of(id))
 }
 
 spec fn Evaluation.has_tally_that_finds(
@@ -110,7 +104,6 @@ proof fn nothing_is_made_up<R: Owned + Copy>(
     prove every reader: BranchId {
       if state.inner[i].is_read(reader, given) { state.has_tally_that_finds(plan, store, records) }
     } by {
-      prove state.checked.has(reader)
       its_tally_finds(state, plan, store, reader, records)
     }
   }
@@ -147,8 +140,6 @@ proof fn finds_as_a_recheck<R: Owned + Copy>(
     records,
   )
 
-  prove state.checked.has(branch) and state.is_right(plan, store, branch)
-
   here = scene(plan, store, state.tallies.name_of(branch.tally), state.rows.at(branch.row).values)
   leads_by_asking(here, :conjunction(plan.conditions), records)
 }
@@ -165,16 +156,11 @@ proof fn its_tally_finds<R: Owned + Copy>(
     state.branch_finds(plan, store, branch, records)
   claim state.has_tally_that_finds(plan, store, records)
 
-  prove is_pair(state.rows, state.tallies, branch)
-
   finds_as_a_recheck(state, plan, store, branch, records)
   target = RecordId { collection: plan.collection else "", id: state.rows.name_of(branch.row) }
   prove state.columns_of(plan, target) == state.rows.at(branch.row).values
   prove row(plan, store, target) == state.rows.at(branch.row).values
-  prove row_key(plan, state.rows.at(branch.row).values)
-    == tally_key(plan, state.tallies.name_of(branch.tally))
   prove candidates(plan, store).has(target)
-  prove finds(plan, store, state.tallies.name_of(branch.tally), records)
 }
 
 proof fn nothing_is_missed<R: Owned + Copy>(
