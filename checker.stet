@@ -172,7 +172,7 @@ fn Rule.update(
   proof offenders_are_right(self, store)
 }
 
-fn Rule.settle(edit self, name: Str, work: Work, edit recheck: Recheck) {
+fn Rule.settle(edit self, name: Str, take work: Work, edit recheck: Recheck) {
   claim every records: List<RecordId> {
     @clauses_broken(records) == (old self).clauses_broken(records) + work.net(records)
   }
@@ -187,17 +187,19 @@ fn Rule.settle(edit self, name: Str, work: Work, edit recheck: Recheck) {
   }
 
   recheck.checks += work.checks
-  for records, difference in work.violations {
+  spec (found, entries) = (work, work.violations.entry_list())
+  for done, (records, difference) in take work.violations.into_list() {
     invariant every other: List<RecordId> {
       @clauses_broken(other)
-        == (old self).clauses_broken(other) + if _rest.has(other) { 0 } else { work.net(other) }
+        == (old self).clauses_broken(other)
+          + if entries[done..].any(entry => entry.key == other) { 0 } else { found.net(other) }
     }
 
     invariant every breach: Breach {
       recheck.findings.get(breach)
         == if breach.rule == name
-            and work.net(breach.records) != 0
-            and not _rest.has(breach.records) {
+            and found.net(breach.records) != 0
+            and not entries[done..].any(entry => entry.key == breach.records) {
               @clauses_broken(breach.records) != 0
             } else {
               (old recheck.findings).get(breach)
