@@ -93,20 +93,39 @@ With five rules ([benchmark/main.stet](benchmark/main.stet)), on one core:
 | Records | Load and first check | An edit | A preview that opens ten violations | Peak memory |
 |-:|-:|-:|-:|-:|
 | 110,000 | 0.8 s | 13 µs | 38 µs | 0.6 GB |
-| 1,100,000 | 9 s | 13 µs | 35 µs | 5.3 GB |
+| 1,100,000 | 9 s | 13 µs | 35 µs | 5.6 GB |
 
 ## What's proved, and what's tested
-These are proved, for models of a sample type of record, and for calls that don't panic:
+These are proved for every rule and every sequence of calls, as long as none of them panics:
+- **The list of violations is exactly what a complete recheck finds,** after an edit, a new rule, a
+  preview or a refusal. [meaning.stet](meaning.stet) is that recheck, in about a hundred lines.
+- Strict mode refuses exactly the edits after which a recheck would find a violation that it doesn't
+  find now, and the refusal names exactly those.
+- A preview names exactly the violations that the edit would open and close.
+- A preview or a refused edit leaves the records, the rules, the list and the numbering as they were,
+  and makes no difference to what a later edit opens and closes.
+- An edit that's kept leaves each record as its last change says, and the others alone.
 - A violation that's listed before and after an edit or a new rule keeps its number and its blame.
   No two violations ever have one number.
 - An edit's report has exactly the violations that joined and left the list. Those that joined are
   blamed on that edit, and those that a new rule finds are blamed on none.
-- Strict mode refuses exactly the edits that would otherwise have added a violation to the list.
-- A preview names exactly the violations that the same edit, made instead, would open and close.
-- A preview or a refused edit leaves the records, the list and the numbering as they were.
+- `violations()` lists each live violation once, oldest first, and `violation_count()` is how many.
+  `violations_since(n)` does the same for those that are blamed on an edit after n.
 
-**Finding the violations is only tested.** Random rules, edits, previews and refusals are compared
-after each step with a complete recheck that shares no logic with the package. That's also the only
-check that a preview or a refusal restores the partial results which later edits rely on. Examples
-test that an edit takes the same number of checks in a large model as in a small one. Copying the
-list out, as `violations()` and `violations_since` do, is only tested too.
+The proofs are for three sample types of record: an Int, the demo's and the benchmark's. They start
+from a rule as the package holds it, which is a tree of for-alls, counts, comparisons and logic.
+`add_rule` checks on every call that the tree's for-alls have distinct variables, as the proof needs.
+
+These are only tested:
+- **That the tree says what you wrote.** That covers the methods in the table under Rules, such as
+  `exists`, `unique` and `at_most`, calling your functions, and turning a field's value into the
+  package's own form. Random rules, edits, previews and refusals are compared after each step with a
+  second recheck that shares nothing with the package. The rules compare and join on ids, Ints,
+  floats, texts, Bools, optionals, lists and pairs.
+- **That the package doesn't panic or loop forever by itself.** Its lookups are guarded at run time.
+- **That an edit rechecks only what it touches.** With random rules whose quantifiers all have a
+  join, no edit, preview or refusal reads, filters or compares a record that no join leads to.
+  Examples count the fields read, the filters and the comparisons exactly, including those for taking
+  a change back. A script times each kind of call in a small model and a large one.
+- The order of a report or a preview, and so the order in which one edit's violations are numbered.
+- Naming a record by its collection and id, and reading it back with `get` and `ids`.
