@@ -126,6 +126,6 @@ These are only tested:
 - **That an edit rechecks only what it touches.** With random rules whose quantifiers all have a
   join, no edit, preview or refusal reads, filters or compares a record that no join leads to.
   Examples count the fields read, the filters and the comparisons exactly, including those for taking
-  a change back. A script times each kind of call in a small model and a large one.
+  a change back. A script times edits, previews and refusals in a small model and a large one.
 - The order of a report or a preview, and so the order in which one edit's violations are numbered.
 - Naming a record by its collection and id, and reading it back with `get` and `ids`.
