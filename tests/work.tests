@@ -68,3 +68,12 @@ test "a condition on pairs keeps its join when it's only part of a rule" {
   rule = are_alike.implies(has_room())
   expect checks(rule, bookings.put("new", Booking { room: "2" })) == 1 + 2 * (1 + 4 + 3)
 }
+
+test "a pair is looked up by index if only one of the two is joined to an enclosing record" {
+  rule = rooms.for_all(room => bookings.for_all_pairs((a, b) => {
+    are_here = a.field(room_of).equals(room.id()).and(b.field(room_of).equals(a.field(room_of)))
+    are_here.implies(a.field(guests).equals(b.field(guests)))
+  }))
+
+  expect checks(rule, bookings.put("new", Booking { room: "2" })) == 2 * (1 + 4 + 3)
+}
