@@ -14,41 +14,49 @@ import ./tests/work { venue_of }
 // Records with one x are a site. Edits stay in the sites below this, and a crowd is in this one.
 const far = 100
 
-// Makes a formula about the site of the outermost record, by joining each quantifier to that.
-fn in_site(formula: Formula, bound: Int) -> Formula {
+// Makes a formula about the site of the outermost record, by joining each quantifier to some record
+// that encloses it.
+fn in_site(edit rng: Rng, formula: Formula, bound: Int) -> Formula {
+  is_here = is_in_site(bound, rng.below(bound))
   match formula {
-    :for_all(side, body) => :for_all(side, :implies(is_in_site(bound), in_site(body, bound + 1)))
-    :exists(side, body) => :exists(side, :both(is_in_site(bound), in_site(body, bound + 1)))
+    :for_all(side, body) => :for_all(side, :implies(is_here, in_site(edit rng, body, bound + 1)))
+    :exists(side, body) => :exists(side, :both(is_here, in_site(edit rng, body, bound + 1)))
     :for_all_pairs(side, body) => {
-      are_in_site = Formula.both(is_in_site(bound), is_in_site(bound + 1))
-      :for_all_pairs(side, :implies(are_in_site, in_site(body, bound + 2)))
+      // Either of the two may be joined only to the other.
+      (one, other) = if rng.below(2) == 0 { (bound, bound + 1) } else { (bound + 1, bound) }
+      joined_to = pick(edit rng, [one, rng.below(bound)])
+      are_here = Formula.both(is_in_site(one, rng.below(bound)), is_in_site(other, joined_to))
+      :for_all_pairs(side, :implies(are_here, in_site(edit rng, body, bound + 2)))
     }
     :unique(..) | :unique_per_record(..) => :is_diagonal(0)  // These are about all the sites.
-    :negation(inner) => :negation(in_site(inner, bound))
-    :both(a, b) => :both(in_site(a, bound), in_site(b, bound))
-    :either(a, b) => :either(in_site(a, bound), in_site(b, bound))
-    :implies(a, b) => :implies(in_site(a, bound), in_site(b, bound))
-    :compare(how, a, b) => :compare(how, counted_in_site(a, bound), counted_in_site(b, bound))
-    :adds_to_two(a, b) => :compare(:less, counted_in_site(a, bound), counted_in_site(b, bound))
+    :negation(inner) => :negation(in_site(edit rng, inner, bound))
+    :both(a, b) => :both(in_site(edit rng, a, bound), in_site(edit rng, b, bound))
+    :either(a, b) => :either(in_site(edit rng, a, bound), in_site(edit rng, b, bound))
+    :implies(a, b) => :implies(in_site(edit rng, a, bound), in_site(edit rng, b, bound))
+    :compare(how, a, b) =>
+      :compare(how, counted_in_site(edit rng, a, bound), counted_in_site(edit rng, b, bound))
+    :adds_to_two(a, b) =>
+      :compare(:less, counted_in_site(edit rng, a, bound), counted_in_site(edit rng, b, bound))
     else => formula
   }
 }
 
-fn counted_in_site(number: Number, bound: Int) -> Number {
+fn counted_in_site(edit rng: Rng, number: Number, bound: Int) -> Number {
   match number {
-    :count(side, body) => :count(side, :both(is_in_site(bound), in_site(body, bound + 1)))
-    :sum(a, b) => :sum(counted_in_site(a, bound), counted_in_site(b, bound))
+    :count(side, body) =>
+      :count(side, :both(is_in_site(bound, rng.below(bound)), in_site(edit rng, body, bound + 1)))
+    :sum(a, b) => :sum(counted_in_site(edit rng, a, bound), counted_in_site(edit rng, b, bound))
     else => number
   }
 }
 
 // The join comes with a filter and a condition that always hold. They begin with the record's x,
 // which shows whom they're run for.
-fn is_in_site(item: Int) -> Formula {
+fn is_in_site(item: Int, joined_to: Int) -> Formula {
   x = Number.coordinate(item, :x)
   filter = Formula.negation(:adds_to_two(x, :literal(3)))
   test = Formula.negation(:adds_to_two(x, :sum(:coordinate(0, :x), :literal(3))))
-  :both(:both(filter, test), :compare(:equal, x, :coordinate(0, :x)))
+  :both(:both(filter, test), :compare(:equal, x, :coordinate(joined_to, :x)))
 }
 
 type Action = edit_leniently | edit_strictly | preview
@@ -82,8 +90,8 @@ test "records that no join leads to are never read, filtered or checked" (seed: 
     collection(Side.all[n % 2]).put("far {n}", Point { ..random_point(edit rng), x: far })
   })
 
-  body = in_site(random_formula(edit rng, 1, 2 + rng.below(3)), 1)
-  rule = condition(:for_all(:left, :implies(is_in_site(0), body)), [])
+  body = in_site(edit rng, random_formula(edit rng, 1, 2 + rng.below(3)), 1)
+  rule = condition(:for_all(:left, :implies(is_in_site(0, 0), body)), [])
   var alone = Model<Point>.new(), crowded = Model.new(crowd)
   alone.add_rule("rule", rule)
   crowded.add_rule("rule", rule)
