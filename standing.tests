@@ -91,7 +91,8 @@ test "records that no join leads to are never read, filtered or checked" (seed: 
   })
 
   body = in_site(edit rng, random_formula(edit rng, 1, 2 + rng.below(3)), 1)
-  rule = condition(:for_all(:left, :implies(is_in_site(0, 0), body)), [])
+  guarded = Formula.implies(is_in_site(0, 0), body)
+  rule = condition(:for_all(:left, pick(edit rng, [guarded, body])), [])
   var alone = Model<Point>.new(), crowded = Model.new(crowd)
   alone.add_rule("rule", rule)
   crowded.add_rule("rule", rule)

@@ -149,9 +149,33 @@ internal fn Node.conjuncts<R: Owned + Copy>(self, wanted: Bool) -> List<Node<R>>
     :negation(inner) => inner.conjuncts(not wanted)
     :conjunction(parts) if wanted => all_conjuncts(parts)
     :implication(guard, rest) if not wanted => guard.conjuncts(true) + rest.conjuncts(false)
+    :for_all(first, :for_all(second, body))
+        if not wanted and starts_from_second(first, second, body) => {
+      proof exchanging(first, second, body)
+      some_record_meets(second, some_record_meets(first, body.conjuncts(false)))
+    }
     :for_all(binder, body) if not wanted => some_record_meets(binder, body.conjuncts(false))
     else => [if wanted { self } else { :negation(self) }]
   }
+}
+
+// A pair is in the order of its ids, which the rule's author can't choose. If only the second is
+// joined to an enclosing record, that one has to be looked up first, or the other has no index.
+fn starts_from_second<R: Owned + Copy>(first: Binder, second: Binder, body: Node<R>) -> Bool {
+  claim if result { first.variable != second.variable }
+
+  :implication(:less(:field(lower, :id), :field(higher, :id)), _) = body else return false
+  if lower == higher or (lower, higher) != (first.variable, second.variable) { return false }
+
+  conjuncts = body.conjuncts(false)
+  conjuncts.any(conjunct => conjunct.joins(second, other_than: first))
+    and not conjuncts.any(conjunct => conjunct.joins(first, other_than: second))
+}
+
+// Whether this says that a field of the binder's record equals one of some third record.
+fn Node.joins(self, binder: Binder, other_than: Binder) -> Bool {
+  :equal(:field(a, _), :field(b, _)) = self else return false
+  (a == binder.variable) != (b == binder.variable) and not [a, b].has(other_than.variable)
 }
 
 fn all_conjuncts<R: Owned + Copy>(parts: [Node<R>]) -> List<Node<R>> {

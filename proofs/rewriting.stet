@@ -215,6 +215,40 @@ proof fn moving_out<R: Owned + Copy>(
   }
 }
 
+// Two for-alls may change places.
+proof fn exchanging<R: Owned + Copy>(first: Binder, second: Binder, body: Node<R>) {
+  require first.variable != second.variable
+  claim every world: World<R> {
+    world.holds(:for_all(first, :for_all(second, body)))
+      == world.holds(:for_all(second, :for_all(first, body)))
+  } by {
+    prove every a: RecordId {
+      every b: RecordId {
+        world.choosing(first, a).choosing(second, b).value(body)
+          == world.choosing(second, b).choosing(first, a).value(body)
+      }
+    } by {
+      ignores_the_rest(
+        world.choosing(first, a).choosing(second, b),
+        world.choosing(second, b).choosing(first, a),
+        body,
+      )
+    }
+
+    prove every a in world.store.targets() {
+      world.choosing(first, a).holds(:for_all(second, body)) == every b in world.store.targets() {
+        if world.ranges_over(second, b) { world.choosing(first, a).choosing(second, b).holds(body) }
+      }
+    }
+
+    prove every b in world.store.targets() {
+      world.choosing(second, b).holds(:for_all(first, body)) == every a in world.store.targets() {
+        if world.ranges_over(first, a) { world.choosing(first, a).choosing(second, b).holds(body) }
+      }
+    }
+  }
+}
+
 internal proof fn counting_some<R: Owned + Copy>(
   world: World<R>,
   binder: Binder,
