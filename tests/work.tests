@@ -77,3 +77,17 @@ test "a pair is looked up by index if only one of the two is joined to an enclos
 
   expect checks(rule, bookings.put("new", Booking { room: "2" })) == 2 * (1 + 4 + 3)
 }
+
+test "each part of a for-all keeps its own join when the for-all is only part of a rule" {
+  rule = rooms.for_all(room => {
+    is_sensible = bookings.for_all(booking => {
+      is_here = booking.field(room_of).equals(room.id())
+      has_seats = booking.field(guests).at_most(room.field(seats))
+      is_here.implies(has_seats).and(is_here.implies(booking.field(guests).at_least(constant(1))))
+    })
+
+    is_sensible.or(room.id().equals(constant("yard")))
+  })
+
+  expect checks(rule, bookings.put("new", Booking { room: "2" })) == 1
+}
