@@ -19,14 +19,15 @@ const far = 100
 fn in_site(edit rng: Rng, formula: Formula, bound: Int) -> Formula {
   is_here = is_in_site(bound, rng.below(bound))
   match formula {
-    :for_all(side, body) => :for_all(side, :implies(is_here, in_site(edit rng, body, bound + 1)))
+    :for_all(side, body) =>
+      :for_all(side, only_if(edit rng, is_here, in_site(edit rng, body, bound + 1)))
     :exists(side, body) => :exists(side, :both(is_here, in_site(edit rng, body, bound + 1)))
     :for_all_pairs(side, body) => {
       // Either of the two may be joined only to the other.
       (one, other) = if rng.below(2) == 0 { (bound, bound + 1) } else { (bound + 1, bound) }
       joined_to = pick(edit rng, [one, rng.below(bound)])
       are_here = Formula.both(is_in_site(one, rng.below(bound)), is_in_site(other, joined_to))
-      :for_all_pairs(side, :implies(are_here, in_site(edit rng, body, bound + 2)))
+      :for_all_pairs(side, only_if(edit rng, are_here, in_site(edit rng, body, bound + 2)))
     }
     :unique(..) | :unique_per_record(..) => :is_diagonal(0)  // These are about all the sites.
     :negation(inner) => :negation(in_site(edit rng, inner, bound))
@@ -38,6 +39,16 @@ fn in_site(edit rng: Rng, formula: Formula, bound: Int) -> Formula {
     :adds_to_two(a, b) =>
       :compare(:less, counted_in_site(edit rng, a, bound), counted_in_site(edit rng, b, bound))
     else => formula
+  }
+}
+
+// The guard goes in front of the whole formula, or of each of its parts.
+fn only_if(edit rng: Rng, guard: Formula, formula: Formula) -> Formula {
+  match formula {
+    :both(a, b) if rng.below(4) > 0 =>
+      :both(only_if(edit rng, guard, a), only_if(edit rng, guard, b))
+    :implies(first, rest) if rng.below(2) > 0 => :implies(first, only_if(edit rng, guard, rest))
+    else => :implies(guard, formula)
   }
 }
 
