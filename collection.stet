@@ -1,7 +1,7 @@
 // Typed collections, through which an app puts its records in a model and writes rules about them.
 
 import ./records { Change, RecordId }
-import ./syntax { Binder, Node }
+import ./syntax { Binder, Node, quantify }
 import ./terms { Condition, Term, constant }
 import ./values { Codec, Scalar, Value }
 
@@ -76,7 +76,7 @@ pub fn Collection.for_all(
   condition: pure fn(Variable<R, T>) -> Condition<R>,
 ) -> Condition<R> {
   (binder, body) = @bind(condition)
-  Condition { node: :for_all(binder, body) }
+  Condition { node: quantify(binder, body) }
 }
 
 // Holds if some record meets the condition.

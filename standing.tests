@@ -27,7 +27,11 @@ fn in_site(edit rng: Rng, formula: Formula, bound: Int) -> Formula {
       (one, other) = if rng.below(2) == 0 { (bound, bound + 1) } else { (bound + 1, bound) }
       joined_to = pick(edit rng, [one, rng.below(bound)])
       are_here = Formula.both(is_in_site(one, rng.below(bound)), is_in_site(other, joined_to))
-      :for_all_pairs(side, only_if(edit rng, are_here, in_site(edit rng, body, bound + 2)))
+      var rest = in_site(edit rng, body, bound + 2)
+
+      // If it has no join to the site, one of the formula's own could rightly lead it to the crowd.
+      if joined_to == one { rest = without_joins(rest) }
+      :for_all_pairs(side, only_if(edit rng, are_here, rest))
     }
     :unique(..) | :unique_per_record(..) => :is_diagonal(0)  // These are about all the sites.
     :negation(inner) => :negation(in_site(edit rng, inner, bound))
@@ -50,6 +54,12 @@ fn only_if(edit rng: Rng, guard: Formula, formula: Formula) -> Formula {
     :implies(first, rest) if rng.below(2) > 0 => :implies(first, only_if(edit rng, guard, rest))
     else => :implies(guard, formula)
   }
+}
+
+// The same condition, written so that its equalities give no index to those that enclose it.
+fn without_joins(formula: Formula) -> Formula {
+  if formula is :both(a, b) { return :both(without_joins(a), without_joins(b)) }
+  :negation(:implies(formula, :compare(:less, :literal(0), :literal(0))))
 }
 
 fn counted_in_site(edit rng: Rng, number: Number, bound: Int) -> Number {

@@ -60,6 +60,42 @@ internal fn Node.height(self) -> Int {
   }
 }
 
+// An index serves a whole quantifier, so if the body's parts have joins of their own, this makes a
+// for-all of each. The same records break them.
+internal fn quantify<R: Owned + Copy>(binder: Binder, take body: Node<R>) -> Node<R> {
+  parts = body.parts()
+  shared_joins = body.join_count()
+  if parts.all(part => part.join_count() <= shared_joins) { return :for_all(binder, body) }
+  :conjunction(parts.map(part => :for_all(binder, part)))
+}
+
+// The conditions that `and` has put together, each with the guards that are in front of it.
+fn Node.parts<R: Owned + Copy>(self) -> List<Node<R>> {
+  match self {
+    :conjunction(parts) => parts.flat_map(part => part.parts())
+    :implication(guard, rest) => rest.parts().map(part => :implication(guard, part))
+    else => [self]
+  }
+}
+
+// How many equalities between records have to hold for this to be broken.
+fn Node.join_count<R: Owned + Copy>(self) -> Int {
+  match self {
+    :for_all(_, body) => body.join_count()
+    :implication(guard, rest) => count_joins(guard.conjuncts(true)) + rest.join_count()
+    else => count_joins(@conjuncts(false))
+  }
+}
+
+fn count_joins<R: Owned + Copy>(conjuncts: [Node<R>]) -> Int {
+  conjuncts.count(conjunct => conjunct.joined_variables() is not none)
+}
+
+// The two variables whose fields this says are equal, if it says that.
+fn Node.joined_variables(self) -> [Int; 2]? {
+  if self is :equal(:field(a, _), :field(b, _)) and a != b { [a, b] } else { none }
+}
+
 // Whether this could be an app's rule, inside these for-alls: it has no `:subject`, and no for-all
 // of its chain hides another's variable.
 internal fn Node.is_well_formed<R: Owned + Copy>(self, chain: [Binder] = []) -> Bool {
@@ -167,15 +203,9 @@ fn starts_from_second<R: Owned + Copy>(first: Binder, second: Binder, body: Node
   :implication(:less(:field(lower, :id), :field(higher, :id)), _) = body else return false
   if lower == higher or (lower, higher) != (first.variable, second.variable) { return false }
 
-  conjuncts = body.conjuncts(false)
-  conjuncts.any(conjunct => conjunct.joins(second, other_than: first))
-    and not conjuncts.any(conjunct => conjunct.joins(first, other_than: second))
-}
-
-// Whether this says that a field of the binder's record equals one of some third record.
-fn Node.joins(self, binder: Binder, other_than: Binder) -> Bool {
-  :equal(:field(a, _), :field(b, _)) = self else return false
-  (a == binder.variable) != (b == binder.variable) and not [a, b].has(other_than.variable)
+  joins = body.conjuncts(false).filter_map(conjunct => conjunct.joined_variables())
+  joins.any(join => join.has(higher) and not join.has(lower))
+    and not joins.any(join => join.has(lower) and not join.has(higher))
 }
 
 fn all_conjuncts<R: Owned + Copy>(parts: [Node<R>]) -> List<Node<R>> {
