@@ -91,3 +91,31 @@ test "each part of a for-all keeps its own join when the for-all is only part of
 
   expect checks(rule, bookings.put("new", Booking { room: "2" })) == 1
 }
+
+fn start(booking: Booking) -> Int { booking.start }
+
+fn starting(count: Int, is_staggered: Bool) -> List<Change<Record>> {
+  List.filled_by(count, n => {
+    bookings.put("{n}", Booking { room: "hall", start: if is_staggered { n } else { 0 } })
+  })
+}
+
+test "an edit that lifts a rule doesn't check what it brings in under that rule" {
+  has_seats = rooms.exists(room => room.field(seats).more_than(constant(0)))
+  var model = Model.new([rooms.put("hall", Room { seats: 4 })] + starting(100, true))
+  model.add_rule("own start", has_seats.implies(bookings.unique(start)))
+
+  report = model.apply("close", [rooms.put("hall", Room { seats: 0 })] + starting(100, false))
+  expect report.opened == [] and report.checks == 2
+}
+
+test "records that leave aren't checked against those that arrive in the same edit" {
+  var model = Model.new(List.filled_by(100, n => rooms.put("{n}", Room { seats: 1 })))
+  model.add_rule("never full", rooms.for_all(room => bookings.for_all(booking => {
+    booking.field(guests).differs_from(room.field(seats))
+  })))
+
+  extensions = List.filled_by(100, n => rooms.put("{n}", Room { seats: 2 }))
+  report = model.apply("extend and book", extensions + starting(100, true))
+  expect report.opened == [] and report.checks == 100
+}
