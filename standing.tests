@@ -125,6 +125,41 @@ test "records that no join leads to are never read, filtered or checked" (seed: 
   }
 }
 
+// Changes that replace all the records. Those on a side are alike, or differ only in x, so that a
+// join finds many of them or none.
+fn random_replacement(edit rng: Rng) -> List<Change<Point>> {
+  Side.all.flat_map(side => {
+    sample = random_point(edit rng)
+    count = pick(edit rng, [0, 1, 8, 8])
+    step = rng.below(2)
+    List.filled_by(8, n => if n < count {
+      collection(side).put("{n}", Point { ..sample, x: sample.x + n * step })
+    } else {
+      collection(side).remove("{n}")
+    })
+  })
+}
+
+fn checks_from_scratch(model: Model<Point>, rule: Condition<Point>) -> Int {
+  var checker = Checker<Point>.new()
+  checker.add_rule("rule", rule.node, model.store).checks
+}
+
+test "an edit takes no more checks than the models before and after it need" (seed: u64) {
+  set_time_limit(120s)
+  var rng = random.new(seed), model = Model<Point>.new()
+  rule = condition(random_formula(edit rng, 0, 2 + rng.below(3)), [])
+  model.add_rule("rule", rule)
+
+  for _ in 0..6 {
+    before = checks_from_scratch(model, rule)
+    report = model.apply("replace", random_replacement(edit rng))
+
+    // An old combination may be checked as it goes, and so may one that takes its place.
+    expect report.checks <= 2 * before + checks_from_scratch(model, rule)
+  }
+}
+
 // What a call has to take. The test counts these itself, and an id is a field too.
 data Calls { fields: Int, filters: Int, comparisons: Int }
 type Outcome = kept | refused | previewed
