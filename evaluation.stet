@@ -9,7 +9,7 @@
 // The claims use the words of evaluation/invariants.stet. A parameter that's ProofOnly, or begins
 // with _, is only there for them. `stet doc FILE --code` prints a file without its proofs.
 
-part evaluation/rows, evaluation/tallies, evaluation/branches
+part evaluation/rows, evaluation/tallies, evaluation/branches, evaluation/foresight
 part evaluation/invariants, proofs/counts, proofs/violations
 
 import idmap { Id, NamedIdMap }
@@ -177,12 +177,13 @@ fn Evaluation.propagate_inner(
   claim @has_reported(work, old self, old work)
 
   spec start = self
-  var stale = Set<BranchId>()
+  replacements = @replacements(plan, store, touched)
+  var stale = @branches_of(replacements)
   for i, inner in plan.inner {
     invariant @inner.size == plan.inner.size
     invariant every j in 0..i { @inner[j].is_current(plan.inner[j], store) }
     invariant every j in i..@inner.size { @inner[j].is_current(plan.inner[j], before) }
-    invariant every j in 0..@inner.size { @inner[j].has_same_readers(start.inner[j]) }
+    invariant every j in 0..@inner.size { @inner[j].has_lost_only(stale, start.inner[j]) }
     invariant every reader: BranchId {
       if stale.has(reader) { @branches.has(reader) }
     }
@@ -199,6 +200,12 @@ fn Evaluation.propagate_inner(
     }
 
     invariant @has_reported(work, old self, old work)
+
+    change_count = touched.count(target => inner.ranges_over(target.collection))
+    if change_count > 1 {
+      abandoned = @find_abandoned(plan, proof_only(store), i, stale, replacements, edit work)
+      @inner[i].abandon(inner, before, abandoned, change_count, edit work)
+    }
 
     stale.extend(@inner[i].propagate(inner, before, store, touched, edit work))
   }

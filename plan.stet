@@ -108,6 +108,11 @@ internal data Plan<R: Owned> {
   inner: List<Plan<R>>,
 }
 
+// Whether this plan, or one inside it, counts records of this collection.
+internal fn Plan.ranges_over(self, collection: Text) -> Bool {
+  @collection == collection or @inner.any(plan => plan.ranges_over(collection))
+}
+
 // A plan for each of the rule's clauses.
 internal fn plan_rule<R: Owned + Copy>(rule: Node<R>) -> List<Plan<R>> {
   require rule.is_well_formed()

@@ -277,6 +277,37 @@ spec fn Evaluation.has_same_readers(self, other: Evaluation<R>) -> Bool {
   }
 }
 
+// Whether the readers are as they were, except that stale ones may have gone.
+spec fn Evaluation.has_lost_only(self, stale: Set<BranchId>, before: Evaluation<R>) -> Bool {
+  every reader: BranchId {
+    every given: List<Value> {
+      @read_by(reader, given) == before.read_by(reader, given)
+        or (@read_by(reader, given) is none and stale.has(reader))
+    }
+  }
+}
+
+spec fn Evaluation.is_ready_before(self, i: Int, plan: Plan<R>, store: Store<R>) -> Bool {
+  0 <= i < @inner.size
+    and @inner.size == plan.inner.size
+    and every j in 0..i { @inner[j].is_current(plan.inner[j], store) }
+}
+
+// Whether only the inner quantifiers before `i` have changed, and they're still up to date.
+spec fn Evaluation.has_looked_ahead(
+  self,
+  i: Int,
+  plan: Plan<R>,
+  store: Store<R>,
+  stale: Set<BranchId>,
+  before: Evaluation<R>,
+) -> Bool {
+  @is_ready_before(i, plan, store)
+    and identical(self, Evaluation { ..before, inner: @inner })
+    and (every j in 0..i { @inner[j].has_lost_only(stale, before.inner[j]) })
+    and every j in i..@inner.size { identical(@inner[j], before.inner[j]) }
+}
+
 // Each reader of an inner tally is a branch that knows it, so `forget` leaves no reader behind.
 spec fn list_their_reads<R: Owned + Copy>(
   branches: Map<BranchId, Branch>,

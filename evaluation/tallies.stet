@@ -201,6 +201,8 @@ fn Evaluation.remove_reader(
 
   claim identical(@inner, old @inner), identical(@checked, old @checked)
 
+  // A branch still lists a tally that it has abandoned, which may have been dropped since.
+  if not @tallies.has(tally) { return }
   edit readers = @tallies.at(tally).readers
   readers.swap_remove(reader)
   if readers.is_empty() { @unread.push(tally) }

@@ -119,3 +119,28 @@ test "records that leave aren't checked against those that arrive in the same ed
   report = model.apply("extend and book", extensions + starting(100, true))
   expect report.opened == [] and report.checks == 100
 }
+
+test "a batch keeps the partial results that it's still going to need" {
+  two_more = [
+    bookings.put("a", Booking { room: "2", start: -1 }),
+    bookings.put("b", Booking { room: "2", start: -2 }),
+  ]
+
+  // The guard holds before and after, but for different reasons.
+  is_open = rooms
+    .exists(room => room.id().equals(constant("0")))
+    .or(rooms.exists(room => room.id().equals(constant("1"))))
+  guarded = is_open.implies(has_room())
+
+  // That's the guard and its two halves, the room with its three bookings, and the new ones.
+  expect checks_among(each(5, 200), guarded, [rooms.remove("0")] + two_more) == 3 + 4 + 2
+
+  // The limit changes, and what it limits is counted on from where it was.
+  limited = rooms.for_all(room => {
+    count = bookings.count(booking => booking.field(guests).at_least(constant(1)))
+    room.id().equals(constant("0")).implies(count.at_most(room.field(seats)))
+  })
+
+  raise = rooms.put("0", Room { seats: 999 })
+  expect checks_among(each(5, 200), limited, [raise] + two_more) == 1 + 2
+}
