@@ -161,3 +161,16 @@ test "two fields aren't mixed up because their functions compare equal" {
 
   expect model.violation_count() == 2
 }
+
+fn divide(a: F64, b: F64) -> F64 { a / b }
+fn debt(room: Room) -> F64 { -F64(room.seats) }
+
+test "a function is given the field's own value, even if that's -0.0" {
+  var model = Model.new([rooms.put("attic", Room { seats: 0 })])
+  model.add_rule("not negative", rooms.for_all(room => {
+    constant<Record, F64>(1.0).combine(room.field(debt), divide).at_least(constant(0.0))
+  }))
+
+  expect divide(1.0, debt(Room { seats: 0 })) < 0.0
+  expect shown(model.violations()) == ["#1 not negative (rooms/attic), inherited"]
+}
