@@ -25,3 +25,17 @@ test "the two zeros are equal, and NaN equals itself and comes last" {
   expect nan.to_value() == (-nan).to_value() and restored(nan).is_nan()
   expect is_less(F64.infinity().to_value(), nan.to_value())
 }
+
+// One NaN may come back as another.
+fn bits(number: F64?) -> u64? {
+  present = try number
+  if present.is_nan() { u64.max_value() } else { present.bits() }
+}
+
+test "a float comes back bit for bit, wherever it is" (drawn: F64, others: List<(F64?, Int)>) {
+  number = each(drawn, -drawn, drawn * 0.0)
+  expect bits(restored(number)) == bits(number)
+
+  nested = others + [(some(number), 0)]
+  expect restored(nested).map(pair => bits(pair.0)) == nested.map(pair => bits(pair.0))
+}

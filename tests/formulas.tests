@@ -116,9 +116,10 @@ fn random_word(edit rng: Rng, bound: Int) -> Word {
 }
 
 fn random_weight(edit rng: Rng, bound: Int) -> Weight {
-  match rng.below(6) {
+  match rng.below(7) {
     0..=3 if bound > 0 => :of(rng.below(bound))
     4 => :product(random_weight(edit rng, bound), :literal(pick(edit rng, weights)))
+    5 => :quotient(:literal(pick(edit rng, weights)), random_weight(edit rng, bound))
     else => :literal(pick(edit rng, weights))
   }
 }
@@ -217,6 +218,7 @@ fn weight_term(which: Weight, chosen: [Chosen]) -> Term<Point, F64> {
     :literal(amount) => constant(amount)
     :of(item) => chosen[item].field(weight)
     :product(a, b) => weight_term(a, chosen).combine(weight_term(b, chosen), multiply)
+    :quotient(a, b) => weight_term(a, chosen).combine(weight_term(b, chosen), divide)
   }
 }
 
@@ -246,6 +248,7 @@ fn is_on(point: Point) -> Bool { point.is_on }
 fn has_tag(all: List<Text>, tag: Text) -> Bool { all.has(tag) }
 fn join(a: Text, b: Text) -> Text { a + b }
 fn multiply(a: F64, b: F64) -> F64 { a * b }
+fn divide(a: F64, b: F64) -> F64 { a / b }
 fn is_diagonal(point: Point) -> Bool { point.x == point.y }
 fn adds_to_two(a: Int, b: Int) -> Bool { a + b == 2 }
 fn add(a: Int, b: Int) -> Int { a + b }

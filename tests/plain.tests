@@ -40,7 +40,7 @@ pub type Formula =
 pub type Comparison = equal | unequal | less | more | at_most | at_least
 pub type Number = literal(Int) | coordinate(Int, Axis) | count(Side, Formula) | sum(Number, Number)
 pub type Word = literal(Text) | id(Int) | name(Int) | joined(Word, Word)
-pub type Weight = literal(F64) | of(Int) | product(Weight, Weight)
+pub type Weight = literal(F64) | of(Int) | product(Weight, Weight) | quotient(Weight, Weight)
 pub type Link = nothing | of(Int) | to(Word)
 
 // `optional_x` is x, but a point whose y is 0 has none.
@@ -130,6 +130,7 @@ fn weight(which: Weight, chosen: [Item]) -> F64 {
     :literal(amount) => amount
     :of(item) => chosen[item].point.weight
     :product(a, b) => weight(a, chosen) * weight(b, chosen)
+    :quotient(a, b) => weight(a, chosen) / weight(b, chosen)
   }
 }
 
