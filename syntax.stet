@@ -7,12 +7,13 @@ import ./records { RecordId, Store }
 import ./values { Combiner, Value, id_in }
 
 // Something that a rule reads from a record.
-internal type Field<R: Owned> = id | computed(fn(R) -> Value)
+internal type Field<R: Owned> = id | computed(fn(R) -> Value) | compared(fn(R) -> Value)
 
 internal fn Field.read(self, id: Str, record: R) -> Value {
   match self {
     :id => :text(Frozen.of(id))
     :computed(get) => get(record)
+    :compared(get) => get(record).comparable()
   }
 }
 

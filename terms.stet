@@ -14,13 +14,13 @@ internal fn constant<R: Owned + Copy, V: Scalar>(value: V) -> Term<R, V> {
 }
 
 pub fn Term.equals(self, other: Term<R, V>) -> Condition<R> {
-  Condition { node: :equal(@node, other.node) }
+  Condition { node: :equal(@comparable(), other.comparable()) }
 }
 
 pub fn Term.differs_from(self, other: Term<R, V>) -> Condition<R> { @equals(other).negated() }
 
 pub fn Term.less_than<R: Owned + Copy, V: Sortable>(self, other: Term<R, V>) -> Condition<R> {
-  Condition { node: :less(@node, other.node) }
+  Condition { node: :less(@comparable(), other.comparable()) }
 }
 
 pub fn Term.more_than<R: Owned + Copy, V: Sortable>(self, other: Term<R, V>) -> Condition<R> {
@@ -35,6 +35,16 @@ pub fn Term.at_least<R: Owned + Copy, V: Sortable>(self, other: Term<R, V>) -> C
   @less_than(other).negated()
 }
 
+// The term as one side of a comparison, where the two zeros are one.
+fn Term.comparable(self) -> Node<R> {
+  match @node {
+    :constant(value) => :constant(value.comparable())
+    :field(variable, :computed(get)) => :field(variable, :compared(get))
+    :call(function, a, b) => :call(Combiner { ..function, is_compared: true }, a, b)
+    else => @node  // An id or a count.
+  }
+}
+
 // The same value as an optional, so that it can be compared with an optional field.
 pub fn Term.optional<R: Owned + Copy, V: Required>(self) -> Term<R, V?> { Term { node: @node } }
 
@@ -46,7 +56,7 @@ pub fn Term.combine<R: Owned + Copy, V: Scalar, W: Scalar, X: Scalar>(
   take function: fn(V, W) -> X,
 ) -> Term<R, X> {
   call = call_typed(_, _, function, V.codec(), W.codec(), X.codec())
-  Term { node: :call(Combiner { call }, @node, other.node) }
+  Term { node: :call(Combiner { function: call }, @node, other.node) }
 }
 
 // Holds if a test of your own passes, such as one for overlap. As with `combine`, it mustn't panic.

@@ -3,9 +3,25 @@
 import type_parts { Optional }
 
 // Text is shared, since one value may be in a row, in an index and in a tally's arguments.
-internal type Value = absent | flag(Bool) | number(Int) | text(Frozen<Text>) | list(List<Value>)
+internal type Value =
+  | absent
+  | flag(Bool)
+  | number(Int)
+  | negative_zero  // An app's function can tell -0.0 from 0.0, though a comparison can't.
+  | text(Frozen<Text>)
+  | list(List<Value>)
 
-// A type that a field may have. Two of its values are equal exactly when their Values are.
+// The form in which a value is compared and indexed.
+internal fn Value.comparable(self) -> Value {
+  match self {
+    :negative_zero => :number(0)
+    :list(items) => :list(items.map(item => item.comparable()))
+    else => self
+  }
+}
+
+// A type that a field may have. Two of its values are equal exactly when their comparable Values
+// are.
 pub trait Scalar: Owned {
   to_value(self) -> Value uses nothing
   from_value(value: Value) -> Self uses nothing
@@ -43,7 +59,12 @@ internal spec fn compared(a: Value, b: Value) -> Value {
 }
 
 // An app's function of two values.
-internal data Combiner { call: fn(Value, Value) -> Value }
+internal data Combiner { function: fn(Value, Value) -> Value, is_compared: Bool = false }
+
+internal fn Combiner.call(self, a: Value, b: Value) -> Value {
+  outcome = @function(a, b)
+  if @is_compared { outcome.comparable() } else { outcome }
+}
 
 // What it returns. It may panic, and a proof needs a value even then.
 internal spec fn Combiner.outcome(self, a: Value, b: Value) -> Value {
@@ -95,11 +116,13 @@ pub F64 is Scalar, Required, Sortable {
 
   fn to_value(self) -> Value {
     if @is_nan() { return :number(Int.max_value()) }
+    if @bits() == (-0.0).bits() { return :negative_zero }
     magnitude = Int(@abs().bits())
     :number(if self < 0.0 { -magnitude } else { magnitude })
   }
 
   fn from_value(value: Value) -> F64 {
+    if value is :negative_zero { return -0.0 }
     rank = Int.from_value(value)
     magnitude = F64.from_bits(u64(rank.abs()))
     if rank < 0 { -magnitude } else { magnitude }

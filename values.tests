@@ -15,13 +15,15 @@ test "numbers and texts keep their order" (a: Int, b: Int, first: Text, second: 
 test "floats keep their order" (a: F64, b: F64) {
   if a.is_nan() or b.is_nan() { return }
   expect restored(a) == a
-  expect is_less(a.to_value(), b.to_value()) == (a < b)
-  expect (a.to_value() == b.to_value()) == (a == b)
+  expect is_less(a.to_value().comparable(), b.to_value().comparable()) == (a < b)
+  expect (a.to_value().comparable() == b.to_value().comparable()) == (a == b)
 }
 
 test "the two zeros are equal, and NaN equals itself and comes last" {
   nan = 0.0 / 0.0
-  expect (-0.0).to_value() == F64(0).to_value()
+  expect (-0.0).to_value().comparable() == F64(0).to_value()
+  zeros: List<(F64?, F64)> = [(-0.0, -0.0), (0.0, 0.0)]
+  expect zeros.to_value().comparable() == zeros.reversed().to_value().comparable()
   expect nan.to_value() == (-nan).to_value() and restored(nan).is_nan()
   expect is_less(F64.infinity().to_value(), nan.to_value())
 }
