@@ -188,8 +188,13 @@ internal fn Node.conjuncts<R: Owned + Copy>(self, wanted: Bool) -> List<Node<R>>
     :implication(guard, rest) if not wanted => guard.conjuncts(true) + rest.conjuncts(false)
     :for_all(first, :for_all(second, body))
         if not wanted and starts_from_second(first, second, body) => {
+      conjuncts = body.conjuncts(false)
+      inner = some_record_meets(first, conjuncts)
+      outer = some_record_meets(second, inner)
+      proof breaking(first, body, conjuncts, inner)
+      proof breaking(second, :for_all(first, body), inner, outer)
       proof exchanging(first, second, body)
-      some_record_meets(second, some_record_meets(first, body.conjuncts(false)))
+      outer
     }
     :for_all(binder, body) if not wanted => some_record_meets(binder, body.conjuncts(false))
     else => [if wanted { self } else { :negation(self) }]

@@ -215,6 +215,20 @@ proof fn moving_out<R: Owned + Copy>(
   }
 }
 
+// A for-all is false when some record makes its body false.
+proof fn breaking<R: Owned + Copy>(
+  binder: Binder,
+  body: Node<R>,
+  inner: [Node<R>],
+  outer: [Node<R>],
+) {
+  require every world: World<R> { world.all_hold(inner) == not world.holds(body) }
+  require every world: World<R> { world.all_hold(outer) == is_met(world, binder, inner) }
+  claim every world: World<R> {
+    world.all_hold(outer) == not world.holds(:for_all(binder, body))
+  }
+}
+
 // Two for-alls may change places.
 proof fn exchanging<R: Owned + Copy>(first: Binder, second: Binder, body: Node<R>) {
   require first.variable != second.variable
