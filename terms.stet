@@ -51,8 +51,8 @@ pub fn Term.optional<R: Owned + Copy, V: Required>(self) -> Term<R, V?> { Term {
 // Applies a function of your own to two terms, such as their sum. It may be given values that
 // another part of the rule excludes, so it mustn't panic on any.
 pub fn Term.combine<R: Owned + Copy, V: Scalar, W: Scalar, X: Scalar>(
-  self,
-  other: Term<R, W>,
+  take self,
+  take other: Term<R, W>,
   take function: fn(V, W) -> X,
 ) -> Term<R, X> {
   call = call_typed(_, _, function, V.codec(), W.codec(), X.codec())
@@ -79,14 +79,41 @@ fn call_typed<V: Owned, W: Owned, X: Owned>(
   outcome.encode(function(first.decode(a), second.decode(b)))
 }
 
-pub fn Condition.negated(self) -> Condition<R> { Condition { node: :negation(@node) } }
+// These take their conditions and keep them flat, so that a loop can add thousands of parts to one.
 
-pub fn Condition.and(self, other: Condition<R>) -> Condition<R> {
-  Condition { node: :conjunction([@node, other.node]) }
+pub fn Condition.negated(take self) -> Condition<R> { Condition { node: :negation(@node) } }
+
+pub fn Condition.and(take self, take other: Condition<R>) -> Condition<R> {
+  Condition { node: both(@node, other.node) }
 }
 
-pub fn Condition.or(self, other: Condition<R>) -> Condition<R> { @negated().implies(other) }
+pub fn Condition.or(take self, take other: Condition<R>) -> Condition<R> {
+  is_false: Node<R> = match take @node {
+    :implication(guard, rest) => both(guard, :negation(rest))
+    node => :negation(node)
+  }
 
-pub fn Condition.implies(self, other: Condition<R>) -> Condition<R> {
+  Condition {
+    node: match take other.node {
+      :implication(guard, rest) => :implication(both(is_false, guard), rest)
+      node => :implication(is_false, node)
+    },
+  }
+}
+
+pub fn Condition.implies(take self, take other: Condition<R>) -> Condition<R> {
   Condition { node: :implication(@node, other.node) }
+}
+
+fn both<R: Owned + Copy>(take first: Node<R>, take second: Node<R>) -> Node<R> {
+  var parts = parts_of(first)
+  parts.append(parts_of(second))
+  :conjunction(parts)
+}
+
+fn parts_of<R: Owned + Copy>(take node: Node<R>) -> List<Node<R>> {
+  match take node {
+    :conjunction(parts) => parts
+    single => [single]
+  }
 }
