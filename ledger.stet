@@ -43,6 +43,10 @@ internal type Findings = Map<Breach, Bool>
 // number until its edit is kept.
 pub data Preview { opens: List<Breach>, closes: List<Breach> }
 
+internal spec fn Preview.has_no_repeats(self) -> Bool {
+  @opens.all_distinct(breach => breach) and @closes.all_distinct(breach => breach)
+}
+
 internal type Ledger { live: Map<Breach, Violation>, internal readonly issued: Int }
   claim every breach, violation in @live {
     violation.breach == breach and violation.number <= @issued
@@ -85,6 +89,8 @@ internal fn Ledger.compare(self, findings: Findings) -> Preview {
     result.closes.has(breach) == (findings.get(breach) == false and @get(breach) is not none)
   }
 
+  claim result.has_no_repeats()
+
   var opens = List<Breach>(), closes = List<Breach>()
   for breach, stands in findings {
     if stands and not @live.has(breach) { opens.push(breach) }
@@ -111,6 +117,7 @@ internal fn Ledger.open(edit self, breaches: [Breach], introduced_by: Edit?) -> 
   }
 
   claim every violation: Violation { result.has(violation) == only_in(self, old self, violation) }
+  claim is_oldest_first(result)
 
   var opened = List<Violation>()
   for breach in breaches {
@@ -132,6 +139,7 @@ internal fn Ledger.close(edit self, breaches: [Breach]) -> List<Violation> {
   }
 
   claim every violation: Violation { result.has(violation) == only_in(old self, self, violation) }
+  claim result.all_distinct(gone => gone)
 
   var closed = List<Violation>()
   for breach in breaches {

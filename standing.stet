@@ -78,6 +78,7 @@ DuplicateRule is Shown {
 // Starts with the records that these changes put.
 pub fn Model.new(initial: [Change<R>] = []) -> Model<R> {
   claim identical(result.store, Store<R>.new().after(initial)), result.edit_count == 0
+  claim not result.is_strict
   claim every name: Text { result.checker.rule(name) is none }
 
   var store = Store<R>.new()
@@ -106,13 +107,15 @@ pub fn Model.add_rule(edit self, name: Str, condition: Condition<R>) -> ignorabl
     other == name or identical(@checker.rule(other), (old @checker).rule(other))
   }
 
-  claim identical(@store, old @store), @edit_count == old @edit_count
+  claim identical(@store, old @store), @edit_count == old @edit_count, @is_strict == old @is_strict
 
   claim if succeeds {
     every violation: Violation {
       result.has(violation) == only_in(@ledger, old @ledger, violation)
     }
   }
+
+  claim if succeeds { is_oldest_first(result) }
 
   // Older violations are left alone, and no edit is blamed for the new ones.
   claim every breach: Breach {
@@ -154,6 +157,13 @@ pub fn Model.apply(edit self, label: Str, changes: [Change<R>]) -> ignorable Rep
         and result.closed.has(violation) == only_in(old @ledger, @ledger, violation)
     }
   }
+
+  // Nothing is listed twice.
+  claim if succeeds {
+    is_oldest_first(result.opened) and result.closed.all_distinct(gone => gone)
+  }
+
+  claim if fails Refused { opens } { opens.all_distinct(breach => breach) }
 
   // What came has a new number, and is blamed on this edit.
   claim if succeeds { @edit_count == old @edit_count + 1 }
@@ -202,7 +212,7 @@ pub fn Model.preview(edit self, changes: [Change<R>]) -> Preview {
       and result.closes.has(breach) == (old self).would_close(changes, breach)
   }
 
-  claim @looks_like(old self)
+  claim result.has_no_repeats(), @looks_like(old self)
 
   trial = try_out(changes, edit @store, edit @checker, @ledger)
   take_back(trial.earlier, edit @store, edit @checker)
@@ -222,6 +232,7 @@ fn try_out<R: Owned + Copy>(
   proved require checker.is_current(store), lists_exactly(ledger, checker, store)
   claim identical(store, (old store).after(changes)), restores(result.earlier, store, old store)
   claim checker.is_current(store), checker.has_same_rules(old checker)
+  claim result.effect.has_no_repeats()
   claim every breach: Breach {
     result.effect.opens.has(breach)
         == (checker.recheck_finds(store, breach) and ledger.get(breach) is none)
