@@ -191,6 +191,8 @@ internal fn Node.conjuncts<R: Owned + Copy>(self, wanted: Bool) -> List<Node<R>>
       conjuncts = body.conjuncts(false)
       inner = some_record_meets(first, conjuncts)
       outer = some_record_meets(second, inner)
+
+      // Each of the two for-alls is broken in turn, and their order doesn't matter.
       proof breaking(first, body, conjuncts, inner)
       proof breaking(second, :for_all(first, body), inner, outer)
       proof exchanging(first, second, body)

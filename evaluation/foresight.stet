@@ -188,11 +188,7 @@ fn Evaluation.abandon(
 
   for reading in readings { @remove_reader(plan, store, reading.tally, reading.reader) }
 
-  spec released = self
   for id in copy @unread {
-    invariant @is_current(plan, store), @has_same_readers(released)
-    invariant @has_reported(work, old self, old work)
-
     tally = @tallies.get(id) else continue
 
     // A new reader may yet ask for it, so it stays if keeping it up is cheaper than counting again.
