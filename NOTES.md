@@ -7,6 +7,15 @@
   violation, removing one of three duplicates would open a new one, and strict mode would refuse it.
 - **What is inherited?** Whatever a rule finds when it's added. No edit is blamed for it, and strict
   mode never refuses a rule.
+- **Should "there is no bad record" name the bad records?** It doesn't. `exists(bad).negated()` is one
+  violation, so while one bad record is left, strict mode lets in any number more. The alternative is
+  to read it as `for_all(not bad)`, which has a violation for each.
+- **Is each part of a rule a rule of its own?** No. Records that break several parts are one violation,
+  so under `unique(email).and(unique(phone))`, strict mode lets two records trade a shared email for a
+  shared phone. The alternative is to name the part in the violation.
+- **Should a guard protect the app's functions?** It doesn't. Each field is read of every record, so
+  "has seats implies guests / seats" panics on a room with none. The alternative is to read a field
+  only when a check reaches it, which the indexes would have to allow for.
 
 ## What must always hold
 1. The list of violations is exactly what checking every rule from scratch would find.
@@ -17,7 +26,8 @@
 4. In strict mode, an edit is refused exactly when it would open a violation. Old problems never block
    an edit, and fixing one doesn't pay for making another.
 5. A refused edit or a trial leaves no trace, and a trial tells what the real edit would do.
-6. An edit rechecks only the combinations of records that it touches.
+6. An edit rechecks only the combinations of records that it touches, and doesn't check what it brings
+   in against what it takes away.
 
 ## Other rules
 - Removing a record that doesn't exist does nothing. An edit that changes nothing still gets a number,
@@ -26,9 +36,9 @@
   the same record. Two collections with one name are one collection, and reading a record of the wrong
   type from it panics.
 - A violation that closes and comes back is a new one, so strict mode refuses to undo a fix.
-- Records that break several parts of one rule are one violation.
 - `violations()` is oldest first. Reports and previews are sorted by rule name and then by records,
   and the violations of one edit are numbered in that order.
 - A pair is named with its lower id first. Ids and other texts are compared byte by byte.
 - A key of none never breaks a uniqueness rule. Elsewhere, none equals none.
-- In a rule, 0.0 equals -0.0, and NaN equals itself and is more than every number.
+- In a comparison or a key, 0.0 equals -0.0, and NaN equals itself and is more than every number. The
+  app's functions get a float as it is, except that one NaN may come as another.

@@ -67,23 +67,28 @@ fn main() {
 | A condition | `and`, `or`, `implies`, `negated()` |
 
 A field may be an Int, F64, Text or Bool, or a list, pair or optional of those. Only Int, F64 and
-Text have an order. Your functions may be called on records that another part of the rule excludes,
-so they mustn't panic on any. If one does, the model is left half updated.
+Text have an order. For a narrower type, such as Size, have your function return the Int or Text.
+
+Your functions may be called on records that another part of the rule excludes, so they mustn't
+panic on any: "has seats implies guests / seats" still divides by zero. If one does panic, the model
+is left half updated.
 
 **A violation is a rule and the records of the for-alls that it begins with.** That chain goes on
 through both sides of an `and`, and the right side of an `implies` or an `or`. The rule above names
 a booking, `for_all_pairs` and `unique` name two records, and a rule that begins with `exists` or a
-count names none.
+count names none, even if it's negated.
 
 So choose the for-alls by what should count as a new problem. "For all rooms, at most three
 bookings" is one violation for each room, and strict mode lets a fifth booking into a room that has
-four. "For all bookings, at most three share its room" refuses it.
+four. "For all bookings, at most three share its room" refuses it. In the same way, "there is no bad
+booking" is one violation however many there are, and "for all bookings, it isn't bad" is one each.
 
 ## Speed
 A quantifier looks records up by index if its condition says that one of their fields `equals` a
 field of an enclosing record, joined to the rest by `and`, or on the left of a for-all's `implies`.
-An edit then checks only the records that match. With no such equality, it may check the changed
-record against the whole of the other collection. `Report.checks` shows what an edit took.
+In a pair, either record may be the one that's joined to an enclosing record. An edit then checks
+only the records that match. With no such equality, it may check the changed record against the
+whole of the other collection. `Report.checks` shows what an edit took.
 
 `unique` makes a violation for each pair of duplicates. If thousands of records may share a key, use
 `unique_per_record`.
@@ -104,11 +109,13 @@ These are proved for every rule and every sequence of calls, as long as none of 
 - A preview names exactly the violations that the edit would open and close.
 - A preview or a refused edit leaves the records, the rules, the list and the numbering as they were,
   and makes no difference to what a later edit opens and closes.
+- Adding a rule changes no record, and doesn't turn strict mode on or off.
 - An edit that's kept leaves each record as its last change says, and the others alone.
 - A violation that's listed before and after an edit or a new rule keeps its number and its blame.
   No two violations ever have one number.
 - An edit's report has exactly the violations that joined and left the list. Those that joined are
   blamed on that edit, and those that a new rule finds are blamed on none.
+- No report, preview or refusal names a violation twice.
 - `violations()` lists each live violation once, oldest first, and `violation_count()` is how many.
   `violations_since(n)` does the same for those that are blamed on an edit after n.
 
@@ -126,6 +133,8 @@ These are only tested:
 - **That an edit rechecks only what it touches.** With random rules whose quantifiers all have a
   join, no edit, preview or refusal reads, filters or compares a record that no join leads to.
   Examples count the fields read, the filters and the comparisons exactly, including those for taking
-  a change back. A script times edits, previews and refusals in a small model and a large one.
+  a change back. An edit that replaces all the records takes no more checks than checking the old
+  model twice and the new one once. A script times edits, previews and refusals in a small model and
+  a large one.
 - The order of a report or a preview, and so the order in which one edit's violations are numbered.
 - Naming a record by its collection and id, and reading it back with `get` and `ids`.

@@ -6,7 +6,7 @@ import ./meaning { World, breaks, total_weight, weight }
 import ./records { RecordId, Store }
 import ./values { Combiner, Value, id_in }
 
-// Something that a rule reads from a record.
+// Something that a rule reads from a record. One that's `compared` is read in its comparable form.
 internal type Field<R: Owned> = id | computed(fn(R) -> Value) | compared(fn(R) -> Value)
 
 internal fn Field.read(self, id: Str, record: R) -> Value {
