@@ -1,21 +1,7 @@
 # Notes
 
 ## Open questions about the spec
-- **Is a violation that gets worse a new one?** No. If a room may have three bookings and has four, a
-  fifth leaves the same record breaking the same rule, so strict mode accepts it.
-- **Which records break a uniqueness rule?** Each pair that shares a key. If the whole group were one
-  violation, removing one of three duplicates would open a new one, and strict mode would refuse it.
-- **What is inherited?** Whatever a rule finds when it's added. No edit is blamed for it, and strict
-  mode never refuses a rule.
-- **Should "there is no bad record" name the bad records?** It doesn't. `exists(bad).negated()` is one
-  violation, so while one bad record is left, strict mode lets in any number more. The alternative is
-  to read it as `for_all(not bad)`, which has a violation for each.
-- **Is each part of a rule a rule of its own?** No. Records that break several parts are one violation,
-  so under `unique(email).and(unique(phone))`, strict mode lets two records trade a shared email for a
-  shared phone. The alternative is to name the part in the violation.
-- **Should a guard protect the app's functions?** It doesn't. Each field is read of every record, so
-  "has seats implies guests / seats" panics on a room with none. The alternative is to read a field
-  only when a check reaches it, which the indexes would have to allow for.
+None.
 
 ## What must always hold
 1. The list of violations is exactly what checking every rule from scratch would find.
@@ -28,13 +14,35 @@
 5. A refused edit or a trial leaves no trace, and a trial tells what the real edit would do.
 6. An edit rechecks only the combinations of records that it touches, and doesn't check what it brings
    in against what it takes away.
+7. After any edits, a negation on a rule's chain of for-alls has exactly the violations of the wording
+   on the right. Any other negation names no more records, and nor does a count.
+
+   | Written | Names its records as |
+   |-|-|
+   | not (exists x: A) | for all x: not A |
+   | not (not A) | A |
+   | not (A or B) | (not A) and (not B) |
+   | not (A and B) | A implies (not B) |
+   | not (A implies B) | A and (not B) |
+8. Under "there is no such record", strict mode refuses a new such record even while an old one is left.
+9. An edit takes no more checks under "there is no such record" than under "for all records, it isn't
+   such".
 
 ## Other rules
+- A violation that gets worse isn't a new one. If a room may have three bookings and has four, strict
+  mode accepts a fifth.
+- `unique` names each pair that shares a key, so removing one of three duplicates opens nothing.
+- What a new rule finds is inherited. No edit is blamed for it, and strict mode never refuses a rule.
+- The parts of one rule aren't rules of their own. Records that break several parts are one violation,
+  so under `unique(email).and(unique(phone))`, two records may trade a shared email for a shared phone.
+- A guard doesn't protect the app's functions. Each field is read of every record, so "has seats
+  implies guests / seats" panics on a room with none.
+- It's up to the app to give each collection its own name. Two with one name are one collection, and
+  reading a record of the wrong type from it panics.
 - Removing a record that doesn't exist does nothing. An edit that changes nothing still gets a number,
   and one that's refused gets none.
 - A record is known by its collection's name and its id. If one edit removes it and puts it back, it's
-  the same record. Two collections with one name are one collection, and reading a record of the wrong
-  type from it panics.
+  the same record.
 - A violation that closes and comes back is a new one, so strict mode refuses to undo a fix.
 - `violations()` is oldest first. Reports and previews are sorted by rule name and then by records,
   and the violations of one edit are numbered in that order.
