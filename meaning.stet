@@ -21,7 +21,8 @@ internal spec data World<R: Owned + Copy> {
 }
 
 // A violation names a record for each for-all that its rule begins with. That chain goes on through
-// both sides of an `and`, and the right side of an implication.
+// both sides of an `and`, and the right side of an implication. A negation on it is read as moved
+// inward. "Exists x: A" is held as "not for all x: not A", and "A or B" as "not A implies B".
 internal spec fn World.is_broken_by(self, rule: Node<R>, records: [RecordId]) -> Bool {
   decreases weight(rule)
 
@@ -33,6 +34,11 @@ internal spec fn World.is_broken_by(self, rule: Node<R>, records: [RecordId]) ->
         and @ranges_over(binder, first)
         and @choosing(binder, first).is_broken_by(rest, records[1..])
     }
+    :negation(:negation(inner)) => @is_broken_by(inner, records)
+    :negation(:conjunction(parts)) if parts.last() is some(last) =>
+      @all_hold(parts[..parts.size - 1]) and @is_broken_by(:negation(last), records)
+    :negation(:implication(guard, rest)) =>
+      @is_broken_by(guard, records) or @is_broken_by(:negation(rest), records)
     else => records.is_empty() and not @holds(rule)
   }
 }

@@ -59,7 +59,8 @@ fn only_if(edit rng: Rng, guard: Formula, formula: Formula) -> Formula {
 // The same condition, written so that its equalities give no index to those that enclose it.
 fn without_joins(formula: Formula) -> Formula {
   if formula is :both(a, b) { return :both(without_joins(a), without_joins(b)) }
-  :negation(:implies(formula, :compare(:less, :literal(0), :literal(0))))
+  is_false = Formula.compare(:less, :literal(0), :literal(0))
+  :implies(:implies(formula, is_false), is_false)
 }
 
 fn counted_in_site(edit rng: Rng, number: Number, bound: Int) -> Number {

@@ -98,7 +98,7 @@ fn Node.joined_variables(self) -> [Int; 2]? {
 }
 
 // Whether this could be an app's rule, inside these for-alls: it has no `:subject`, and no for-all
-// of its chain hides another's variable.
+// that could be on its chain hides another's variable.
 internal fn Node.is_well_formed<R: Owned + Copy>(self, chain: [Binder] = []) -> Bool {
   claim if result { is_rule(self, chain) }
 
@@ -110,7 +110,8 @@ internal fn Node.is_well_formed<R: Owned + Copy>(self, chain: [Binder] = []) -> 
 
       true
     }
-    :implication(guard, rest) => not guard.has_subject() and rest.is_well_formed(chain)
+    :negation(inner) => inner.is_well_formed(chain)
+    :implication(guard, rest) => guard.is_well_formed(chain) and rest.is_well_formed(chain)
     :for_all(binder, rest) => {
       chain.all(outer => outer.variable != binder.variable)
         and rest.is_well_formed(chain + [binder])
@@ -165,8 +166,35 @@ internal fn Node.clauses<R: Owned + Copy>(self, chain: [Binder] = []) -> List<No
       clauses
     }
 
+    :negation(inner) if inner is :negation(_) | :conjunction([_, ..]) | :implication(..) =>
+      inner.moved_inward(false).clauses(chain)
+
     else => [:implication(:negation(self), :negation(:subject(copy chain)))]
   }
+}
+
+// This condition, or its negation if it isn't `wanted`, with the negations on its chain moved
+// inward.
+fn Node.moved_inward<R: Owned + Copy>(take self, wanted: Bool) -> Node<R> {
+  match take self {
+    :negation(inner) => inner.moved_inward(not wanted)
+    :conjunction(parts) if wanted => all_moved_inward(parts)
+    :conjunction(parts) if not parts.is_empty() => {
+      var guards = parts
+      last = guards.remove(guards.size - 1)
+      :implication(:conjunction(guards), last.moved_inward(false))
+    }
+    :implication(guard, rest) if wanted => :implication(guard, rest.moved_inward(true))
+    :implication(guard, rest) => all_moved_inward([guard, :negation(rest)])
+    :for_all(binder, rest) if wanted => :for_all(binder, rest.moved_inward(true))
+    node => if wanted { node } else { :negation(node) }
+  }
+}
+
+fn all_moved_inward<R: Owned + Copy>(take parts: List<Node<R>>) -> Node<R> {
+  var moved = List<Node<R>>()
+  for part in take parts { moved.push(part.moved_inward(true)) }
+  :conjunction(moved)
 }
 
 // Conditions that all hold exactly when this one is `wanted`. In a clause, the subject or the count

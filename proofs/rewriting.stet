@@ -18,9 +18,12 @@ internal spec fn are_plain<R: Owned + Copy>(parts: [Node<R>]) -> Bool {
 }
 
 internal spec fn is_rule<R: Owned + Copy>(node: Node<R>, chain: [Binder]) -> Bool {
+  claim if result { is_plain(node) }
+
   match node {
     :conjunction(parts) => every part in parts { is_rule(part, chain) }
-    :implication(guard, rest) => is_plain(guard) and is_rule(rest, chain)
+    :negation(inner) => is_rule(inner, chain)
+    :implication(guard, rest) => is_rule(guard, chain) and is_rule(rest, chain)
     :for_all(binder, rest) => (every outer in chain { outer.variable != binder.variable })
       and is_rule(rest, chain + [binder])
     else => is_plain(node)

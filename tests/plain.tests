@@ -65,7 +65,20 @@ pub fn offenders(formula: Formula, world: [Item], chosen: [Item]) -> List<List<I
     :both(a, b) => offenders(a, world, chosen) + offenders(b, world, chosen)
     :either(a, b) => if holds(a, world, chosen) { [] } else { offenders(b, world, chosen) }
     :implies(a, b) => if holds(a, world, chosen) { offenders(b, world, chosen) } else { [] }
+    :negation(inner) if opposite(inner) is some(moved) => offenders(moved, world, chosen)
     else => if holds(formula, world, chosen) { [] } else { [copy chosen] }
+  }
+}
+
+// The wording by which the negation of a formula names its records, if it has one.
+pub fn opposite(formula: Formula) -> Formula? {
+  match formula {
+    :exists(side, a) => :for_all(side, :negation(a))
+    :negation(a) => a
+    :either(a, b) => :both(:negation(a), :negation(b))
+    :both(a, b) => :implies(a, :negation(b))
+    :implies(a, b) => :both(a, :negation(b))
+    else => none
   }
 }
 

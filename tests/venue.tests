@@ -2,7 +2,7 @@
 
 import standing { Collection, Condition, Violation }
 
-pub data Room { seats: Int }
+pub data Room { seats: Int, is_closed: Bool = false }
 pub data Booking { room: Text, guests: Int = 1, start: Int = 0, end: Int = 1, code: Text? = none }
 pub type Record = room(Room) | booking(Booking)
 
