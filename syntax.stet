@@ -166,15 +166,29 @@ internal fn Node.clauses<R: Owned + Copy>(self, chain: [Binder] = []) -> List<No
       clauses
     }
 
-    :negation(inner) if inner is :negation(_) | :conjunction([_, ..]) | :implication(..) =>
+    :negation(inner) if inner.is_compound() and inner.is_worth_opening(false) =>
       inner.moved_inward(false).clauses(chain)
 
     else => [:implication(:negation(self), :negation(:subject(copy chain)))]
   }
 }
 
+fn Node.is_compound(self) -> Bool { self is :negation(_) | :conjunction(_) | :implication(..) }
+
+// Whether this condition, or its negation if it isn't `wanted`, has a for-all that could name
+// records or a join that could give an index. If it has neither, more clauses would only be slower.
+fn Node.is_worth_opening(self, wanted: Bool) -> Bool {
+  match self {
+    :negation(inner) => inner.is_worth_opening(not wanted)
+    :conjunction(parts) => parts.any(part => part.is_worth_opening(wanted))
+    :implication(guard, rest) => guard.is_worth_opening(not wanted) or rest.is_worth_opening(wanted)
+    :for_all(..) => wanted
+    else => not wanted and @joined_variables() is not none
+  }
+}
+
 // This condition, or its negation if it isn't `wanted`, with the negations on its chain moved
-// inward.
+// inward as far as that's worth it.
 fn Node.moved_inward<R: Owned + Copy>(take self, wanted: Bool) -> Node<R> {
   match take self {
     :negation(inner) => inner.moved_inward(not wanted)
@@ -191,9 +205,19 @@ fn Node.moved_inward<R: Owned + Copy>(take self, wanted: Bool) -> Node<R> {
   }
 }
 
+// The parts that aren't worth opening stay together, behind two negations that `clauses` won't look
+// into. With a clause for each, a long list would have thousands, each with a copy of its guards.
 fn all_moved_inward<R: Owned + Copy>(take parts: List<Node<R>>) -> Node<R> {
-  var moved = List<Node<R>>()
-  for part in take parts { moved.push(part.moved_inward(true)) }
+  var moved = List<Node<R>>(), left = List<Node<R>>()
+  for part in take parts {
+    if part.is_worth_opening(true) { moved.push(part.moved_inward(true)) } else { left.push(part) }
+  }
+
+  if not left.is_empty() {
+    together: Node<R> = if left.size == 1 { left.remove(0) } else { :conjunction(left) }
+    moved.push(:negation(:negation(together)))
+  }
+
   :conjunction(moved)
 }
 

@@ -1,7 +1,7 @@
 // A rule may be made from a table, with a part for each of its rows.
 
-import standing { Condition, Model, constant }
-import ./venue { Record, Room, rooms, seats, shown }
+import standing { Condition, Model, Term, constant }
+import ./venue { Booking, Record, Room, bookings, guests, room_of, rooms, seats, shown }
 
 const part_count = 20_000
 
@@ -21,6 +21,7 @@ test "a rule may allow any of thousands of values" {
 }
 
 type Joiner = every_part | some_part
+type Placing = alone | negated_twice | in_a_guard
 
 fn joined(
   joiner: Joiner,
@@ -34,7 +35,7 @@ test "thousands of parts may be joined either way, at either end, anywhere in a 
   set_time_limit(120s)
   joiner = each(Joiner.all)
   is_added_last = each(true, false)
-  is_nested = each(true, false)
+  placing = each(Placing.all)
 
   is_allowed = rooms.for_all(room => {
     var whole = room.id().equals(constant("attic"))
@@ -48,10 +49,68 @@ test "thousands of parts may be joined either way, at either end, anywhere in a 
   })
 
   var model = Model.new([rooms.put("attic", Room { seats: 0 })])
-  model.add_rule("allowed", if is_nested { is_allowed.negated().negated() } else { is_allowed })
+  model.add_rule("allowed", match placing {
+    :alone => is_allowed
+    :negated_twice => is_allowed.negated().negated()
+    :in_a_guard => is_allowed.or(rooms.exists(room => room.id().equals(constant("yard"))))
+  })
+
   expect model.violation_count() == 0
 
   last = Room { seats: part_count - 1 }
   expect model.preview([rooms.put("attic", last)]).opens.size == Int(joiner == :every_part)
   expect model.preview([rooms.put("pit", Room { seats: -1 })]).opens.size == 1
+}
+
+fn is_listed_number(number: Term<Record, Int>) -> Condition<Record> {
+  var whole = number.equals(constant(0))
+  for n in 1..part_count { whole = whole.or(number.equals(constant(n))) }
+  whole
+}
+
+test "a prohibition may have two long lists, and still name what one part of them finds" {
+  var model = Model.new([
+    rooms.put("attic", Room { seats: 4 }),
+    bookings.put("choir", Booking { room: "attic", guests: part_count }),
+    bookings.put("yoga", Booking { room: "hall", guests: part_count - 1 }),
+  ])
+
+  found = model.add_rule(
+    "banned",
+    rooms
+      .exists(room => {
+        is_booked = bookings.exists(booking => booking.field(room_of).equals(room.id()))
+        is_listed_number(room.field(seats)).and(is_listed_number(room.field(seats)).or(is_booked))
+      })
+      .negated(),
+  )
+
+  expect shown(found)
+    == ["#1 banned (rooms/attic), inherited", "#2 banned (rooms/attic, bookings/choir), inherited"]
+
+  is_banned = bookings.exists(booking => is_listed_number(booking.field(guests)))
+  expect shown(model.add_rule("listed", is_banned.negated()))
+    == ["#3 listed (bookings/yoga), inherited"]
+}
+
+test "a negated `and` of thousands of parts names the records of its last" {
+  var model = Model.new([
+    rooms.put("pit", Room { seats: -1 }),
+    bookings.put("choir", Booking { room: "pit" }),
+  ])
+  found = model.add_rule(
+    "unlisted",
+    rooms
+      .exists(room => {
+        var whole = room.field(seats).differs_from(constant(0))
+        for n in 1..part_count {
+          whole = whole.and(room.field(seats).differs_from(constant(n)))
+        }
+
+        whole.and(bookings.exists(booking => booking.field(room_of).equals(room.id())))
+      })
+      .negated(),
+  )
+
+  expect shown(found) == ["#1 unlisted (rooms/pit, bookings/choir), inherited"]
 }

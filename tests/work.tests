@@ -92,6 +92,33 @@ test "each part of a for-all keeps its own join when the for-all is only part of
   expect checks(rule, bookings.put("new", Booking { room: "2" })) == 1
 }
 
+test "each part of a prohibition keeps its own join" {
+  rule = rooms.for_all(
+    room => bookings
+      .exists(booking => {
+        is_here = booking.field(room_of).equals(room.id())
+        is_crowded = is_here.and(booking.field(guests).more_than(room.field(seats)))
+        is_crowded.or(is_here.and(booking.field(guests).equals(constant(0))))
+      })
+      .negated()
+  )
+
+  expect checks(rule, bookings.put("new", Booking { room: "2" })) == 1
+  expect checks(rule, rooms.put("2", Room { seats: 0 })) == 1 + 3
+}
+
+test "the parts of a prohibition that have no join or for-all are one check" {
+  rule = bookings.exists(booking => {
+    is_large = booking.field(guests).more_than(constant(8))
+    is_in_yard = booking.field(room_of).equals(constant("yard"))
+    is_large.or(is_in_yard).or(rooms.exists(room => room.id().equals(booking.id())))
+  })
+
+  // The other check is the booking's, for the last part.
+  large = bookings.put("new", Booking { room: "yard", guests: 9 })
+  expect checks(rule.negated(), large) == 1 + 1
+}
+
 fn start(booking: Booking) -> Int { booking.start }
 
 fn starting(count: Int, is_staggered: Bool) -> List<Change<Record>> {
