@@ -151,13 +151,19 @@ internal fn Node.clauses<R: Owned + Copy>(self, chain: [Binder] = []) -> List<No
             == every i in 0..done { not is_broken_under(world, chain, parts[i]) }
         }
 
+        // allow(may-not-terminate): `moved_inward` leaves no negation that it would be given again.
         clauses.append(part.clauses(chain))
       }
 
       clauses
     }
 
-    :implication(guard, rest) => rest.clauses(chain).map(clause => :implication(guard, clause))
+    :implication(guard, rest) => {
+      // `map` would copy each clause once for each guard that's in front of it.
+      var clauses = List<Node<R>>()
+      for clause in take rest.clauses(chain) { clauses.push(:implication(copy guard, clause)) }
+      clauses
+    }
 
     :for_all(binder, rest) => {
       inner = rest.clauses(chain + [binder])
@@ -167,7 +173,7 @@ internal fn Node.clauses<R: Owned + Copy>(self, chain: [Binder] = []) -> List<No
     }
 
     :negation(inner) if inner.is_compound() and inner.is_worth_opening(false) =>
-      inner.moved_inward(false).clauses(chain)
+      (copy inner).moved_inward(false).clauses(chain)
 
     else => [:implication(:negation(self), :negation(:subject(copy chain)))]
   }
@@ -192,24 +198,25 @@ fn Node.is_worth_opening(self, wanted: Bool) -> Bool {
 fn Node.moved_inward<R: Owned + Copy>(take self, wanted: Bool) -> Node<R> {
   match take self {
     :negation(inner) => inner.moved_inward(not wanted)
-    :conjunction(parts) if wanted => all_moved_inward(parts)
-    :conjunction(parts) if not parts.is_empty() => {
+    :conjunction(parts) if not wanted and not parts.is_empty() => {
       var guards = parts
       last = guards.remove(guards.size - 1)
       :implication(:conjunction(guards), last.moved_inward(false))
     }
     :implication(guard, rest) if wanted => :implication(guard, rest.moved_inward(true))
-    :implication(guard, rest) => all_moved_inward([guard, :negation(rest)])
     :for_all(binder, rest) if wanted => :for_all(binder, rest.moved_inward(true))
+    node if node.is_compound() => node.parts_moved_inward(wanted)
     node => if wanted { node } else { :negation(node) }
   }
 }
 
 // The parts that aren't worth opening stay together, behind two negations that `clauses` won't look
 // into. With a clause for each, a long list would have thousands, each with a copy of its guards.
-fn all_moved_inward<R: Owned + Copy>(take parts: List<Node<R>>) -> Node<R> {
-  var moved = List<Node<R>>(), left = List<Node<R>>()
+fn Node.parts_moved_inward<R: Owned + Copy>(take self, wanted: Bool) -> Node<R> {
+  var parts = List<Node<R>>(), moved = List<Node<R>>(), left = List<Node<R>>()
+  @split_into(wanted, edit parts)
   for part in take parts {
+    // allow(may-not-terminate): a part can't be split again, so the call goes further in.
     if part.is_worth_opening(true) { moved.push(part.moved_inward(true)) } else { left.push(part) }
   }
 
@@ -219,6 +226,20 @@ fn all_moved_inward<R: Owned + Copy>(take parts: List<Node<R>>) -> Node<R> {
   }
 
   :conjunction(moved)
+}
+
+// Adds the parts that `and` would put together to say this condition, or its negation.
+fn Node.split_into<R: Owned + Copy>(take self, wanted: Bool, edit parts: List<Node<R>>) {
+  match take self {
+    // allow(may-not-terminate): each call gets a part of the condition.
+    :negation(inner) => inner.split_into(not wanted, edit parts)
+    :conjunction(all) if wanted => for part in take all { part.split_into(true, edit parts) }
+    :implication(guard, rest) if not wanted => {
+      guard.split_into(true, edit parts)
+      rest.split_into(false, edit parts)
+    }
+    node => parts.push(if wanted { node } else { :negation(node) })
+  }
 }
 
 // Conditions that all hold exactly when this one is `wanted`. In a clause, the subject or the count

@@ -114,3 +114,30 @@ test "a negated `and` of thousands of parts names the records of its last" {
 
   expect shown(found) == ["#1 unlisted (rooms/pit, bookings/choir), inherited"]
 }
+
+type Nesting = implications | decisions
+
+test "a negated rule may be a long ladder with an exists at the bottom" {
+  set_time_limit(120s)
+  (nesting, depth) = each((Nesting.implications, 5_000), (Nesting.decisions, 500))
+  is_banned = rooms.exists(room => {
+    var whole = bookings.exists(booking => booking.field(room_of).equals(room.id()))
+    for n in 0..depth {
+      is_small = room.field(seats).less_than(constant(n))
+      is_other = room.field(seats).differs_from(constant(n))
+      whole = match nesting {
+        :implications => is_other.implies(whole)
+        :decisions => is_small.or(is_other.and(whole))
+      }
+    }
+
+    whole
+  })
+
+  var model = Model.new([rooms.put("hall", Room { seats: depth })])
+  expect model.add_rule("banned", is_banned.negated()) == []
+  expect shown(model.apply("book", [bookings.put("yoga", Booking { room: "hall" })]).opened)
+    == ["#1 banned (rooms/hall, bookings/yoga), from edit 1: book"]
+  expect shown(model.apply("shrink", [rooms.put("hall", Room { seats: 0 })]).opened)
+    == ["#2 banned (rooms/hall), from edit 2: shrink"]
+}
