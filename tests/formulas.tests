@@ -65,6 +65,29 @@ pub fn random_formula(edit rng: Rng, bound: Int, depth: Int) -> Formula {
   }
 }
 
+// Negates parts of a formula at random, and turns half of its for-alls into "there is none that
+// isn't".
+pub fn with_negations(edit rng: Rng, formula: Formula) -> Formula {
+  changed: Formula = match formula {
+    :for_all(side, body) if rng.below(2) == 0 =>
+      :negation(:exists(side, :negation(with_negations(edit rng, body))))
+    :for_all(side, body) => :for_all(side, with_negations(edit rng, body))
+    :exists(side, body) => :exists(side, with_negations(edit rng, body))
+    :for_all_pairs(side, body) => :for_all_pairs(side, with_negations(edit rng, body))
+    :negation(inner) => :negation(with_negations(edit rng, inner))
+    :both(a, b) => :both(with_negations(edit rng, a), with_negations(edit rng, b))
+    :either(a, b) => :either(with_negations(edit rng, a), with_negations(edit rng, b))
+    :implies(a, b) => :implies(with_negations(edit rng, a), with_negations(edit rng, b))
+    else => formula
+  }
+
+  match rng.below(6) {
+    0 | 1 => :negation(changed)
+    2 => :negation(:negation(changed))
+    else => changed
+  }
+}
+
 // An equality between two records, which the package looks up by an index.
 fn random_join(edit rng: Rng, outer: Int, inner: Int) -> Formula {
   (a, b) = if rng.below(2) == 0 { (outer, inner) } else { (inner, outer) }

@@ -2,8 +2,10 @@
 
 import random { Rng }
 import standing { Breach, Change, Edit, Model, Preview, RecordId, Refused, Violation }
-import ./formulas { collection, condition, pick, random_formula, random_point, words }
-import ./plain { Formula, Item, Point, Side, offenders }
+import ./formulas {
+  collection, condition, pick, random_formula, random_point, with_negations, words,
+}
+import ./plain { Formula, Item, Point, Side, offenders, opposite }
 
 data Step { side: Side, id: Text, point: Point? }
 
@@ -103,10 +105,20 @@ fn Expected.matches(self, model: Model<Point>) -> Bool {
 
 test "a model agrees with a complete recheck" (seed: u64) {
   set_time_limit(120s)
+  compare_with_recheck(seed, false)
+}
+
+test "a model whose rules are full of negations agrees with a complete recheck" (seed: u64) {
+  set_time_limit(120s)
+  compare_with_recheck(seed, true)
+}
+
+fn compare_with_recheck(seed: u64, adds_negations: Bool) {
   var rng = random.new(seed), model = Model<Point>.new(), expected = Expected {}
   for turn in 0..40 {
     if turn % 4 == 0 and turn < 20 {
-      formula = random_formula(edit rng, 0, 2 + rng.below(4))
+      var formula = random_formula(edit rng, 0, 2 + rng.below(4))
+      if adds_negations { formula = with_negations(edit rng, formula) }
       expected.rules.push(("rule {turn}", formula))
       expect model.add_rule("rule {turn}", condition(formula, [])) == expected.recheck(none).opened
     }
@@ -133,5 +145,60 @@ test "a model agrees with a complete recheck" (seed: u64) {
     expect report.opened == difference.opened and report.closed == difference.closed
     expect report.closed.all(violation => model.violation(violation.breach) is none)
     expect expected.matches(model)
+  }
+}
+
+// The formula with the negations on its chain moved inward by hand.
+fn reworded(formula: Formula) -> Formula {
+  match formula {
+    :for_all(side, body) => :for_all(side, reworded(body))
+    :for_all_pairs(side, body) => :for_all_pairs(side, reworded(body))
+    :both(a, b) => :both(reworded(a), reworded(b))
+    :either(a, b) => :either(a, reworded(b))
+    :implies(a, b) => :implies(a, reworded(b))
+    :negation(inner) if opposite(inner) is some(moved) => reworded(moved)
+    else => formula
+  }
+}
+
+fn watching(formula: Formula) -> Model<Point> {
+  var model = Model<Point>.new()
+  model.add_rule("rule", condition(formula, []))
+  model
+}
+
+test "a negated rule has the violations of its other wording, after any edits" (seed: u64) {
+  set_time_limit(120s)
+  var rng = random.new(seed)
+  formula = with_negations(edit rng, random_formula(edit rng, 0, 2 + rng.below(4)))
+  var written = watching(formula), moved = watching(reworded(formula))
+  for _ in 0..20 {
+    changes = changes_of(random_steps(edit rng))
+    written.apply("edit", changes)
+    moved.apply("edit", changes)
+    expect written.violations() == moved.violations()
+  }
+}
+
+test "\"there is no such record\" takes the checks of \"for all records, it isn't such\"" (
+  seed: u64,
+) {
+  set_time_limit(120s)
+  var rng = random.new(seed)
+  bound = rng.below(2)
+  side = pick(edit rng, Side.all)
+  is_such = with_negations(edit rng, random_formula(edit rng, bound + 1, 1 + rng.below(3)))
+  var none_is = Formula.negation(:exists(side, is_such))
+  var each_is_not = Formula.for_all(side, :negation(is_such))
+  if bound > 0 {
+    guard = random_formula(edit rng, bound, 1)
+    none_is = :for_all(:left, :implies(guard, none_is))
+    each_is_not = :for_all(:left, :implies(guard, each_is_not))
+  }
+
+  var first = watching(none_is), second = watching(each_is_not)
+  for _ in 0..20 {
+    changes = changes_of(random_steps(edit rng))
+    expect first.apply("edit", changes) == second.apply("edit", changes)
   }
 }
