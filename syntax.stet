@@ -1,6 +1,6 @@
 // A rule as its author wrote it, without its types.
 
-part proofs/rewriting
+part proofs/negations, proofs/rewriting
 
 import ./meaning { World, breaks, total_weight, weight }
 import ./records { RecordId, Store }
@@ -161,7 +161,17 @@ internal fn Node.clauses<R: Owned + Copy>(self, chain: [Binder] = []) -> List<No
     :implication(guard, rest) => {
       // `map` would copy each clause once for each guard that's in front of it.
       var clauses = List<Node<R>>()
-      for clause in take rest.clauses(chain) { clauses.push(:implication(copy guard, clause)) }
+      inner = rest.clauses(chain)
+      spec unguarded = inner
+      for done, clause in take inner {
+        invariant clauses.size == done,
+          every i in 0..done {
+            clauses[i] is :implication(a, b) and identical(a, guard) and identical(b, unguarded[i])
+          }
+
+        clauses.push(:implication(copy guard, clause))
+      }
+
       clauses
     }
 
@@ -172,10 +182,17 @@ internal fn Node.clauses<R: Owned + Copy>(self, chain: [Binder] = []) -> List<No
       clauses
     }
 
-    :negation(inner) if inner.is_compound() and inner.is_worth_opening(false) =>
-      (copy inner).moved_inward(false).clauses(chain)
+    :negation(inner) if inner.is_compound() and inner.is_worth_opening(false) => {
+      moved = (copy inner).moved_inward(false)
+      proof rewording(chain, moved, self)
+      moved.clauses(chain)
+    }
 
-    else => [:implication(:negation(self), :negation(:subject(copy chain)))]
+    else => {
+      prove names_no_records(self)
+      proof ending_the_chain(chain, self)
+      [:implication(:negation(self), :negation(:subject(copy chain)))]
+    }
   }
 }
 
@@ -183,7 +200,9 @@ fn Node.is_compound(self) -> Bool { self is :negation(_) | :conjunction(_) | :im
 
 // Whether this condition, or its negation if it isn't `wanted`, has a for-all that could name
 // records or a join that could give an index. If it has neither, more clauses would only be slower.
-fn Node.is_worth_opening(self, wanted: Bool) -> Bool {
+fn Node.is_worth_opening<R: Owned + Copy>(self, wanted: Bool) -> Bool {
+  claim result or names_no_records(signed(self, wanted))
+
   match self {
     :negation(inner) => inner.is_worth_opening(not wanted)
     :conjunction(parts) => parts.any(part => part.is_worth_opening(wanted))
@@ -196,6 +215,8 @@ fn Node.is_worth_opening(self, wanted: Bool) -> Bool {
 // This condition, or its negation if it isn't `wanted`, with the negations on its chain moved
 // inward as far as that's worth it.
 fn Node.moved_inward<R: Owned + Copy>(take self, wanted: Bool) -> Node<R> {
+  claim rewords(result, signed(old self, wanted))
+
   match take self {
     :negation(inner) => inner.moved_inward(not wanted)
     :conjunction(parts) if not wanted and not parts.is_empty() => {
@@ -204,7 +225,12 @@ fn Node.moved_inward<R: Owned + Copy>(take self, wanted: Bool) -> Node<R> {
       :implication(:conjunction(guards), last.moved_inward(false))
     }
     :implication(guard, rest) if wanted => :implication(guard, rest.moved_inward(true))
-    :for_all(binder, rest) if wanted => :for_all(binder, rest.moved_inward(true))
+    :for_all(binder, rest) if wanted => {
+      spec written = rest
+      moved = rest.moved_inward(true)
+      proof rewording_inside(binder, moved, written)
+      :for_all(binder, moved)
+    }
     node if node.is_compound() => node.parts_moved_inward(wanted)
     node => if wanted { node } else { :negation(node) }
   }
@@ -213,9 +239,23 @@ fn Node.moved_inward<R: Owned + Copy>(take self, wanted: Bool) -> Node<R> {
 // The parts that aren't worth opening stay together, behind two negations that `clauses` won't look
 // into. With a clause for each, a long list would have thousands, each with a copy of its guards.
 fn Node.parts_moved_inward<R: Owned + Copy>(take self, wanted: Bool) -> Node<R> {
+  claim rewords(result, signed(old self, wanted))
+
   var parts = List<Node<R>>(), moved = List<Node<R>>(), left = List<Node<R>>()
   @split_into(wanted, edit parts)
-  for part in take parts {
+  spec all = parts
+  for done, part in take parts {
+    invariant every world: World<R> {
+      every records: Records {
+        (is_any_broken(world, moved, records) or is_any_broken(world, left, records))
+          == is_any_broken(world, all[..done], records)
+      }
+    }
+
+    invariant every chain: Chain {
+      if are_rules(all, chain) { are_rules(moved, chain) and are_rules(left, chain) }
+    }
+
     // allow(may-not-terminate): a part can't be split again, so the call goes further in.
     if part.is_worth_opening(true) { moved.push(part.moved_inward(true)) } else { left.push(part) }
   }
@@ -230,10 +270,19 @@ fn Node.parts_moved_inward<R: Owned + Copy>(take self, wanted: Bool) -> Node<R> 
 
 // Adds the parts that `and` would put together to say this condition, or its negation.
 fn Node.split_into<R: Owned + Copy>(take self, wanted: Bool, edit parts: List<Node<R>>) {
+  claim has_gained(parts, old parts, signed(old self, wanted))
+
   match take self {
     // allow(may-not-terminate): each call gets a part of the condition.
     :negation(inner) => inner.split_into(not wanted, edit parts)
-    :conjunction(all) if wanted => for part in take all { part.split_into(true, edit parts) }
+    :conjunction(all) if wanted => {
+      spec listed = all
+      for done, part in take all {
+        invariant has_gained(parts, old parts, :conjunction(listed[..done]))
+
+        part.split_into(true, edit parts)
+      }
+    }
     :implication(guard, rest) if not wanted => {
       guard.split_into(true, edit parts)
       rest.split_into(false, edit parts)
