@@ -182,17 +182,10 @@ internal fn Node.clauses<R: Owned + Copy>(self, chain: [Binder] = []) -> List<No
       clauses
     }
 
-    :negation(inner) if inner.is_compound() and inner.is_worth_opening(false) => {
-      moved = (copy inner).moved_inward(false)
-      proof rewording(chain, moved, self)
-      moved.clauses(chain)
-    }
+    :negation(inner) if inner.is_compound() and inner.is_worth_opening(false) =>
+      (copy inner).moved_inward(false).clauses(chain)
 
-    else => {
-      prove names_no_records(self)
-      proof ending_the_chain(chain, self)
-      [:implication(:negation(self), :negation(:subject(copy chain)))]
-    }
+    else => [:implication(:negation(self), :negation(:subject(copy chain)))]
   }
 }
 
@@ -225,12 +218,7 @@ fn Node.moved_inward<R: Owned + Copy>(take self, wanted: Bool) -> Node<R> {
       :implication(:conjunction(guards), last.moved_inward(false))
     }
     :implication(guard, rest) if wanted => :implication(guard, rest.moved_inward(true))
-    :for_all(binder, rest) if wanted => {
-      spec written = rest
-      moved = rest.moved_inward(true)
-      proof rewording_inside(binder, moved, written)
-      :for_all(binder, moved)
-    }
+    :for_all(binder, rest) if wanted => :for_all(binder, rest.moved_inward(true))
     node if node.is_compound() => node.parts_moved_inward(wanted)
     node => if wanted { node } else { :negation(node) }
   }

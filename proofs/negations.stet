@@ -57,76 +57,6 @@ spec fn are_rules<R: Owned + Copy>(parts: [Node<R>], chain: Chain) -> Bool {
   every part in parts { is_rule(part, chain.binders) }
 }
 
-proof fn rewording<R: Owned + Copy>(chain: [Binder], node: Node<R>, original: Node<R>) {
-  require rewords(node, original), is_rule(original, chain)
-  claim is_rule(node, chain) by { placed_alike(node, original, Chain { binders: chain }) }
-  claim every world: World<R> {
-    is_broken_under(world, chain, node) == is_broken_under(world, chain, original)
-  } by {
-    if chain.size <= world.suspects.size {
-      broken_alike(world, node, original, Records { ids: world.suspects[chain.size..] })
-    }
-  }
-}
-
-proof fn broken_alike<R: Owned + Copy>(
-  world: World<R>,
-  node: Node<R>,
-  original: Node<R>,
-  records: Records,
-) {
-  require rewords(node, original)
-  claim world.is_broken_by(node, records.ids) == world.is_broken_by(original, records.ids)
-}
-
-proof fn placed_alike<R: Owned + Copy>(node: Node<R>, original: Node<R>, chain: Chain) {
-  require rewords(node, original)
-  claim if is_rule(original, chain.binders) { is_rule(node, chain.binders) }
-}
-
-proof fn rewording_inside<R: Owned + Copy>(binder: Binder, node: Node<R>, original: Node<R>) {
-  require rewords(node, original)
-  claim rewords<R>(:for_all(binder, node), :for_all(binder, original))
-
-  prove every chain: Chain {
-    if is_rule<R>(:for_all(binder, original), chain.binders) {
-      is_rule<R>(:for_all(binder, node), chain.binders)
-    }
-  } by {
-    placed_alike(node, original, Chain { binders: chain.binders + [binder] })
-  }
-
-  prove every world: World<R> {
-    every records: Records {
-      world.is_broken_by(:for_all(binder, node), records.ids)
-        == world.is_broken_by(:for_all(binder, original), records.ids)
-    }
-  } by {
-    if records.ids.first() is some(first) {
-      broken_alike(world.choosing(binder, first), node, original, Records { ids: records.ids[1..] })
-    }
-  }
-}
-
-proof fn ending_the_chain<R: Owned + Copy>(chain: [Binder], node: Node<R>) {
-  require names_no_records(node)
-  claim every world: World<R> {
-    is_broken_under(world, chain, node)
-      == (world.has_chosen_suspects(chain)
-        and chain.size == world.suspects.size
-        and not world.holds(node))
-  } by {
-    if chain.size <= world.suspects.size {
-      naming_none(world, node, Records { ids: world.suspects[chain.size..] })
-    }
-  }
-}
-
-proof fn naming_none<R: Owned + Copy>(world: World<R>, node: Node<R>, records: Records) {
-  require names_no_records(node)
-  claim world.is_broken_by(node, records.ids) == (records.ids.is_empty() and not world.holds(node))
-}
-
 spec fn has_violation<R: Owned + Copy>(world: World<R>, rule: Node<R>) -> Bool {
   any records: Records { world.is_broken_by(rule, records.ids) }
 }
@@ -200,9 +130,4 @@ internal proof fn names_each_offender<R: Owned + Copy>(
     }
 
   is_broken_when_false(world.choosing(binder, target), :negation(is_such))
-  prove every others: Records {
-    world.is_broken_by(:negation(some_is), [target] + others.ids)
-      == (world.ranges_over(binder, target)
-        and world.choosing(binder, target).is_broken_by(:negation(is_such), others.ids))
-  }
 }

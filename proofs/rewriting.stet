@@ -392,13 +392,8 @@ proof fn is_broken_alike<R: Owned + Copy>(
       is_broken_alike(a.choosing(binder, first), b.choosing(binder, first), rest, records[1..])
     }
     :negation(:negation(inner)) => is_broken_alike(a, b, inner, records)
-    :negation(:conjunction(parts)) if parts.last() is some(last) => {
-      prove every part in parts { a.value(part) == b.value(part) } by {
-        ignores_the_rest(a, b, part)
-      }
-
+    :negation(:conjunction(parts)) if parts.last() is some(last) =>
       is_broken_alike(a, b, :negation(last), records)
-    }
     :negation(:implication(guard, rest)) => {
       is_broken_alike(a, b, guard, records)
       is_broken_alike(a, b, :negation(rest), records)
