@@ -1,7 +1,11 @@
 # Notes
 
 ## Open questions about the spec
-None.
+- **Which wording is "for all records, it isn't such" in rule 9?** It's taken as a for-all of
+  `is_such.negated()`, which takes exactly the same checks. If "not (A or B)" is written out by hand
+  as "not A, and not B", the violations are the same, but the checks can be more or fewer: parts with
+  no join or quantifier to open are checked apart when written out, and together when negated.
+  Checking them apart in both would make long negated rules several times slower to add.
 
 ## What must always hold
 1. The list of violations is exactly what checking every rule from scratch would find.

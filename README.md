@@ -76,12 +76,21 @@ is left half updated.
 **A violation is a rule and the records of the for-alls that it begins with.** That chain goes on
 through both sides of an `and`, and the right side of an `implies` or an `or`. The rule above names
 a booking, `for_all_pairs` and `unique` name two records, and a rule that begins with `exists` or a
-count names none, even if it's negated.
+count names none.
+
+**A negation on that chain is read as moved inward,** as far as it will go. "There is no empty
+booking", or `bookings.exists(is_empty).negated()`, is read as "for all bookings, it isn't empty", so
+it names each empty booking. Two negations cancel. "Not (A or B)" is read as "not A, and not B",
+"not (A and B)" as "A implies not B", and "not (A implies B)" as "A, and not B". So in a negated
+`and`, only the last part can name more records. Negating a for-all, a rule on pairs, a uniqueness
+rule, a comparison or a test names no more records, and nor does a count that's compared with zero.
 
 So choose the for-alls by what should count as a new problem. "For all rooms, at most three
 bookings" is one violation for each room, and strict mode lets a fifth booking into a room that has
-four. "For all bookings, at most three share its room" refuses it. In the same way, "there is no bad
-booking" is one violation however many there are, and "for all bookings, it isn't bad" is one each.
+four. "For all bookings, at most three share its room" refuses it.
+
+Records that break several parts of one rule are one violation. To tell a shared email from a shared
+phone, add `unique(email)` and `unique(phone)` as two rules, and don't join them with `and`.
 
 ## Speed
 A quantifier looks records up by index if its condition says that one of their fields `equals` a
@@ -89,6 +98,11 @@ field of an enclosing record, joined to the rest by `and`, or on the left of a f
 In a pair, either record may be the one that's joined to an enclosing record. An edit then checks
 only the records that match. With no such equality, it may check the changed record against the
 whole of the other collection. `Report.checks` shows what an edit took.
+
+`exists(is_bad).negated()` takes the same checks as a for-all of `is_bad.negated()`. On a rule's
+chain, each part of a negated `or` that has a join or an `exists` is checked separately, with its own
+index and its own copy of the conditions in front of it. The other parts are checked as one
+condition, so a long list of forbidden values is cheap.
 
 `unique` makes a violation for each pair of duplicates. If thousands of records may share a key, use
 `unique_per_record`.
@@ -103,7 +117,10 @@ With five rules ([benchmark/main.stet](benchmark/main.stet)), on one core:
 ## What's proved, and what's tested
 These are proved for every rule and every sequence of calls, as long as none of them panics:
 - **The list of violations is exactly what a complete recheck finds,** after an edit, a new rule, a
-  preview or a refusal. [meaning.stet](meaning.stet) is that recheck, in about a hundred lines.
+  preview or a refusal. [meaning.stet](meaning.stet) is that recheck, in about a hundred lines. It
+  includes reading a negation as moved inward.
+- A rule has a violation exactly when it's false. Under "there is no such record", each such record
+  comes first in a violation, whatever other such records there are.
 - Strict mode refuses exactly the edits after which a recheck would find a violation that it doesn't
   find now, and the refusal names exactly those.
 - A preview names exactly the violations that the edit would open and close.
@@ -128,13 +145,15 @@ These are only tested:
   `exists`, `unique` and `at_most`, calling your functions, and turning a field's value into the
   package's own form. Random rules, edits, previews and refusals are compared after each step with a
   second recheck that shares nothing with the package. The rules compare and join on ids, Ints,
-  floats, texts, Bools, optionals, lists and pairs.
+  floats, texts, Bools, optionals, lists and pairs. Random negated rules are also compared with the
+  wordings that they're read as.
 - **That the package doesn't panic or loop forever by itself.** Its lookups are guarded at run time.
 - **That an edit rechecks only what it touches.** With random rules whose quantifiers all have a
   join, no edit, preview or refusal reads, filters or compares a record that no join leads to.
   Examples count the fields read, the filters and the comparisons exactly, including those for taking
   a change back. An edit that replaces all the records takes no more checks than checking the old
   model twice and the new one once. A script times edits, previews and refusals in a small model and
-  a large one.
+  a large one. Random rules take the same checks as "there is no such record" and as "for all
+  records, it isn't such". Rules of 20,000 parts, negated or not, are added within a time limit.
 - The order of a report or a preview, and so the order in which one edit's violations are numbered.
 - Naming a record by its collection and id, and reading it back with `get` and `ids`.

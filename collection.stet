@@ -79,7 +79,7 @@ pub fn Collection.for_all(
   Condition { node: quantify(binder, body) }
 }
 
-// Holds if some record meets the condition.
+// Holds if some record meets the condition. If it's negated, it names each record that does.
 pub fn Collection.exists(self, condition: pure fn(Variable<R, T>) -> Condition<R>) -> Condition<R> {
   @for_all(record => condition(record).negated()).negated()
 }
