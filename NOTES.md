@@ -6,6 +6,10 @@
   as "not A, and not B", the violations are the same, but the checks can be more or fewer: parts with
   no join or quantifier to open are checked apart when written out, and together when negated.
   Checking them apart in both would make long negated rules several times slower to add.
+- **Must a negated `or` of thousands of `exists` be added as fast as before?** It isn't. Each one now
+  names its records, so it costs what its for-all would, with its own copy of the conditions in front
+  of it. 20,000 of them take twice as long to add, and 1,000 behind a condition of 1,000 parts take a
+  second, where they took a millisecond. Sharing that condition would need another kind of plan.
 
 ## What must always hold
 1. The list of violations is exactly what checking every rule from scratch would find.
