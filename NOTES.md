@@ -1,15 +1,7 @@
 # Notes
 
 ## Open questions about the spec
-- **Which wording is "for all records, it isn't such" in rule 9?** It's taken as a for-all of
-  `is_such.negated()`, which takes exactly the same checks. If "not (A or B)" is written out by hand
-  as "not A, and not B", the violations are the same, but the checks can be more or fewer: parts with
-  no join or quantifier to open are checked apart when written out, and together when negated.
-  Checking them apart in both would make long negated rules several times slower to add.
-- **Must a negated `or` of thousands of `exists` be added as fast as before?** It isn't. Each one now
-  names its records, so it costs what its for-all would, with its own copy of the conditions in front
-  of it. 20,000 of them take twice as long to add, and 1,000 behind a condition of 1,000 parts take a
-  second, where they took a millisecond. Sharing that condition would need another kind of plan.
+None.
 
 ## What must always hold
 1. The list of violations is exactly what checking every rule from scratch would find.
@@ -34,7 +26,13 @@
    | not (A implies B) | A and (not B) |
 8. Under "there is no such record", strict mode refuses a new such record even while an old one is left.
 9. An edit takes no more checks under "there is no such record" than under "for all records, it isn't
-   such".
+   such", where "it isn't such" is the negation of the same condition.
+10. With the same records and rules, a reopened model goes on as if it had stayed open: it lists,
+    opens, closes and refuses the same violations, with the same numbers and blame.
+11. Whatever history it's given, a reopened model lists exactly what a complete recheck finds.
+12. No number that the saved model ever used is given to another violation.
+13. Saving changes nothing, and the same history always gives the same text.
+14. No text given as a history crashes the program, then or later.
 
 ## Other rules
 - A violation that gets worse isn't a new one. If a room may have three bookings and has four, strict
@@ -52,9 +50,17 @@
 - A record is known by its collection's name and its id. If one edit removes it and puts it back, it's
   the same record.
 - A violation that closes and comes back is a new one, so strict mode refuses to undo a fix.
+- A negated `or` of many `exists` may cost what its for-all wording costs.
 - `violations()` is oldest first. Reports and previews are sorted by rule name and then by records,
   and the violations of one edit are numbered in that order.
 - A pair is named with its lower id first. Ids and other texts are compared byte by byte.
 - A key of none never breaks a uniqueness rule. Elsewhere, none equals none.
 - In a comparison or a key, 0.0 equals -0.0, and NaN equals itself and is more than every number. The
   app's functions get a float as it is, except that one NaN may come as another.
+- A history's last line end may be missing, and a byte order mark at its start is ignored. A blank
+  line counts as a line that it has gained.
+- A history has no checksum. One that was changed by hand is believed unless it contradicts itself,
+  even if its violations are out of order or it names a rule twice.
+- A history whose count of edits or highest number is negative or above 10^18 is refused.
+- If a history is bad and two rules also have one name, the failure is about the history.
+- The `checks` of a reopening's report are those that the saved rules took.
