@@ -30,6 +30,8 @@ internal fn Checker.has_rule(self, name: Str) -> Bool {
   @rules.has(name)
 }
 
+internal fn Checker.rule_names(self) -> List<Text> { @rules.keys().sorted() }
+
 // The rule of this name, as the app gave it.
 internal spec fn Checker.rule(self, name: Text) -> Node<R>? {
   if @rules.get(name) is some(rule) { rule.condition } else { none }

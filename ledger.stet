@@ -1,11 +1,12 @@
 // The live violations, with the number of each and the edit that it's blamed on.
 
+import json { Json }
 import ./records { RecordId }
 
 // A rule, and the records that break it, in the order of the rule's for-alls.
 pub data Breach { rule: Text, records: List<RecordId> }
 
-Breach is Ordered
+Breach is Ordered, Json
 
 Breach is Shown {
   fn text(self) -> Text {
@@ -22,6 +23,12 @@ pub data Violation {
   number: Int,
   breach: Breach,
   introduced_by: Edit?,  // This is none if the violation was inherited.
+}
+
+// This is a line of a saved history, so its fields, and those of its parts, are a file format.
+Violation is Json {
+  writes_null = true
+  is_saved = true
 }
 
 Violation is Shown {

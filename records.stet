@@ -1,9 +1,11 @@
 // The records of a model, and the changes that are made to them.
 
+import json { Json }
+
 // Names one record. Each collection has its own ids, so a room and a booking may both be "1".
 pub data RecordId { collection: Text, id: Text }
 
-RecordId is Ordered
+RecordId is Ordered, Json
 
 RecordId is Shown {
   fn text(self) -> Text { "{@collection}/{@id}" }

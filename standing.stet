@@ -4,6 +4,7 @@ pub module
 
 import ./checker { Checker }
 import ./collection
+import ./history { History }
 import ./ledger { Ledger, is_oldest_first, only_in }
 import ./records { Earlier, Store, restores }
 import ./syntax { order_is_ignored }
@@ -296,6 +297,19 @@ pub fn Model.violations_since(self, edit_number: Int) -> List<Violation> {
   @ledger.oldest_first(
     violation => violation.introduced_by is some(cause) and cause.number > edit_number
   )
+}
+
+// The rules' names, the live violations and the numbering, as a text to store beside the records.
+pub fn Model.history(self) -> Text { @to_history().text() }
+
+fn Model.to_history(self) -> History {
+  History {
+    rules: @checker.rule_names(),
+    edit_count: @edit_count,
+    highest_number: @ledger.issued,
+    is_strict: @is_strict,
+    violations: @violations(),
+  }
 }
 
 // Whether a complete recheck finds this breach. meaning.stet says what that is.
