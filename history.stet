@@ -4,7 +4,7 @@
 // then one line for each violation.
 
 import json { Json }
-import ./ledger { Violation }
+import ./ledger { Breach, Violation }
 
 internal data History {
   rules: List<Text>,  // Sorted, so that the order in which they were added doesn't show.
@@ -24,6 +24,56 @@ SummaryLine is Json { is_saved = true }
 
 const heading = "standing history, version "
 const version = 1
+const header_lines = 3
+
+// No model gets this far by editing, and one that starts here has room to go on counting.
+const max_count = 1_000_000_000_000_000_000
+
+// Why a text can't be reopened. Lines are numbered from 1.
+pub type BadHistory =
+  | not_a_history
+  | unknown_version(Int)
+  | cut_short
+  | unreadable_line(line: Int, reason: Text)
+  | wrong_line_count(expected: Int, found: Int)
+  | impossible_count(Int)
+  | number_out_of_range(number: Int, highest: Int)
+  | edit_out_of_range(number: Int, edit_number: Int, edit_count: Int)
+  | repeated_number(Int)
+  | repeated_violation(Breach)
+  | two_labels(edit_number: Int, first: Text, second: Text)
+  | unlisted_rule(number: Int, rule: Text)
+
+BadHistory is Shown {
+  fn text(self) -> Text {
+    match self {
+      :not_a_history => "this isn't a history, which would begin \"{heading}{version}\""
+      :unknown_version(found) =>
+        "the history is of version {found}, and this program only reads version {version}"
+      :cut_short => "the history is cut short, or has lost one of its first {header_lines} lines"
+      :unreadable_line(line, reason) => "line {line} of the history can't be read: {reason}"
+      :wrong_line_count(expected, found) => {
+        harm = if found < expected {
+          "is cut short or has lost a line"
+        } else {
+          "has gained a line"
+        }
+
+        "the history {harm}: its violation_count is {expected}, but it lists {found}"
+      }
+      :impossible_count(count) => "the history has a count of {count}, outside 0 to {max_count}"
+      :number_out_of_range(number, highest) =>
+        "the history lists #{number}, but its numbers go from 1 to {highest}"
+      :edit_out_of_range(number, edit_number, edit_count) => "the history blames #{number} on edit {edit_number}, but its edits go from 1 to {edit_count}"
+      :repeated_number(number) => "the history lists #{number} twice"
+      :repeated_violation(breach) => "the history lists {breach} twice"
+      :two_labels(edit_number, first, second) =>
+        "the history labels edit {edit_number} both \"{first}\" and \"{second}\""
+      :unlisted_rule(number, rule) =>
+        "the history has #{number} under \"{rule}\", which isn't one of its rules"
+    }
+  }
+}
 
 internal fn History.text(self) -> Text {
   var text = "{heading}{version}\n"
@@ -42,4 +92,59 @@ internal fn History.text(self) -> Text {
 fn add_line<T: Json>(edit text: Text, value: T) {
   json.encode_to(value, edit text)
   text.push('\n')
+}
+
+// Reads a text, and refuses it if it's damaged or contradicts itself.
+internal fn History.parse(text: Str) -> History fails BadHistory {
+  lines = text.lines()
+  found = lines.first()?.strip_prefix(heading)?.to_int() else fail :not_a_history
+  if found != version { fail :unknown_version(found) }
+  if lines.size < header_lines { fail :cut_short }
+
+  RulesLine { rules } = read_line<RulesLine>(lines, 1)
+  summary = read_line<SummaryLine>(lines, 2)
+  var violations = List<Violation>()
+  for at in header_lines..lines.size { violations.push(read_line<Violation>(lines, at)) }
+
+  SummaryLine { edit_count, highest_number, is_strict, violation_count } = summary
+  history = History { rules, edit_count, highest_number, is_strict, violations }
+
+  // This comes before the count, since it can say which line is there twice.
+  history.check()
+  if history.violations.size != violation_count {
+    fail :wrong_line_count(violation_count, history.violations.size)
+  }
+
+  history
+}
+
+// It's strict so that a misspelled "introduced_by" doesn't make a violation inherited.
+fn read_line<T: Json + Owned>(lines: [Str], at: Int) -> T fails BadHistory {
+  json.decode_strict<T>(lines[at]) catch e {
+    // The decoder only saw this line, so its own line number would mislead.
+    fail :unreadable_line(at + 1, "{e}".trim_prefix("line 1: "))
+  }
+}
+
+fn History.check(self) fails BadHistory {
+  if not 0 <= @edit_count <= max_count { fail :impossible_count(@edit_count) }
+  if not 0 <= @highest_number <= max_count { fail :impossible_count(@highest_number) }
+
+  rules = Set.of(@rules)
+  var numbers = Set<Int>(), breaches = Set<Breach>(), labels = Map<Int, Text>()
+  for violation in @violations {
+    Violation { number, breach, introduced_by } = violation
+    if not 1 <= number <= @highest_number { fail :number_out_of_range(number, @highest_number) }
+    if not numbers.add(number) { fail :repeated_number(number) }
+    if not breaches.add(breach) { fail :repeated_violation(breach) }
+    if not rules.has(breach.rule) { fail :unlisted_rule(number, breach.rule) }
+
+    cause = introduced_by else continue
+    if not 1 <= cause.number <= @edit_count {
+      fail :edit_out_of_range(number, cause.number, @edit_count)
+    }
+
+    label = labels.get_or_insert(cause.number, cause.label)
+    if label != cause.label { fail :two_labels(cause.number, label, cause.label) }
+  }
 }
