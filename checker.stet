@@ -22,6 +22,12 @@ type Clause<R: Owned + Copy> { plan: Plan<R>, evaluation: Evaluation<R> }
 
 internal data Recheck { findings: Findings = Map(), checks: Int = 0 }
 
+// Takes in what was found for another rule.
+internal fn Recheck.add(edit self, take other: Recheck) {
+  @checks += other.checks
+  for (breach, stands) in take other.findings.into_list() { @findings.put(breach, stands) }
+}
+
 internal fn Checker.new() -> Checker<R> { Checker { rules: Map() } }
 
 internal fn Checker.has_rule(self, name: Str) -> Bool {

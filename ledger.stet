@@ -66,6 +66,13 @@ internal type Ledger { live: Map<Breach, Violation>, internal readonly issued: I
 
 internal fn Ledger.new() -> Ledger { Ledger { live: Map(), issued: 0 } }
 
+// A ledger as it was saved.
+internal fn Ledger.of(take violations: List<Violation>, issued: Int) -> Ledger {
+  var live = Map<Breach, Violation>()
+  for violation in take violations { live.put(copy violation.breach, violation) }
+  Ledger { live, issued }
+}
+
 internal fn Ledger.size(self) -> Size { @live.size }
 
 internal fn Ledger.get(self, breach: Breach) -> read Violation? {
@@ -108,6 +115,15 @@ internal fn Ledger.compare(self, findings: Findings) -> Preview {
   opens.sort()
   closes.sort()
   Preview { opens, closes }
+}
+
+// Compares the ledger with a complete recheck, so a breach that it doesn't mention is gone.
+internal fn Ledger.compare_all(self, take findings: Findings) -> Preview {
+  for breach, _ in @live {
+    if not findings.has(breach) { findings[breach] = false }
+  }
+
+  @compare(findings)
 }
 
 // Opens a violation for each of these breaches that doesn't have one, and returns those.

@@ -2,7 +2,7 @@
 
 pub module
 
-import ./checker { Checker }
+import ./checker { Checker, Recheck }
 import ./collection
 import ./history { History }
 import ./ledger { Ledger, is_oldest_first, only_in }
@@ -25,6 +25,7 @@ pub type Breach = ledger.Breach
 pub type Edit = ledger.Edit
 pub type Violation = ledger.Violation
 pub type Preview = ledger.Preview
+pub type BadHistory = history.BadHistory
 
 // A fixed value, for use in a rule.
 pub fn constant<R: Owned + Copy, V: Scalar>(value: V) -> Term<R, V> { terms.constant(value) }
@@ -310,6 +311,52 @@ fn Model.to_history(self) -> History {
     is_strict: @is_strict,
     violations: @violations(),
   }
+}
+
+// A rule's name and its condition.
+pub type NamedRule<R: Owned + Copy> = (Text, Condition<R>)
+
+// Goes on from a saved history, with the records and rules as they are now, and reports what opened
+// and closed in between. What opened is blamed on one new edit with this label. Rules are matched
+// by name, and one that wasn't saved is added afterward, as if by `add_rule`.
+pub fn Model.reopen(
+  initial: [Change<R>],
+  rules: [NamedRule<R>],
+  saved: Str,
+  label: Str,
+) -> (Model<R>, Report) fails BadHistory | DuplicateRule {
+  Model.resume(initial, rules, History.parse(saved), label)
+}
+
+fn Model.resume(
+  initial: [Change<R>],
+  rules: [NamedRule<R>],
+  take saved: History,
+  label: Str,
+) -> (Model<R>, Report) fails DuplicateRule {
+  var store = Store<R>.new()
+  _ = store.apply(initial)
+
+  saved_rules = Set.of(saved.rules)
+  var checker = Checker<R>.new(), recheck = Recheck {}
+  for (name, condition) in rules {
+    if not saved_rules.has(name) { continue }
+    if checker.has_rule(name) { fail DuplicateRule { name } }
+    recheck.add(checker.add_rule(name, condition.node, store))
+  }
+
+  var ledger = Ledger.of(saved.violations, saved.highest_number)
+  effect = ledger.compare_all(recheck.findings)
+  edit_count = saved.edit_count + if effect.opens.is_empty() { 0 } else { 1 }
+  closed = ledger.close(effect.closes)
+  opened = ledger.open(effect.opens, Edit { number: edit_count, label })
+
+  var model = Model { store, checker, ledger, edit_count, is_strict: saved.is_strict }
+  for (name, condition) in rules {
+    if not saved_rules.has(name) { model.add_rule(name, condition) }
+  }
+
+  (model, Report { opened, closed, checks: recheck.checks })
 }
 
 // Whether a complete recheck finds this breach. meaning.stet says what that is.
