@@ -1,7 +1,7 @@
 // Runs made-up rules and edits on a model, and compares it with a complete recheck after each step.
 
 import random { Rng }
-import standing { Breach, Change, Edit, Model, Preview, RecordId, Refused, Violation }
+import standing { Breach, Change, Edit, Model, Preview, RecordId, Refused, Report, Violation }
 import ./formulas {
   collection, condition, pick, random_formula, random_point, with_negations, words,
 }
@@ -46,15 +46,38 @@ fn Difference.preview(self) -> Preview {
   }
 }
 
-fn Expected.apply(edit self, label: Str, steps: [Step]) -> Difference {
+fn Expected.change_records(edit self, steps: [Step]) {
   for step in steps {
     @world.retain(item => item.side != step.side or item.id != step.id)
     if step.point is some(point) { @world.push(Item { side: step.side, id: step.id, point }) }
   }
+}
 
+fn Expected.apply(edit self, label: Str, steps: [Step]) -> Difference {
+  @change_records(steps)
   @edit_count += 1
   difference = @recheck(Edit { number: @edit_count, label })
   @opened_by_edit.push(difference.opened)
+  difference
+}
+
+// The records changed by these steps while the model was closed, and it now has these rules.
+fn Expected.reopen(edit self, label: Str, steps: [Step], rules: [(Text, Formula)]) -> Difference {
+  @change_records(steps)
+  saved_names = @rules.map(rule => rule.0)
+  @rules = rules.filter(rule => saved_names.has(rule.0))
+  difference = @recheck(Edit { number: @edit_count + 1, label })
+  if not difference.opened.is_empty() {
+    @edit_count += 1
+    @opened_by_edit.push(difference.opened)
+  }
+
+  for rule in rules {
+    if saved_names.has(rule.0) { continue }
+    @rules.push(rule)
+    _ = @recheck(none)
+  }
+
   difference
 }
 
@@ -145,6 +168,89 @@ fn compare_with_recheck(seed: u64, adds_negations: Bool) {
     expect report.opened == difference.opened and report.closed == difference.closed
     expect report.closed.all(violation => model.violation(violation.breach) is none)
     expect expected.matches(model)
+  }
+}
+
+// Reopens a history with the records that the expected model has, in any order.
+fn reopened(
+  edit rng: Rng,
+  expected: Expected,
+  rules: [(Text, Formula)],
+  history: Str,
+) -> (Model<Point>, Report) {
+  var records = expected.world.map(item => collection(item.side).put(item.id, item.point))
+  rng.shuffle(edit records)
+  Model.reopen(records, rules.map(rule => (rule.0, condition(rule.1, []))), history, "outside")
+}
+
+fn random_rule(edit rng: Rng) -> Formula {
+  with_negations(edit rng, random_formula(edit rng, 0, 2 + rng.below(3)))
+}
+
+// Most of the rules stay as they were. Some are dropped, changed or new, and their order changes.
+fn revised(edit rng: Rng, rules: [(Text, Formula)]) -> List<(Text, Formula)> {
+  var result = List<(Text, Formula)>()
+  for name in ["", "a", "b", "c\n", "\"d\""] {
+    if rng.below(4) == 0 {
+      if rng.below(3) > 0 { result.push((name, random_rule(edit rng))) }
+    } else if rules.first_where(rule => rule.0 == name) is some(kept) {
+      result.push(kept)
+    }
+  }
+
+  rng.shuffle(edit result)
+  result
+}
+
+test "a model that's reopened with other records and rules agrees with a recheck" (seed: u64) {
+  set_time_limit(120s)
+  var rng = random.new(seed), model = Model<Point>.new(), expected = Expected {}
+  for turn in 0..12 {
+    is_strict = rng.below(2) == 0
+    model.is_strict = is_strict
+    rules = revised(edit rng, expected.rules)
+    difference = expected.reopen("outside", random_steps(edit rng), rules)
+    (next, report) = reopened(edit rng, expected, rules, model.history())
+    model = next
+    expect report.opened == difference.opened and report.closed == difference.closed
+    expect expected.matches(model) and model.is_strict == is_strict
+
+    model.is_strict = false
+    steps = random_steps(edit rng)
+    expect model.apply("turn {turn}", changes_of(steps)).opened
+      == expected.apply("turn {turn}", steps).opened
+    expect expected.matches(model)
+  }
+}
+
+// What an edit reports, or what it's refused for.
+fn outcome(edit model: Model<Point>, label: Str, steps: [Step]) -> Text {
+  report = model.apply(label, changes_of(steps)) catch e { return "{e}" }
+  "opened {report.opened}, closed {report.closed}"
+}
+
+test "a model that's reopened again and again goes on like one that stayed open" (seed: u64) {
+  set_time_limit(120s)
+  var rng = random.new(seed), stayed = Model<Point>.new(), expected = Expected {}
+  var rules = List.filled_by(3, n => ("rule {n}", random_rule(edit rng)))
+  for (name, formula) in rules { stayed.add_rule(name, condition(formula, [])) }
+
+  var model = copy stayed
+  for turn in 0..20 {
+    stayed.is_strict = rng.below(3) == 0
+    model.is_strict = stayed.is_strict
+    if rng.below(2) == 0 {
+      rng.shuffle(edit rules)
+      (next, report) = reopened(edit rng, expected, rules, model.history())
+      expect report.opened == [] and report.closed == []
+      model = next
+    }
+
+    steps = random_steps(edit rng)
+    edit_count = stayed.edit_count
+    expect outcome(edit model, "turn {turn}", steps) == outcome(edit stayed, "turn {turn}", steps)
+    expect model.violations() == stayed.violations() and model.history() == stayed.history()
+    if stayed.edit_count > edit_count { expected.change_records(steps) }
   }
 }
 

@@ -199,6 +199,20 @@ test "a damaged history gives no model" {
   expect reopen(saved.replace(`1,"label"`, `4,"label"`)) fails BadHistory.edit_out_of_range(3, 4, 3)
 }
 
+test "a history may list violations that its rules could never have" {
+  other = each(
+    "",
+    `{"collection":"nowhere","id":"drama"}`,
+    `{"collection":"bookings","id":"drama"},{"collection":"bookings","id":"drama"}`,
+  )
+
+  var (model, report) = reopen(saved.replace(`{"collection":"bookings","id":"drama"}`, other))
+  expect report.closed.map(violation => violation.number) == [2]
+  expect shown(model.violations())
+    == [choir, yoga, "#5 has guests (bookings/drama), from edit 4: import"]
+  expect model.apply("cancel", [bookings.remove("drama")]).closed == report.opened
+}
+
 test "two rules with one name give no model, whether or not it was saved" {
   name = each("has guests", "new")
   rules: List<NamedRule<Record>> = [
