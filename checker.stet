@@ -24,6 +24,10 @@ internal data Recheck { findings: Findings = Map(), checks: Int = 0 }
 
 // Takes in what was found for another rule.
 internal fn Recheck.add(edit self, take other: Recheck) {
+  claim every breach: Breach {
+    @findings.get(breach) == (other.findings.get(breach) else (old @findings).get(breach))
+  }
+
   @checks += other.checks
   for (breach, stands) in take other.findings.into_list() { @findings.put(breach, stands) }
 }

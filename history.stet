@@ -4,7 +4,7 @@
 // then one line for each violation.
 
 import json { Json }
-import ./ledger { Breach, Violation }
+import ./ledger { Breach, Edit, Violation }
 
 internal data History {
   rules: List<Text>,  // Sorted, so that the order in which they were added doesn't show.
@@ -96,6 +96,8 @@ fn add_line<T: Json>(edit text: Text, value: T) {
 
 // Reads a text, and refuses it if it's damaged or contradicts itself.
 internal fn History.parse(text: Str) -> History fails BadHistory {
+  claim if succeeds { result.is_consistent() }
+
   lines = text.lines()
   found = lines.first()?.strip_prefix(heading)?.to_int() else fail :not_a_history
   if found != version { fail :unknown_version(found) }
@@ -127,12 +129,35 @@ fn read_line<T: Json + Owned>(lines: [Str], at: Int) -> T fails BadHistory {
 }
 
 fn History.check(self) fails BadHistory {
+  claim succeeds == @is_consistent()
+
   if not 0 <= @edit_count <= max_count { fail :impossible_count(@edit_count) }
   if not 0 <= @highest_number <= max_count { fail :impossible_count(@highest_number) }
 
   rules = Set.of(@rules)
   var numbers = Set<Int>(), breaches = Set<Breach>(), labels = Map<Int, Text>()
-  for violation in @violations {
+  for done, violation in @violations {
+    invariant every seen in @violations[..done] { @has_room_for(seen) }
+    invariant every i in 0..done {
+      every j in 0..i { can_coexist(@violations[i], @violations[j]) }
+    }
+
+    invariant every n: Int {
+      numbers.has(n) == any seen in @violations[..done] { seen.number == n }
+    }
+
+    invariant every b: Breach {
+      breaches.has(b) == any seen in @violations[..done] { seen.breach == b }
+    }
+
+    invariant every seen in @violations[..done] {
+      if seen.introduced_by is some(known) { labels.get(known.number) == known.label }
+    }
+
+    invariant every n, text in labels {
+      any seen in @violations[..done] { seen.introduced_by == Edit { number: n, label: text } }
+    }
+
     Violation { number, breach, introduced_by } = violation
     if not 1 <= number <= @highest_number { fail :number_out_of_range(number, @highest_number) }
     if not numbers.add(number) { fail :repeated_number(number) }
@@ -147,4 +172,30 @@ fn History.check(self) fails BadHistory {
     label = labels.get_or_insert(cause.number, cause.label)
     if label != cause.label { fail :two_labels(cause.number, label, cause.label) }
   }
+}
+
+// Whether it doesn't contradict itself, and its counts aren't absurd.
+internal spec fn History.is_consistent(self) -> Bool {
+  0 <= @edit_count <= max_count
+    and 0 <= @highest_number <= max_count
+    and (every violation in @violations { @has_room_for(violation) })
+    and every i in 0..@violations.size {
+      every j in 0..i { can_coexist(@violations[i], @violations[j]) }
+    }
+}
+
+spec fn History.has_room_for(self, violation: Violation) -> Bool {
+  1 <= violation.number <= @highest_number
+    and @rules.has(violation.breach.rule)
+    and if violation.introduced_by is some(cause) { 1 <= cause.number <= @edit_count } else { true }
+}
+
+spec fn can_coexist(a: Violation, b: Violation) -> Bool {
+  a.number != b.number
+    and a.breach != b.breach
+    and if a.introduced_by is some(first) and b.introduced_by is some(second) {
+      first.number != second.number or first.label == second.label
+    } else {
+      true
+    }
 }

@@ -1,4 +1,3 @@
-import ./ledger { Edit }
 import ./records { RecordId }
 
 const saved: Str = embed "tests/rota.history"

@@ -68,8 +68,23 @@ internal fn Ledger.new() -> Ledger { Ledger { live: Map(), issued: 0 } }
 
 // A ledger as it was saved.
 internal fn Ledger.of(take violations: List<Violation>, issued: Int) -> Ledger {
+  proved require every violation in violations { violation.number <= issued }
+  proved require violations.all_distinct(violation => violation.number)
+  proved require violations.all_distinct(violation => violation.breach)
+  claim result.issued == issued
+  claim every violation: Violation {
+    (result.get(violation.breach) == violation) == violations.has(violation)
+  }
+
   var live = Map<Breach, Violation>()
-  for violation in take violations { live.put(copy violation.breach, violation) }
+  spec all = violations
+  for done, violation in take violations {
+    invariant every breach, listed in live { listed.breach == breach and all[..done].has(listed) }
+    invariant every listed in all[..done] { live.get(listed.breach) == listed }
+
+    live.put(copy violation.breach, violation)
+  }
+
   Ledger { live, issued }
 }
 
@@ -119,7 +134,22 @@ internal fn Ledger.compare(self, findings: Findings) -> Preview {
 
 // Compares the ledger with a complete recheck, so a breach that it doesn't mention is gone.
 internal fn Ledger.compare_all(self, take findings: Findings) -> Preview {
+  claim every breach: Breach {
+    result.opens.has(breach) == (findings.get(breach) == true and @get(breach) is none)
+      and result.closes.has(breach) == (findings.get(breach) != true and @get(breach) is not none)
+  }
+
+  spec found = findings
   for breach, _ in @live {
+    invariant every other: Breach {
+      findings.get(other)
+        == if @live.has(other) and not _rest.has(other) and not found.has(other) {
+          false
+        } else {
+          found.get(other)
+        }
+    }
+
     if not findings.has(breach) { findings[breach] = false }
   }
 

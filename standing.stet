@@ -334,29 +334,157 @@ fn Model.resume(
   take saved: History,
   label: Str,
 ) -> (Model<R>, Report) fails DuplicateRule {
+  proved require saved.is_consistent()
+  claim fails == not rules.all_distinct(rule => rule.0)
+
+  // It has just the records and the rules that it was given.
+  claim if succeeds { identical(result.0.store, Store<R>.new().after(initial)) }
+  claim if succeeds {
+    has_just(result.0.checker, rules) and result.0.is_strict == saved.is_strict
+  }
+
+  // A saved violation is kept as it was if it still stands, and is otherwise reported as closed.
+  claim if succeeds {
+    every violation in saved.violations {
+      result.0.violation(violation.breach) is none
+        or result.0.violation(violation.breach) == violation
+    }
+  }
+
+  claim if succeeds {
+    every violation: Violation {
+      result.1.closed.has(violation)
+        == (saved.violations.has(violation) and result.0.violation(violation.breach) is none)
+    }
+  }
+
+  // Any other violation has a number that was never used. It's from the outside edit if its rule
+  // was saved, and is otherwise inherited.
+  claim if succeeds { result.0.ledger.issued >= saved.highest_number }
+  claim if succeeds {
+    every breach: Breach {
+      if result.0.violation(breach) is some(found) and not saved.violations.has(found) {
+        found.number > saved.highest_number
+          and if saved.rules.has(breach.rule) {
+            found.introduced_by is some(cause)
+              and cause.number == saved.edit_count + 1
+              and cause.label == label
+          } else {
+            found.introduced_by is none
+          }
+      }
+    }
+  }
+
+  claim if succeeds {
+    every violation: Violation {
+      result.1.opened.has(violation)
+        == (result.0.violation(violation.breach) == violation
+          and saved.rules.has(violation.breach.rule)
+          and not saved.violations.has(violation))
+    }
+  }
+
+  claim if succeeds {
+    result.0.edit_count == saved.edit_count + Int(not result.1.opened.is_empty())
+  }
+
+  claim if succeeds {
+    is_oldest_first(result.1.opened) and result.1.closed.all_distinct(gone => gone)
+  }
+
+  var names = Set<Text>()
+  for done, (name, _) in rules {
+    invariant rules[..done].all_distinct(rule => rule.0)
+    invariant every other: Text { names.has(other) == is_named(rules[..done], other) }
+
+    if not names.add(name) { fail DuplicateRule { name } }
+  }
+
   var store = Store<R>.new()
   _ = store.apply(initial)
-
-  saved_rules = Set.of(saved.rules)
-  var checker = Checker<R>.new(), recheck = Recheck {}
-  for (name, condition) in rules {
-    if not saved_rules.has(name) { continue }
-    if checker.has_rule(name) { fail DuplicateRule { name } }
-    recheck.add(checker.add_rule(name, condition.node, store))
-  }
+  (checker, recheck) = check_saved_rules(rules, Set.of(saved.rules), store)
 
   var ledger = Ledger.of(saved.violations, saved.highest_number)
   effect = ledger.compare_all(recheck.findings)
   edit_count = saved.edit_count + if effect.opens.is_empty() { 0 } else { 1 }
   closed = ledger.close(effect.closes)
   opened = ledger.open(effect.opens, Edit { number: edit_count, label })
+  prove effect.opens.is_empty()
+    or (ledger.get(effect.opens[0]) is some(first) and opened.has(first))
+  prove opened.is_empty() or effect.opens.has(opened[0].breach)
 
   var model = Model { store, checker, ledger, edit_count, is_strict: saved.is_strict }
-  for (name, condition) in rules {
-    if not saved_rules.has(name) { model.add_rule(name, condition) }
+  model.add_missing_rules(rules)
+  (model, Report { opened, closed, checks: recheck.checks })
+}
+
+// Checks the rules whose names were saved, together, so that what they find is numbered as one
+// edit.
+fn check_saved_rules<R: Owned + Copy>(
+  rules: [NamedRule<R>],
+  saved_names: Set<Text>,
+  store: Store<R>,
+) -> (Checker<R>, Recheck) {
+  proved require rules.all_distinct(rule => rule.0)
+  claim result.0.is_current(store)
+  claim every rule in rules {
+    if saved_names.has(rule.0) { identical(result.0.rule(rule.0), rule.1.node) }
   }
 
-  (model, Report { opened, closed, checks: recheck.checks })
+  claim every name: Text {
+    result.0.rule(name) is none or (saved_names.has(name) and is_named(rules, name))
+  }
+
+  claim every breach: Breach {
+    (result.1.findings.get(breach) == true) == result.0.recheck_finds(store, breach)
+  }
+
+  var checker = Checker<R>.new(), recheck = Recheck {}
+  for done, (name, condition) in rules {
+    invariant checker.is_current(store)
+    invariant every rule in rules[..done] {
+      if saved_names.has(rule.0) { identical(checker.rule(rule.0), rule.1.node) }
+    }
+
+    invariant every other: Text {
+      checker.rule(other) is none or (saved_names.has(other) and is_named(rules[..done], other))
+    }
+
+    invariant every breach: Breach {
+      (recheck.findings.get(breach) == true) == checker.recheck_finds(store, breach)
+    }
+
+    if saved_names.has(name) { recheck.add(checker.add_rule(name, condition.node, store)) }
+  }
+
+  (checker, recheck)
+}
+
+// Adds each of these rules that the model doesn't have, in order.
+fn Model.add_missing_rules(edit self, rules: [NamedRule<R>]) fails DuplicateRule {
+  proved require rules.all_distinct(rule => rule.0)
+  claim succeeds, @extends(old self)
+  claim every rule in rules {
+    if (old @checker).rule(rule.0) is none { identical(@checker.rule(rule.0), rule.1.node) }
+  }
+
+  claim every name: Text {
+    is_named(rules, name) or identical(@checker.rule(name), (old @checker).rule(name))
+  }
+
+  for done, (name, condition) in rules {
+    invariant @extends(old self)
+    invariant every rule in rules[..done] {
+      if (old @checker).rule(rule.0) is none { identical(@checker.rule(rule.0), rule.1.node) }
+    }
+
+    invariant every other: Text {
+      is_named(rules[..done], other) or identical(@checker.rule(other), (old @checker).rule(other))
+    }
+
+    if not @checker.has_rule(name) { @add_rule(name, condition) }
+  }
 }
 
 // Whether a complete recheck finds this breach. meaning.stet says what that is.
@@ -378,6 +506,37 @@ spec fn Model.looks_like(self, other: Model<R>) -> Bool {
     and @is_strict == other.is_strict
     and @store.has_same_records(other.store)
     and @checker.has_same_rules(other.checker)
+}
+
+// Whether this is the earlier model with more rules, whose violations are new and inherited.
+spec fn Model.extends(self, earlier: Model<R>) -> Bool {
+  identical(@store, earlier.store)
+    and @edit_count == earlier.edit_count
+    and @is_strict == earlier.is_strict
+    and @ledger.issued >= earlier.ledger.issued
+    and (every name: Text {
+      earlier.checker.rule(name) is none
+        or identical(@checker.rule(name), earlier.checker.rule(name))
+    })
+    and every breach: Breach {
+      if earlier.checker.rule(breach.rule) is not none {
+        @ledger.get(breach) == earlier.ledger.get(breach)
+      } else if @ledger.get(breach) is some(found) {
+        found.introduced_by is none and found.number > earlier.ledger.issued
+      } else {
+        true
+      }
+    }
+}
+
+spec fn is_named<R: Owned + Copy>(rules: [NamedRule<R>], name: Text) -> Bool {
+  any rule in rules { rule.0 == name }
+}
+
+// Whether the checker has these rules, and no others.
+internal spec fn has_just<R: Owned + Copy>(checker: Checker<R>, rules: [NamedRule<R>]) -> Bool {
+  (every rule in rules { identical(checker.rule(rule.0), rule.1.node) })
+    and every name: Text { checker.rule(name) is none or is_named(rules, name) }
 }
 
 // Whether the ledger has a violation for each breach that a complete recheck finds, and no others.
