@@ -40,7 +40,11 @@ internal fn Checker.has_rule(self, name: Str) -> Bool {
   @rules.has(name)
 }
 
-internal fn Checker.rule_names(self) -> List<Text> { @rules.keys().sorted() }
+internal fn Checker.rule_names(self) -> List<Text> {
+  claim every name: Text { result.has(name) == (@rule(name) is not none) }
+
+  @rules.keys().sorted()
+}
 
 // The rule of this name, as the app gave it.
 internal spec fn Checker.rule(self, name: Text) -> Node<R>? {

@@ -4,7 +4,7 @@
 // then one line for each violation.
 
 import json { Json }
-import ./ledger { Breach, Edit, Violation }
+import ./ledger { Breach, Edit, Violation, agree_on_label }
 
 internal data History {
   rules: List<Text>,  // Sorted, so that the order in which they were added doesn't show.
@@ -24,10 +24,11 @@ SummaryLine is Json { is_saved = true }
 
 const heading = "standing history, version "
 const version = 1
+const first_line = "{heading}{version}"
 const header_lines = 3
 
 // No model gets this far by editing, and one that starts here has room to go on counting.
-const max_count = 1_000_000_000_000_000_000
+internal const max_count = 1_000_000_000_000_000_000
 
 // Why a text can't be reopened. Lines are numbered from 1.
 pub type BadHistory =
@@ -47,7 +48,7 @@ pub type BadHistory =
 BadHistory is Shown {
   fn text(self) -> Text {
     match self {
-      :not_a_history => "this isn't a history, which would begin \"{heading}{version}\""
+      :not_a_history => "this isn't a history, which would begin \"{first_line}\""
       :unknown_version(found) =>
         "the history is of version {found}, and this program only reads version {version}"
       :cut_short => "the history is cut short, or has lost one of its first {header_lines} lines"
@@ -76,27 +77,56 @@ BadHistory is Shown {
 }
 
 internal fn History.text(self) -> Text {
-  var text = "{heading}{version}\n"
+  claim @is_written_in(result.bytes.line_list())
+
+  var text = "{first_line}\n"
+  proof adding_a_line([], first_line)
   add_line(edit text, RulesLine { rules: @rules })
-  add_line(edit text, SummaryLine {
+  add_line(edit text, @summary())
+  for done, violation in @violations {
+    spec lines = text.bytes.line_list()
+
+    invariant is_whole_lines(text), lines.size == header_lines + done
+    invariant @has_header_in(lines)
+    invariant every i in 0..done { json.spells(lines[header_lines + i], @violations[i]) }
+
+    add_line(edit text, violation)
+  }
+
+  text
+}
+
+fn History.summary(self) -> SummaryLine {
+  SummaryLine {
     edit_count: @edit_count,
     highest_number: @highest_number,
     is_strict: @is_strict,
     violation_count: @violations.size,
-  })
-
-  for violation in @violations { add_line(edit text, violation) }
-  text
+  }
 }
 
 fn add_line<T: Json>(edit text: Text, value: T) {
+  proved require is_whole_lines(text)
+  claim is_whole_lines(text)
+  claim text.bytes.line_list().last() is some(line)
+    and json.spells(line, value)
+    and text.bytes.line_list() == (old text).bytes.line_list() + [line]
+
   json.encode_to(value, edit text)
+  spec written = text.bytes[old text.size..]
+  proof adding_a_line(old text, written)
   text.push('\n')
+  prove text.bytes == (old text).bytes + written + ['\n']
 }
 
 // Reads a text, and refuses it if it's damaged or contradicts itself.
 internal fn History.parse(text: Str) -> History fails BadHistory {
   claim if succeeds { result.is_consistent() }
+  claim every written: History {
+    if written.is_consistent() and written.is_written_in(text.bytes.line_list()) {
+      succeeds and result == written
+    }
+  }
 
   lines = text.lines()
   found = lines.first()?.strip_prefix(heading)?.to_int() else fail :not_a_history
@@ -122,6 +152,11 @@ internal fn History.parse(text: Str) -> History fails BadHistory {
 
 // It's strict so that a misspelled "introduced_by" doesn't make a violation inherited.
 fn read_line<T: Json + Owned>(lines: [Str], at: Int) -> T fails BadHistory {
+  proved require 0 <= at < lines.size
+  claim every value: T {
+    if json.spells(lines[at], value) { succeeds and json.is_copy(result, value) }
+  }
+
   json.decode_strict<T>(lines[at]) catch e {
     // The decoder only saw this line, so its own line number would mislead.
     fail :unreadable_line(at + 1, "{e}".trim_prefix("line 1: "))
@@ -191,11 +226,37 @@ spec fn History.has_room_for(self, violation: Violation) -> Bool {
 }
 
 spec fn can_coexist(a: Violation, b: Violation) -> Bool {
-  a.number != b.number
-    and a.breach != b.breach
-    and if a.introduced_by is some(first) and b.introduced_by is some(second) {
-      first.number != second.number or first.label == second.label
-    } else {
-      true
-    }
+  a.number != b.number and a.breach != b.breach and agree_on_label(a, b)
+}
+
+// Whether these lines say just this.
+internal spec fn History.is_written_in(self, lines: [List<u8>]) -> Bool {
+  lines.size == header_lines + @violations.size
+    and @has_header_in(lines)
+    and every i, violation in @violations { json.spells(lines[header_lines + i], violation) }
+}
+
+spec fn History.has_header_in(self, lines: [List<u8>]) -> Bool {
+  lines.size >= header_lines
+    and lines[0] == first_line.bytes
+    and json.spells(lines[1], RulesLine { rules: @rules })
+    and json.spells(lines[2], @summary())
+}
+
+spec fn is_whole_lines(text: [u8]) -> Bool { text.is_empty() or text.last() == '\n' }
+
+proof fn adding_a_line(text: [u8], line: [u8]) {
+  require is_whole_lines(text), not line.has('\n'), not line.has('\r')
+  decreases text.size
+  claim (text + line + ['\n']).line_list() == text.line_list() + [line]
+
+  longer = text + line + ['\n']
+  if text.is_empty() {
+    prove longer.find_or_end('\n') == line.size
+  } else {
+    end = text.find_or_end('\n')
+    prove end < text.size and longer.find_or_end('\n') == end
+    prove longer[end + 1..] == text[end + 1..] + line + ['\n']
+    adding_a_line(text[end + 1..], line)
+  }
 }

@@ -56,8 +56,10 @@ internal spec fn Preview.has_no_repeats(self) -> Bool {
 
 internal type Ledger { live: Map<Breach, Violation>, internal readonly issued: Int }
   claim every breach, violation in @live {
-    violation.breach == breach and violation.number <= @issued
+    violation.breach == breach and 1 <= violation.number <= @issued
   }
+
+  claim @issued >= 0
 
   // No two violations have one number.
   claim every first, a in @live {
@@ -68,7 +70,7 @@ internal fn Ledger.new() -> Ledger { Ledger { live: Map(), issued: 0 } }
 
 // A ledger as it was saved.
 internal fn Ledger.of(take violations: List<Violation>, issued: Int) -> Ledger {
-  proved require every violation in violations { violation.number <= issued }
+  proved require issued >= 0, every violation in violations { 1 <= violation.number <= issued }
   proved require violations.all_distinct(violation => violation.number)
   proved require violations.all_distinct(violation => violation.breach)
   claim result.issued == issued
@@ -207,6 +209,13 @@ internal spec fn is_oldest_first(violations: [Violation]) -> Bool {
   every later in 0..violations.size {
     every earlier in 0..later { violations[earlier].number < violations[later].number }
   }
+}
+
+// Whether they give an edit the same label, if they're blamed on the same one.
+internal spec fn agree_on_label(a: Violation, b: Violation) -> Bool {
+  first = a.introduced_by else return true
+  second = b.introduced_by else return true
+  first.number != second.number or first.label == second.label
 }
 
 // Whether the first ledger has this violation, and the second has none for its breach.

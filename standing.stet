@@ -4,8 +4,8 @@ pub module
 
 import ./checker { Checker, Recheck }
 import ./collection
-import ./history { History }
-import ./ledger { Ledger, is_oldest_first, only_in }
+import ./history { History, max_count }
+import ./ledger { Ledger, agree_on_label, is_oldest_first, only_in }
 import ./records { Earlier, Store, restores }
 import ./syntax { order_is_ignored }
 import ./terms
@@ -51,6 +51,15 @@ pub type Model<R: Owned + Copy> {
   }
 
   claim @edit_count >= 0
+
+  // An edit has one label, whichever violation gives it.
+  claim every a: Breach {
+    every b: Breach {
+      if @ledger.get(a) is some(first) and @ledger.get(b) is some(second) {
+        agree_on_label(first, second)
+      }
+    }
+  }
 
   // Numbers only go up, so one that has been used is never used again.
   claim every pub method { @ledger.issued >= old @ledger.issued }
@@ -304,6 +313,8 @@ pub fn Model.violations_since(self, edit_number: Int) -> List<Violation> {
 pub fn Model.history(self) -> Text { @to_history().text() }
 
 fn Model.to_history(self) -> History {
+  claim if @edit_count <= max_count and @ledger.issued <= max_count { result.is_consistent() }
+
   History {
     rules: @checker.rule_names(),
     edit_count: @edit_count,
