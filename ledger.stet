@@ -160,7 +160,7 @@ internal fn Ledger.compare_all(self, take findings: Findings) -> Preview {
 
 // Opens a violation for each of these breaches that doesn't have one, and returns those.
 internal fn Ledger.open(edit self, breaches: [Breach], introduced_by: Edit?) -> List<Violation> {
-  claim @issued >= old @issued
+  claim @issued == old @issued + result.size
   claim every breach: Breach {
     if breaches.has(breach) and (old self).get(breach) is none {
       @get(breach) is some(violation)

@@ -1,6 +1,6 @@
 // Laws that compare two calls. This file is only here for its proofs, and can't be imported.
 
-import ./standing { Breach, Change, Model, Violation, judge_alike }
+import ./standing { Breach, Change, Model, NamedRule, Violation, break_alike, judge_alike }
 
 // Strict mode refuses exactly the edits that would otherwise have opened a violation.
 pub fn refusal_matches_lenient_edit(model: Model<Int>, changes: [Change<Int>]) -> Bool {
@@ -67,6 +67,65 @@ pub fn trials_leave_no_trace(
   proof judge_alike(disturbed, left_alone, changes)
   is_kept(edit disturbed, changes) == is_kept(edit left_alone, changes)
     and (disturbed.violation(breach) is none) == (left_alone.violation(breach) is none)
+}
+
+// With the same records and rules, reopening reports nothing and gives a model with the same list,
+// numbering and strictness.
+pub fn reopening_changes_nothing(
+  model: Model<Int>,
+  records: [Change<Int>],
+  rules: [NamedRule<Int>],
+  label: Str,
+) -> ProofOnly<Bool> {
+  proved require model.is_made_of(records, rules), model.has_modest_counts()
+  claim succeeds and result
+
+  (reopened, report) = Model.reopen(records, rules, model.history(), label)
+  proof break_alike(reopened, model)
+  prove every other: Breach { reopened.violation(other) == model.violation(other) }
+  prove report.opened.is_empty() or report.opened.has(report.opened[0])
+  prove report.closed.is_empty() or report.closed.has(report.closed[0])
+  prove report.opened.is_empty() and report.closed.is_empty()
+  proof_only(report.opened.is_empty() and report.closed.is_empty() and reopened.matches(model))
+}
+
+// Models that match, as those two do, refuse the same edits and list the same breaches after one.
+pub fn matching_models_go_on_alike(
+  take first: Model<Int>,
+  take second: Model<Int>,
+  changes: [Change<Int>],
+  breach: Breach,
+) -> Bool {
+  proved require first.matches(second)
+  claim result
+
+  proof judge_alike(first, second, changes)
+  is_kept(edit first, changes) == is_kept(edit second, changes)
+    and (first.violation(breach) is none) == (second.violation(breach) is none)
+}
+
+// Whatever became of the records and rules, a model's own history reopens, no blame is lost or
+// moved, and no number that the model used is given to another violation.
+pub fn reopening_keeps_identities(
+  model: Model<Int>,
+  records: [Change<Int>],
+  rules: [NamedRule<Int>],
+  label: Str,
+  breach: Breach,
+) -> ProofOnly<Bool> {
+  proved require rules.all_distinct(rule => rule.0), model.has_modest_counts()
+  claim succeeds and result
+
+  (reopened, report) = Model.reopen(records, rules, model.history(), label)
+  proof_only(
+    reopened.highest_number() >= model.highest_number()
+      and match (model.violation(breach), reopened.violation(breach)) {
+        (some(before), some(after)) => after == before
+        (some(before), none) => report.closed.has(before)
+        (none, some(after)) => after.number > model.highest_number()
+        (none, none) => true
+      }
+  )
 }
 
 fn is_kept(edit model: Model<Int>, changes: [Change<Int>]) -> Bool {

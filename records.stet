@@ -95,6 +95,17 @@ internal spec fn Store.has_same_records(self, other: Store<R>) -> Bool {
   every target: RecordId { identical(@get(target), other.get(target)) }
 }
 
+// Whether it has just the records that these changes leave in an empty store.
+internal spec fn Store.is_made_by(self, changes: [Change<R>]) -> Bool {
+  every target: RecordId {
+    if changes.last_where(change => change.target == target) is some(last) {
+      identical(@get(target), last.record)
+    } else {
+      @get(target) is none
+    }
+  }
+}
+
 // What the store would be after these changes. Only claims use this.
 internal fn Store.after(self, changes: [Change<R>]) -> Store<R> {
   claim every target: RecordId {

@@ -313,7 +313,7 @@ pub fn Model.violations_since(self, edit_number: Int) -> List<Violation> {
 pub fn Model.history(self) -> Text { @to_history().text() }
 
 fn Model.to_history(self) -> History {
-  claim if @edit_count <= max_count and @ledger.issued <= max_count { result.is_consistent() }
+  claim if @has_modest_counts() { result.is_consistent() }
 
   History {
     rules: @checker.rule_names(),
@@ -349,7 +349,7 @@ fn Model.resume(
   claim fails == not rules.all_distinct(rule => rule.0)
 
   // It has just the records and the rules that it was given.
-  claim if succeeds { identical(result.0.store, Store<R>.new().after(initial)) }
+  claim if succeeds { result.0.store.is_made_by(initial) }
   claim if succeeds {
     has_just(result.0.checker, rules) and result.0.is_strict == saved.is_strict
   }
@@ -372,6 +372,10 @@ fn Model.resume(
   // Any other violation has a number that was never used. It's from the outside edit if its rule
   // was saved, and is otherwise inherited.
   claim if succeeds { result.0.ledger.issued >= saved.highest_number }
+  claim if succeeds and every rule in rules { saved.rules.has(rule.0) } {
+    result.0.ledger.issued == saved.highest_number + result.1.opened.size
+  }
+
   claim if succeeds {
     every breach: Breach {
       if result.0.violation(breach) is some(found) and not saved.violations.has(found) {
@@ -476,6 +480,10 @@ fn check_saved_rules<R: Owned + Copy>(
 fn Model.add_missing_rules(edit self, rules: [NamedRule<R>]) fails DuplicateRule {
   proved require rules.all_distinct(rule => rule.0)
   claim succeeds, @extends(old self)
+  claim if every rule in rules { (old @checker).rule(rule.0) is not none } {
+    identical(self, old self)
+  }
+
   claim every rule in rules {
     if (old @checker).rule(rule.0) is none { identical(@checker.rule(rule.0), rule.1.node) }
   }
@@ -486,6 +494,10 @@ fn Model.add_missing_rules(edit self, rules: [NamedRule<R>]) fails DuplicateRule
 
   for done, (name, condition) in rules {
     invariant @extends(old self)
+    invariant if every rule in rules { (old @checker).rule(rule.0) is not none } {
+      identical(self, old self)
+    }
+
     invariant every rule in rules[..done] {
       if (old @checker).rule(rule.0) is none { identical(@checker.rule(rule.0), rule.1.node) }
     }
@@ -512,11 +524,26 @@ spec fn Model.would_close(self, changes: [Change<R>], breach: Breach) -> Bool {
 // Whether two models have the same records, rules, violations and numbering. Their partial results
 // may be laid out differently, but Model's own claim says that they're right in both.
 spec fn Model.looks_like(self, other: Model<R>) -> Bool {
-  identical(@ledger, other.ledger)
+  identical(@ledger, other.ledger) and @matches(other)
+}
+
+// The same, except that their violations may be stored in different orders.
+internal spec fn Model.matches(self, other: Model<R>) -> Bool {
+  (every breach: Breach { @ledger.get(breach) == other.ledger.get(breach) })
+    and @ledger.issued == other.ledger.issued
     and @edit_count == other.edit_count
     and @is_strict == other.is_strict
     and @store.has_same_records(other.store)
     and @checker.has_same_rules(other.checker)
+}
+
+// Whether these are the model's records and rules, in any order.
+internal spec fn Model.is_made_of(self, initial: [Change<R>], rules: [NamedRule<R>]) -> Bool {
+  @store.is_made_by(initial) and has_just(@checker, rules) and rules.all_distinct(rule => rule.0)
+}
+
+internal spec fn Model.has_modest_counts(self) -> Bool {
+  @edit_count <= max_count and @ledger.issued <= max_count
 }
 
 // Whether this is the earlier model with more rules, whose violations are new and inherited.
@@ -561,13 +588,13 @@ spec fn lists_exactly<R: Owned + Copy>(
   }
 }
 
-// Two models that look alike judge every edit alike.
+// Two models that match judge every edit alike.
 internal proof fn judge_alike<R: Owned + Copy>(
   first: Model<R>,
   second: Model<R>,
   changes: [Change<R>],
 ) {
-  require first.looks_like(second)
+  require first.matches(second)
   claim every breach: Breach {
     first.would_open(changes, breach) == second.would_open(changes, breach)
       and first.would_close(changes, breach) == second.would_close(changes, breach)
@@ -575,3 +602,15 @@ internal proof fn judge_alike<R: Owned + Copy>(
 
   order_is_ignored(first.store.after(changes), second.store.after(changes))
 }
+
+// Two models with the same records and rules have the same breaches.
+internal proof fn break_alike<R: Owned + Copy>(first: Model<R>, second: Model<R>) {
+  require first.store.has_same_records(second.store), first.checker.has_same_rules(second.checker)
+  claim every breach: Breach {
+    (first.violation(breach) is none) == (second.violation(breach) is none)
+  }
+
+  order_is_ignored(first.store, second.store)
+}
+
+internal spec fn Model.highest_number(self) -> Int { @ledger.issued }
