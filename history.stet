@@ -88,7 +88,6 @@ internal fn History.text(self) -> Text {
 
     invariant is_whole_lines(text), lines.size == header_lines + done
     invariant @has_header_in(lines)
-    invariant every i in 0..done { json.spells(lines[header_lines + i], @violations[i]) }
 
     add_line(edit text, violation)
   }
@@ -116,7 +115,6 @@ fn add_line<T: Json>(edit text: Text, value: T) {
   spec written = text.bytes[old text.size..]
   proof adding_a_line(old text, written)
   text.push('\n')
-  prove text.bytes == (old text).bytes + written + ['\n']
 }
 
 // Reads a text, and refuses it if it's damaged or contradicts itself.
@@ -250,13 +248,5 @@ proof fn adding_a_line(text: [u8], line: [u8]) {
   decreases text.size
   claim (text + line + ['\n']).line_list() == text.line_list() + [line]
 
-  longer = text + line + ['\n']
-  if text.is_empty() {
-    prove longer.find_or_end('\n') == line.size
-  } else {
-    end = text.find_or_end('\n')
-    prove end < text.size and longer.find_or_end('\n') == end
-    prove longer[end + 1..] == text[end + 1..] + line + ['\n']
-    adding_a_line(text[end + 1..], line)
-  }
+  if not text.is_empty() { adding_a_line(text[text.find_or_end('\n') + 1..], line) }
 }

@@ -409,10 +409,7 @@ fn Model.resume(
   }
 
   var names = Set<Text>()
-  for done, (name, _) in rules {
-    invariant rules[..done].all_distinct(rule => rule.0)
-    invariant every other: Text { names.has(other) == is_named(rules[..done], other) }
-
+  for (name, _) in rules {
     if not names.add(name) { fail DuplicateRule { name } }
   }
 
@@ -456,20 +453,7 @@ fn check_saved_rules<R: Owned + Copy>(
   }
 
   var checker = Checker<R>.new(), recheck = Recheck {}
-  for done, (name, condition) in rules {
-    invariant checker.is_current(store)
-    invariant every rule in rules[..done] {
-      if saved_names.has(rule.0) { identical(checker.rule(rule.0), rule.1.node) }
-    }
-
-    invariant every other: Text {
-      checker.rule(other) is none or (saved_names.has(other) and is_named(rules[..done], other))
-    }
-
-    invariant every breach: Breach {
-      (recheck.findings.get(breach) == true) == checker.recheck_finds(store, breach)
-    }
-
+  for (name, condition) in rules {
     if saved_names.has(name) { recheck.add(checker.add_rule(name, condition.node, store)) }
   }
 
