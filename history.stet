@@ -119,6 +119,7 @@ fn add_line<T: Json>(edit text: Text, value: T) {
 
 // Reads a text, and refuses it if it's damaged or contradicts itself.
 internal fn History.parse(text: Str) -> History fails BadHistory {
+  claim never panics
   claim if succeeds { result.is_consistent() }
   claim every written: History {
     if written.is_consistent() and written.is_written_in(text.bytes.line_list()) {
