@@ -61,6 +61,7 @@ None.
   line counts as a line that it has gained.
 - A history has no checksum. One that was changed by hand is believed unless it contradicts itself,
   even if its violations are out of order or it names a rule twice.
-- A history whose count of edits or highest number is negative or above 10^18 is refused.
+- A history whose count of edits or highest number is negative or above 10^18 is refused. So a
+  model that's reopened near that limit can go on, but what it saves past the limit won't reopen.
 - If a history is bad and two rules also have one name, the failure is about the history.
 - The `checks` of a reopening's report are those that the saved rules took.

@@ -2,6 +2,7 @@
 Keeps a live list of the cross-record rules that a model breaks. After each edit it rechecks only the
 combinations of records that the edit touches, reports the violations that opened and closed, and
 remembers which edit introduced each. It can preview an edit, or refuse one that makes a new problem.
+It can save that history, and say what broke while the model was closed.
 
 Add it to your program with `stet add PATH_TO_THIS_FOLDER local/standing`.
 
@@ -57,6 +58,8 @@ fn main() {
 | `violations()`, `violation_count()`, `violation(breach)` | The live violations. Each has a `number`, a `breach` (its rule and records) and the edit that it was `introduced_by`, or none if it's inherited. |
 | `violations_since(n)` | Those that came after edit n. Pass 0 for all that aren't inherited, or an earlier `edit_count`. |
 | `get(collection, id)`, `ids(collection)` | The records. |
+| `history()` | The violations, their blame and the numbering, as a text to save. |
+| `Model.reopen(changes, rules, history, label)` | Goes on from a saved history. It returns a model, and a report of what `opened` and `closed` since the save. |
 
 ## Rules
 | On | Write |
@@ -92,6 +95,70 @@ four. "For all bookings, at most three share its room" refuses it.
 Records that break several parts of one rule are one violation. To tell a shared email from a shared
 phone, add `unique(email)` and `unique(phone)` as two rules, and don't join them with `and`.
 
+## Saving and reopening
+Store `model.history()` beside your records. To reopen it, give the records as they are now, and your
+rules with their names.
+
+```stet
+import local/standing { Collection, Condition, Model, constant }
+
+data Booking { guests: Int }
+
+fn to_record(booking: Booking) -> Booking { booking }
+fn as_booking(record: Booking) -> read Booking? { record }
+const bookings = Collection.new("bookings", to_record, as_booking)
+
+fn guests(booking: Booking) -> Int { booking.guests }
+
+fn has_guests() -> Condition<Booking> {
+  bookings.for_all(booking => booking.field(guests).at_least(constant(1)))
+}
+
+fn main() {
+  var model = Model.new([bookings.put("drama", Booking { guests: 0 })])
+  model.add_rule("has guests", has_guests())
+  model.apply("book quiz", [bookings.put("quiz", Booking { guests: 0 })])
+  history = model.history()
+
+  // While the editor is closed, an import fills the drama and adds an empty bingo.
+  records = [
+    bookings.put("drama", Booking { guests: 9 }),
+    bookings.put("quiz", Booking { guests: 0 }),
+    bookings.put("bingo", Booking { guests: 0 }),
+  ]
+
+  (reopened, report) = Model.reopen(records, [("has guests", has_guests())], history, "import")
+  for violation in report.closed { Console.print("closed {violation}") }
+  // closed #1 has guests (bookings/drama), inherited
+
+  for violation in reopened.violations() { Console.print("{violation}") }
+  // #2 has guests (bookings/quiz), from edit 1: book quiz
+  // #3 has guests (bookings/bingo), from edit 2: import
+}
+```
+
+- A saved violation keeps its number and blame if the same records still break the rule of that name.
+  If they don't, or you don't give that rule, it's reported as closed. A rule that you don't give is
+  forgotten.
+- Any other violation of a saved rule is reported as opened, and blamed on one new edit with your
+  label. If there are none, no edit is counted.
+- The rules that weren't saved are then added, in your order. What they find is inherited, and isn't
+  in the report.
+- The model is strict if it was saved so, but reopening is never refused for what it opens.
+
+**Rules are matched by name alone.** A history holds no conditions, so if you change a rule's
+condition, what it newly finds is blamed on the outside edit. Rename a rule when you change it. Its
+old violations then close, and all that it finds is inherited.
+
+`reopen` fails with `DuplicateRule` if two rules have one name. It fails with `BadHistory`, whose text
+says what's wrong, if the text isn't a history, is of an unknown version, is cut short, has lost or
+gained a line, or contradicts itself.
+
+The text suits version control. It begins with its format's version, the rules' sorted names and the
+counts, and then has a line of JSON for each violation, oldest first. The same history always gives
+the same text, and its line ends may become CR LF. It has records' ids, but not their contents.
+[tests/rota.history](tests/rota.history) is a sample.
+
 ## Speed
 A quantifier looks records up by index if its condition says that one of their fields `equals` a
 field of an enclosing record, joined to the rest by `and`, or on the left of a for-all's `implies`.
@@ -114,11 +181,15 @@ With five rules ([benchmark/main.stet](benchmark/main.stet)), on one core:
 | 110,000 | 0.8 s | 13 µs | 38 µs | 0.6 GB |
 | 1,100,000 | 9 s | 13 µs | 35 µs | 5.6 GB |
 
+With 100,000 violations of one rule ([benchmark/saving.stet](benchmark/saving.stet)), saving takes
+0.03 s. Reopening takes 0.2 s, about as long as loading the records and adding the rule afresh, or
+0.3 s if every violation closes and as many open.
+
 ## What's proved, and what's tested
 These are proved for every rule and every sequence of calls, as long as none of them panics:
 - **The list of violations is exactly what a complete recheck finds,** after an edit, a new rule, a
-  preview or a refusal. [meaning.stet](meaning.stet) is that recheck, in about a hundred lines. It
-  includes reading a negation as moved inward.
+  preview, a refusal or a reopening, whatever the history says. [meaning.stet](meaning.stet) is that
+  recheck, in about a hundred lines. It includes reading a negation as moved inward.
 - A rule has a violation exactly when it's false. Under "there is no such record", each such record
   comes first in a violation, whatever other such records there are.
 - Strict mode refuses exactly the edits after which a recheck would find a violation that it doesn't
@@ -135,9 +206,19 @@ These are proved for every rule and every sequence of calls, as long as none of 
 - No report, preview or refusal names a violation twice.
 - `violations()` lists each live violation once, oldest first, and `violation_count()` is how many.
   `violations_since(n)` does the same for those that are blamed on an edit after n.
+- A model's own history always reopens, unless two rules have one name or a count is above 10^18.
+  Each violation then keeps its number and blame, or is reported as closed, and no number that the
+  saved model used is given to another.
+- With the same records and rules, reopening reports nothing, and gives the same violations, numbers,
+  blame, counts and strictness. An edit is then refused by both models or by neither, and leaves the
+  same records breaking the same rules in both.
+- A reopened model has just the records and rules that it was given. Its report closes exactly the
+  saved violations that are gone, and opens exactly the other violations of saved rules. Those are
+  blamed on one new edit, which is counted only if there are any. What other rules find is inherited.
+- No text makes the reader of histories panic, and no history that it accepts contradicts itself.
 
-The proofs are for three sample types of record: an Int, the demo's and the benchmark's. They start
-from a rule as the package holds it, which is a tree of for-alls, counts, comparisons and logic.
+The proofs are for sample types of record: an Int, the demo's and the benchmarks'. They start from a
+rule as the package holds it, which is a tree of for-alls, counts, comparisons and logic.
 `add_rule` checks on every call that the tree's for-alls have distinct variables, as the proof needs.
 
 These are only tested:
@@ -156,4 +237,10 @@ These are only tested:
   a large one. Random rules take the same checks as "there is no such record" and as "for all
   records, it isn't such". Rules of 20,000 parts, negated or not, are added within a time limit.
 - The order of a report or a preview, and so the order in which one edit's violations are numbered.
+  Random models that are reopened again and again number theirs just like ones that stayed open.
+- The order in which a reopening numbers what it finds. Random reopenings, with records and rules
+  that were added, changed and dropped, are compared with the second recheck.
+- That a history that's cut short, has lost or gained a line or is of another version is refused, and
+  with what reason. That CR LF reads the same, and that the same history gives the same text. A script
+  times saving and reopening.
 - Naming a record by its collection and id, and reading it back with `get` and `ids`.
