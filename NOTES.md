@@ -1,19 +1,22 @@
 # Notes
 
 ## Open questions about the spec
-None.
+- What should an undo do if a rule was added after the edit? The ticket doesn't say. For now the edit
+  can still be undone, and what that rule then finds in the restored records is inherited, so even
+  strict mode lets it in. The other choice is that adding a rule leaves nothing to undo.
 
 ## What must always hold
 1. The list of violations is exactly what checking every rule from scratch would find.
 2. A violation keeps its number, and the edit that it's blamed on, for as long as the same records
-   break the same rule. No other violation ever gets that number.
+   break the same rule. No other violation ever gets that number. One that an undo brings back is the
+   same violation.
 3. An edit's report lists exactly the violations that it opened and closed, and those that it opened
    are blamed on it.
 4. In strict mode, an edit is refused exactly when it would open a violation. Old problems never block
    an edit, and fixing one doesn't pay for making another.
 5. A refused edit or a trial leaves no trace, and a trial tells what the real edit would do.
-6. An edit rechecks only the combinations of records that it touches, and doesn't check what it brings
-   in against what it takes away.
+6. An edit or its undo rechecks only the combinations of records that it touches, and doesn't check
+   what it brings in against what it takes away.
 7. After any edits, a negation on a rule's chain of for-alls has exactly the violations of the wording
    on the right. Any other negation names no more records, and nor does a count.
 
@@ -28,11 +31,15 @@ None.
 9. An edit takes no more checks under "there is no such record" than under "for all records, it isn't
    such", where "it isn't such" is the negation of the same condition.
 10. With the same records and rules, a reopened model goes on as if it had stayed open: it lists,
-    opens, closes and refuses the same violations, with the same numbers and blame.
+    opens, closes and refuses the same violations, with the same numbers and blame. But it has
+    nothing to undo.
 11. Whatever history it's given, a reopened model lists exactly what a complete recheck finds.
 12. No number that the saved model ever used is given to another violation.
 13. Saving changes nothing, and the same history always gives the same text.
 14. No text given as a history crashes the program, then or later.
+15. After an edit and its undo, every record is as it was, and each violation that was listed before
+    the edit is listed with the same number and blame.
+16. An undo that fails changes nothing.
 
 ## Other rules
 - A violation that gets worse isn't a new one. If a room may have three bookings and has four, strict
@@ -49,7 +56,11 @@ None.
   and one that's refused gets none.
 - A record is known by its collection's name and its id. If one edit removes it and puts it back, it's
   the same record.
-- A violation that closes and comes back is a new one, so strict mode refuses to undo a fix.
+- A violation that closes and comes back by an edit is a new one, so strict mode refuses an edit that
+  reverses a fix. Only an undo brings the old one back.
+- An edit that changes nothing is still the one to undo. A preview, a refused edit, saving, a new rule
+  or a change of strict mode leaves the edit to undo as it is.
+- The numbers of an edit that was undone, and of the violations that it opened, aren't used again.
 - A negated `or` of many `exists` may cost what its for-all wording costs.
 - `violations()` is oldest first. Reports and previews are sorted by rule name and then by records,
   and the violations of one edit are numbered in that order.
