@@ -204,6 +204,11 @@ internal fn Ledger.close(edit self, breaches: [Breach]) -> List<Violation> {
   closed
 }
 
+// Lists violations again that were closed, with the numbers and blame that they had.
+internal fn Ledger.bring_back(edit self, violations: [Violation]) {
+  for violation in violations { @live[violation.breach] = violation }
+}
+
 // Whether their numbers go up, which also means that none is listed twice.
 internal spec fn is_oldest_first(violations: [Violation]) -> Bool {
   every later in 0..violations.size {

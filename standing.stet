@@ -36,6 +36,7 @@ pub type Model<R: Owned + Copy> {
   store: Store<R>,
   checker: Checker<R>,
   ledger: Ledger,
+  undoable: Undoable<R>? = none,
   pub readonly edit_count: Int,  // Also the number of the latest edit.
   pub is_strict: Bool = false,   // Whether `apply` refuses an edit that would open a violation.
 }
@@ -64,7 +65,10 @@ pub type Model<R: Owned + Copy> {
   // Numbers only go up, so one that has been used is never used again.
   claim every pub method { @ledger.issued >= old @ledger.issued }
 
-// What an edit did, with each list sorted by rule and then by records.
+// The latest edit, and what it replaced.
+type Undoable<R: Owned + Copy> { latest: Edit, earlier: Earlier<R>, closed: List<Violation> }
+
+// What an edit or an undo did, with each list sorted by rule and then by records.
 pub data Report {
   opened: List<Violation>,
   closed: List<Violation>,
@@ -84,6 +88,14 @@ pub data DuplicateRule { name: Text }
 
 DuplicateRule is Shown {
   fn text(self) -> Text { "there's already a rule named \"{@name}\"" }
+}
+
+pub data NothingToUndo {}
+
+NothingToUndo is Shown {
+  fn text(self) -> Text {
+    "there's nothing to undo: the model has had no edit since it was made, reopened or last undone"
+  }
 }
 
 // Starts with the records that these changes put.
@@ -204,15 +216,36 @@ pub fn Model.apply(edit self, label: Str, changes: [Change<R>]) -> ignorable Rep
   trial = try_out(changes, edit @store, edit @checker, @ledger)
   if @is_strict and not trial.effect.opens.is_empty() {
     prove (old self).would_open(changes, trial.effect.opens[0])
-    take_back(trial.earlier, edit @store, edit @checker)
+    _ = take_back(trial.earlier, edit @store, edit @checker)
     proof order_is_ignored(@store, old @store)
     fail Refused { opens: trial.effect.opens }
   }
 
   @edit_count += 1
+  latest = Edit { number: @edit_count, label }
   closed = @ledger.close(trial.effect.closes)
-  opened = @ledger.open(trial.effect.opens, Edit { number: @edit_count, label })
+  opened = @ledger.open(trial.effect.opens, latest)
+  @undoable = Undoable { latest, earlier: trial.earlier, closed }
   Report { opened, closed, checks: trial.checks }
+}
+
+// The edit that `undo` would take back, if there is one.
+pub fn Model.edit_to_undo(self) -> Edit? { @undoable?.latest }
+
+// Takes back the latest edit. The violations that it closed come back as they were, and are
+// reported as opened. An undo isn't an edit, so it isn't counted, refused or undone in turn.
+pub fn Model.undo(edit self) -> ignorable Report fails NothingToUndo {
+  undoable = @undoable.take() else fail NothingToUndo {}
+  recheck = take_back(undoable.earlier, edit @store, edit @checker)
+  @ledger.bring_back(undoable.closed)
+  effect = @ledger.compare(recheck.findings)
+  closed = @ledger.close(effect.closes)
+
+  // Only a rule that was added since the edit can find anything else, which is inherited.
+  var opened = @ledger.open(effect.opens, none)
+  opened.append(undoable.closed)
+  opened.sort_with((a, b) => a.breach < b.breach)
+  Report { opened, closed, checks: recheck.checks }
 }
 
 // Says what `apply` would open and close, and leaves the model as it was. It takes `edit self`
@@ -226,7 +259,7 @@ pub fn Model.preview(edit self, changes: [Change<R>]) -> Preview {
   claim result.has_no_repeats(), @looks_like(old self)
 
   trial = try_out(changes, edit @store, edit @checker, @ledger)
-  take_back(trial.earlier, edit @store, edit @checker)
+  _ = take_back(trial.earlier, edit @store, edit @checker)
   proof order_is_ignored(@store, old @store)
   trial.effect
 }
@@ -257,7 +290,11 @@ fn try_out<R: Owned + Copy>(
   Trial { earlier, effect: ledger.compare(recheck.findings), checks: recheck.checks }
 }
 
-fn take_back<R: Owned + Copy>(earlier: Earlier<R>, edit store: Store<R>, edit checker: Checker<R>) {
+fn take_back<R: Owned + Copy>(
+  earlier: Earlier<R>,
+  edit store: Store<R>,
+  edit checker: Checker<R>,
+) -> Recheck {
   proved require checker.is_current(store)
   claim checker.is_current(store), checker.has_same_rules(old checker)
   claim every original: Store<R> {
@@ -266,7 +303,7 @@ fn take_back<R: Owned + Copy>(earlier: Earlier<R>, edit store: Store<R>, edit ch
 
   before: ProofOnly<Store<R>> = proof_only(store)
   store.restore(earlier)
-  _ = checker.update(before, store, earlier.keys())
+  checker.update(before, store, earlier.keys())
 }
 
 // The live violations, oldest first.

@@ -3,11 +3,11 @@
 import standing { BadHistory, Change, Condition, DuplicateRule, Model, NamedRule, Report, constant }
 import ./venue { Booking, Record, Room, bookings, guests, has_room, rooms, shown }
 
-fn book(id: Str, room: Str, party: Int) -> Change<Record> {
+pub fn book(id: Str, room: Str, party: Int) -> Change<Record> {
   bookings.put(id, Booking { room, guests: party })
 }
 
-fn has_guests(least: Int = 1) -> Condition<Record> {
+pub fn has_guests(least: Int = 1) -> Condition<Record> {
   bookings.for_all(booking => booking.field(guests).at_least(constant(least)))
 }
 
@@ -51,7 +51,7 @@ test "the order in which rules were added doesn't show in the history" {
   expect first.history() == second.history()
 }
 
-fn both_rules() -> List<NamedRule<Record>> {
+pub fn both_rules() -> List<NamedRule<Record>> {
   [("room exists", has_room()), ("has guests", has_guests())]
 }
 
@@ -72,9 +72,9 @@ fn reopen(
   Model.reopen(records + outside, rules, history, "import")
 }
 
-const choir = "#1 room exists (bookings/choir), inherited"
-const drama = "#2 has guests (bookings/drama), inherited"
-const yoga = "#3 room exists (bookings/yoga), from edit 1: book yoga"
+pub const choir = "#1 room exists (bookings/choir), inherited"
+pub const drama = "#2 has guests (bookings/drama), inherited"
+pub const yoga = "#3 room exists (bookings/yoga), from edit 1: book yoga"
 
 test "with the same records and rules, in any order, a model goes on where it left off" {
   var (model, report) = reopen(saved, rules: both_rules().reversed())
