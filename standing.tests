@@ -1,6 +1,6 @@
-// An edit, a preview or a refusal should leave alone the records that it has nothing to do with.
-// These tests watch each field that's read and each comparison, and don't rely on the package's
-// count.
+// An edit, a preview, a refusal or an undo should leave alone the records that it has nothing to do
+// with. These tests watch each field that's read and each comparison, and don't rely on the
+// package's count.
 
 import random { Rng }
 import ./evaluation
@@ -81,7 +81,7 @@ fn is_in_site(item: Int, joined_to: Int) -> Formula {
   :both(:both(filter, test), :compare(:equal, x, :coordinate(joined_to, :x)))
 }
 
-type Action = edit_leniently | edit_strictly | preview
+type Action = edit_leniently | edit_strictly | preview | undo
 
 // Returns the package's own count of checks, if it gives one.
 fn act(edit model: Model<Point>, action: Action, changes: [Change<Point>]) -> Int? {
@@ -92,6 +92,11 @@ fn act(edit model: Model<Point>, action: Action, changes: [Change<Point>]) -> In
   if action == :preview {
     _ = model.preview(changes)
     return none
+  }
+
+  if action == :undo {
+    undone = model.undo() catch _ { return none }
+    return undone.checks
   }
 
   model.is_strict = action == :edit_strictly
@@ -119,7 +124,7 @@ test "records that no join leads to are never read, filtered or checked" (seed: 
   alone.add_rule("rule", rule)
   crowded.add_rule("rule", rule)
 
-  for _ in 0..20 {
+  for _ in 0..30 {
     action = pick(edit rng, Action.all)
     changes = List.filled_by(1 + rng.below(2), _ => random_change(edit rng))
     expect act(edit crowded, action, changes) == act(edit alone, action, changes)
@@ -158,6 +163,9 @@ test "an edit takes no more checks than the models before and after it need" (se
 
     // An old combination may be checked as it goes, and so may one that takes its place.
     expect report.checks <= 2 * before + checks_from_scratch(model, rule)
+
+    var undone = copy model
+    expect undone.undo().checks <= 2 * checks_from_scratch(model, rule) + before
   }
 }
 

@@ -1,7 +1,9 @@
 // Runs made-up rules and edits on a model, and compares it with a complete recheck after each step.
 
 import random { Rng }
-import standing { Breach, Change, Edit, Model, Preview, RecordId, Refused, Report, Violation }
+import standing {
+  Breach, Change, Edit, Model, NothingToUndo, Preview, RecordId, Refused, Report, Violation,
+}
 import ./formulas {
   collection, condition, pick, random_formula, random_point, with_negations, words,
 }
@@ -35,7 +37,11 @@ type Expected {
   issued: Int = 0,
   edit_count: Int = 0,
   opened_by_edit: List<List<Violation>> = [],
+  snapshot: Snapshot? = none,
 }
+
+// All the records and violations, as they were before the latest edit.
+data Snapshot { latest: Edit, world: List<Item>, violations: List<Violation> }
 
 data Difference { opened: List<Violation>, closed: List<Violation> }
 
@@ -46,6 +52,10 @@ fn Difference.preview(self) -> Preview {
   }
 }
 
+fn Difference.matches(self, report: Report) -> Bool {
+  report.opened == @opened and report.closed == @closed
+}
+
 fn Expected.change_records(edit self, steps: [Step]) {
   for step in steps {
     @world.retain(item => item.side != step.side or item.id != step.id)
@@ -54,11 +64,19 @@ fn Expected.change_records(edit self, steps: [Step]) {
 }
 
 fn Expected.apply(edit self, label: Str, steps: [Step]) -> Difference {
-  @change_records(steps)
   @edit_count += 1
-  difference = @recheck(Edit { number: @edit_count, label })
+  latest = Edit { number: @edit_count, label }
+  @snapshot = Snapshot { latest, world: @world, violations: @violations }
+  @change_records(steps)
+  difference = @recheck(latest)
   @opened_by_edit.push(difference.opened)
   difference
+}
+
+fn Expected.undo(edit self) -> Difference? {
+  before = try @snapshot.take()
+  @world = before.world
+  @recheck(none, before.violations)
 }
 
 // The records changed by these steps while the model was closed, and it now has these rules.
@@ -81,7 +99,12 @@ fn Expected.reopen(edit self, label: Str, steps: [Step], rules: [(Text, Formula)
   difference
 }
 
-fn Expected.recheck(edit self, introduced_by: Edit?) -> Difference {
+// A breach that opens is a new violation, unless it's one of those that may come back.
+fn Expected.recheck(
+  edit self,
+  introduced_by: Edit?,
+  may_come_back: [Violation] = [],
+) -> Difference {
   var standing = Set<Breach>()
   for (rule, formula) in @rules {
     for items in offenders(formula, @world, []) {
@@ -97,11 +120,16 @@ fn Expected.recheck(edit self, introduced_by: Edit?) -> Difference {
 
   var opened = List<Violation>()
   for breach in standing.keys().sorted() {
-    @issued += 1
-    opened.push(Violation { number: @issued, breach, introduced_by })
+    if may_come_back.first_where(violation => violation.breach == breach) is some(former) {
+      opened.push(former)
+    } else {
+      @issued += 1
+      opened.push(Violation { number: @issued, breach, introduced_by })
+    }
   }
 
   @violations.extend(opened)
+  @violations.sort_by(violation => violation.number)
   Difference { opened, closed }
 }
 
@@ -251,6 +279,42 @@ test "a model that's reopened again and again goes on like one that stayed open"
     expect outcome(edit model, "turn {turn}", steps) == outcome(edit stayed, "turn {turn}", steps)
     expect model.violations() == stayed.violations() and model.history() == stayed.history()
     if stayed.edit_count > edit_count { expected.change_records(steps) }
+  }
+}
+
+type Action = apply | preview | undo | add_rule | reopen
+
+test "a model agrees with a complete recheck, whatever comes before an undo" (seed: u64) {
+  set_time_limit(120s)
+  var rng = random.new(seed), model = Model<Point>.new(), expected = Expected {}
+  for turn in 0..50 {
+    label = "turn {turn}"
+    steps = random_steps(edit rng)
+    is_strict = rng.below(3) == 0
+    model.is_strict = is_strict
+    match pick(edit rng, Action.all[..] + [Action.apply, :apply, :apply, :undo, :undo]) {
+      :apply => {
+        report = model.apply(label, changes_of(steps)) catch _ { continue }
+        expect expected.apply(label, steps).matches(report)
+      }
+      :preview => _ = model.preview(changes_of(steps))
+      :undo => match expected.undo() {
+        some(difference) => { expect difference.matches(model.undo()) }
+        none => { expect model.undo() fails NothingToUndo }
+      }
+      :add_rule => {
+        formula = random_rule(edit rng)
+        expected.rules.push((label, formula))
+        expect model.add_rule(label, condition(formula, [])) == expected.recheck(none).opened
+      }
+      :reopen => {
+        expected.snapshot = none
+        model = reopened(edit rng, expected, expected.rules, model.history()).0
+      }
+    }
+
+    expect expected.matches(model) and model.is_strict == is_strict
+    expect model.edit_to_undo() == expected.snapshot?.latest
   }
 }
 
