@@ -18,7 +18,8 @@ Breach is Shown {
 // An edit that a model kept. They're numbered from 1.
 pub data Edit { number: Int, label: Text }
 
-// A breach, from when it opens until it closes. Its number is never used for another.
+// A breach, from when it opens until it closes, though an undo may bring it back. Its number is
+// never used for another.
 pub data Violation {
   number: Int,
   breach: Breach,
@@ -205,8 +206,48 @@ internal fn Ledger.close(edit self, breaches: [Breach]) -> List<Violation> {
 }
 
 // Lists violations again that were closed, with the numbers and blame that they had.
-internal fn Ledger.bring_back(edit self, violations: [Violation]) {
-  for violation in violations { @live[violation.breach] = violation }
+internal fn Ledger.bring_back(edit self, violations: [Violation], earlier: ProofOnly<Ledger>) {
+  proved require @follows(earlier)
+  proved require every violation in violations { earlier.get(violation.breach) == violation }
+  claim @issued == old @issued
+  claim every breach: Breach {
+    if earlier.get(breach) is some(former) and violations.has(former) {
+      @get(breach) == former
+    } else {
+      @get(breach) == (old self).get(breach)
+    }
+  }
+
+  for done, violation in violations {
+    invariant every breach: Breach {
+      if earlier.get(breach) is some(former) and violations[..done].has(former) {
+        @live.get(breach) == former
+      } else {
+        @live.get(breach) == (old self).get(breach)
+      }
+    }
+
+    @live[violation.breach] = violation
+  }
+}
+
+// Whether each violation is as it was in the earlier ledger, or else was numbered after it.
+internal spec fn Ledger.follows(self, earlier: Ledger) -> Bool {
+  @issued >= earlier.issued and every breach, violation in @live {
+    if earlier.get(breach) is some(former) {
+      violation == former
+    } else {
+      violation.number > earlier.issued
+    }
+  }
+}
+
+// Whether it only blames edits before this one, and gives each of them one label.
+internal spec fn Ledger.blames_edits_before(self, edit_number: Int) -> Bool {
+  every _, violation in @live {
+    (if violation.introduced_by is some(cause) { 1 <= cause.number < edit_number } else { true })
+      and every _, other in @live { agree_on_label(violation, other) }
+  }
 }
 
 // Whether their numbers go up, which also means that none is listed twice.

@@ -128,6 +128,51 @@ pub fn reopening_keeps_identities(
   )
 }
 
+// An edit that's kept can be undone. That gives back the records and the list exactly, and reports
+// the opposite of what the edit did.
+pub fn undo_reverses_edit(
+  model: Model<Int>,
+  changes: [Change<Int>],
+  violation: Violation,
+) -> ProofOnly<Bool> {
+  claim succeeds and result
+
+  var changed = copy model
+  edited = changed.apply("", changes) catch _ { return proof_only(true) }
+  undone = changed.undo()
+  proof_only(
+    changed.has_same_records(model)
+      and changed.violation(violation.breach) == model.violation(violation.breach)
+      and undone.opened.has(violation) == edited.closed.has(violation)
+      and undone.closed.has(violation) == edited.opened.has(violation)
+  )
+}
+
+// Strict mode, a new rule, a preview and a refusal may all come between an edit and its undo, and
+// still no record is lost, and no old problem gets a new number or new blame.
+pub fn undo_outlasts_other_calls(
+  model: Model<Int>,
+  changes: [Change<Int>],
+  rule: NamedRule<Int>,
+  tried: [Change<Int>],
+  breach: Breach,
+) -> ProofOnly<Bool> {
+  claim succeeds and result
+
+  var changed = copy model
+  if not is_kept(edit changed, changes) { return proof_only(true) }
+  changed.is_strict = true
+  _ = changed.add_rule(rule.0, rule.1) catch _ {}
+  _ = changed.preview(tried)
+  if is_kept(edit changed, tried) { return proof_only(true) }
+
+  changed.undo()
+  proof_only(
+    changed.has_same_records(model)
+      and (model.violation(breach) is none or changed.violation(breach) == model.violation(breach))
+  )
+}
+
 fn is_kept(edit model: Model<Int>, changes: [Change<Int>]) -> Bool {
   model.apply("", changes) catch _ { return false }
   true

@@ -62,11 +62,25 @@ pub type Model<R: Owned + Copy> {
     }
   }
 
+  // The edit to undo is the latest, and can be taken back whatever has been called since.
+  claim if @undoable is some(undoable) {
+    undoable.latest.number == @edit_count and undoable.leads_back_from(@store, @checker, @ledger)
+  }
+
   // Numbers only go up, so one that has been used is never used again.
   claim every pub method { @ledger.issued >= old @ledger.issued }
 
 // The latest edit, and what it replaced.
-type Undoable<R: Owned + Copy> { latest: Edit, earlier: Earlier<R>, closed: List<Violation> }
+type Undoable<R: Owned + Copy> {
+  latest: Edit,
+  earlier: Earlier<R>,
+  closed: List<Violation>,
+
+  // The model as it was before the edit. Only proofs have these, so nothing is copied.
+  store_before: ProofOnly<Store<R>>,
+  checker_before: ProofOnly<Checker<R>>,
+  ledger_before: ProofOnly<Ledger>,
+}
 
 // What an edit or an undo did, with each list sorted by rule and then by records.
 pub data Report {
@@ -101,7 +115,7 @@ NothingToUndo is Shown {
 // Starts with the records that these changes put.
 pub fn Model.new(initial: [Change<R>] = []) -> Model<R> {
   claim identical(result.store, Store<R>.new().after(initial)), result.edit_count == 0
-  claim not result.is_strict
+  claim not result.is_strict, result.edit_to_undo() is none
   claim every name: Text { result.checker.rule(name) is none }
 
   var store = Store<R>.new()
@@ -131,6 +145,7 @@ pub fn Model.add_rule(edit self, name: Str, condition: Condition<R>) -> ignorabl
   }
 
   claim identical(@store, old @store), @edit_count == old @edit_count, @is_strict == old @is_strict
+  claim identical(@undoable, old @undoable)
 
   claim if succeeds {
     every violation: Violation {
@@ -210,6 +225,15 @@ pub fn Model.apply(edit self, label: Str, changes: [Change<R>]) -> ignorable Rep
     @is_strict and not opens.is_empty() and every breach in opens { @violation(breach) is none }
   }
 
+  // It's now the edit to undo, and an undo leads back to the model as it was.
+  claim if succeeds { @edit_to_undo() == Edit { number: @edit_count, label } }
+  claim if succeeds {
+    @undoable is some(undoable)
+      and identical(undoable.store_before, old @store)
+      and identical(undoable.checker_before, old @checker)
+      and identical(undoable.ledger_before, old @ledger)
+  }
+
   claim @is_strict == old @is_strict
   claim if fails { @looks_like(old self) }
 
@@ -225,7 +249,15 @@ pub fn Model.apply(edit self, label: Str, changes: [Change<R>]) -> ignorable Rep
   latest = Edit { number: @edit_count, label }
   closed = @ledger.close(trial.effect.closes)
   opened = @ledger.open(trial.effect.opens, latest)
-  @undoable = Undoable { latest, earlier: trial.earlier, closed }
+  @undoable = Undoable {
+    latest,
+    earlier: trial.earlier,
+    closed,
+    store_before: proof_only(old @store),
+    checker_before: proof_only(old @checker),
+    ledger_before: proof_only(old @ledger),
+  }
+
   Report { opened, closed, checks: trial.checks }
 }
 
@@ -235,9 +267,54 @@ pub fn Model.edit_to_undo(self) -> Edit? { @undoable?.latest }
 // Takes back the latest edit. The violations that it closed come back as they were, and are
 // reported as opened. An undo isn't an edit, so it isn't counted, refused or undone in turn.
 pub fn Model.undo(edit self) -> ignorable Report fails NothingToUndo {
+  claim fails == ((old self).edit_to_undo() is none)
+  claim if fails { identical(self, old self) }
+  claim @edit_to_undo() is none, @edit_count == old @edit_count, @is_strict == old @is_strict
+  claim @checker.has_same_rules(old @checker)
+
+  // The records and violations are those from before the edit. Any other violation is inherited,
+  // and is of a rule that was added since.
+  claim if old @undoable is some(undone) { @store.has_same_records(undone.store_before) }
+  claim if old @undoable is some(undone) {
+    every breach: Breach {
+      if undone.checker_before.rule(breach.rule) is not none {
+        @ledger.get(breach) == undone.ledger_before.get(breach)
+      } else {
+        @ledger.get(breach)?.introduced_by is none
+      }
+    }
+  }
+
+  // A violation that outlives the undo stays as it is, and one that neither did that nor came back
+  // has a new number.
+  claim if old @undoable is some(undone) {
+    every breach: Breach {
+      if @ledger.get(breach) is some(after) {
+        if (old @ledger).get(breach) is some(before) {
+          after == before
+        } else {
+          undone.ledger_before.get(breach) == after or after.number > old @ledger.issued
+        }
+      }
+    }
+  }
+
+  // The report lists just what came and went, and nothing twice.
+  claim if succeeds {
+    every violation: Violation {
+      result.opened.has(violation) == only_in(@ledger, old @ledger, violation)
+        and result.closed.has(violation) == only_in(old @ledger, @ledger, violation)
+    }
+  }
+
+  claim if succeeds {
+    result.opened.all_distinct(back => back) and result.closed.all_distinct(gone => gone)
+  }
+
   undoable = @undoable.take() else fail NothingToUndo {}
   recheck = take_back(undoable.earlier, edit @store, edit @checker)
-  @ledger.bring_back(undoable.closed)
+  proof order_is_ignored(@store, undoable.store_before)
+  @ledger.bring_back(undoable.closed, undoable.ledger_before)
   effect = @ledger.compare(recheck.findings)
   closed = @ledger.close(effect.closes)
 
@@ -384,6 +461,7 @@ fn Model.resume(
 ) -> (Model<R>, Report) fails DuplicateRule {
   proved require saved.is_consistent()
   claim fails == not rules.all_distinct(rule => rule.0)
+  claim if succeeds { result.0.edit_to_undo() is none }
 
   // It has just the records and the rules that it was given.
   claim if succeeds { result.0.store.is_made_by(initial) }
@@ -542,13 +620,13 @@ spec fn Model.would_close(self, changes: [Change<R>], breach: Breach) -> Bool {
   @is_broken(breach) and not @checker.recheck_finds(@store.after(changes), breach)
 }
 
-// Whether two models have the same records, rules, violations and numbering. Their partial results
-// may be laid out differently, but Model's own claim says that they're right in both.
+// Whether two models have the same records, rules, violations, numbering and edit to undo. Their
+// partial results may be laid out differently, but Model's own claim says that both are right.
 spec fn Model.looks_like(self, other: Model<R>) -> Bool {
-  identical(@ledger, other.ledger) and @matches(other)
+  identical(@ledger, other.ledger) and identical(@undoable, other.undoable) and @matches(other)
 }
 
-// The same, except that their violations may be stored in different orders.
+// The same, except for the edit to undo and the order in which their violations are stored.
 internal spec fn Model.matches(self, other: Model<R>) -> Bool {
   (every breach: Breach { @ledger.get(breach) == other.ledger.get(breach) })
     and @ledger.issued == other.ledger.issued
@@ -563,6 +641,10 @@ internal spec fn Model.is_made_of(self, initial: [Change<R>], rules: [NamedRule<
   @store.is_made_by(initial) and has_just(@checker, rules) and rules.all_distinct(rule => rule.0)
 }
 
+internal spec fn Model.has_same_records(self, other: Model<R>) -> Bool {
+  @store.has_same_records(other.store)
+}
+
 internal spec fn Model.has_modest_counts(self) -> Bool {
   @edit_count <= max_count and @ledger.issued <= max_count
 }
@@ -570,6 +652,7 @@ internal spec fn Model.has_modest_counts(self) -> Bool {
 // Whether this is the earlier model with more rules, whose violations are new and inherited.
 spec fn Model.extends(self, earlier: Model<R>) -> Bool {
   identical(@store, earlier.store)
+    and identical(@undoable, earlier.undoable)
     and @edit_count == earlier.edit_count
     and @is_strict == earlier.is_strict
     and @ledger.issued >= earlier.ledger.issued
@@ -585,6 +668,28 @@ spec fn Model.extends(self, earlier: Model<R>) -> Bool {
       } else {
         true
       }
+    }
+}
+
+// Whether it holds all that's needed to get from this state to the one before its edit.
+spec fn Undoable.leads_back_from(
+  self,
+  store: Store<R>,
+  checker: Checker<R>,
+  ledger: Ledger,
+) -> Bool {
+  restores(@earlier, store, @store_before)
+    and lists_exactly(@ledger_before, @checker_before, @store_before)
+    and @ledger_before.blames_edits_before(@latest.number)
+    and ledger.follows(@ledger_before)
+    and @closed.all_distinct(gone => gone)
+    and (every gone: Violation { @closed.has(gone) == only_in(@ledger_before, ledger, gone) })
+    and (every name: Text {
+      @checker_before.rule(name) is none
+        or identical(checker.rule(name), @checker_before.rule(name))
+    })
+    and every breach: Breach {
+      @checker_before.rule(breach.rule) is not none or ledger.get(breach)?.introduced_by is none
     }
 }
 
