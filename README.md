@@ -1,8 +1,8 @@
 # standing
 Keeps a live list of the cross-record rules that a model breaks. After each edit it rechecks only the
 combinations of records that the edit touches, reports the violations that opened and closed, and
-remembers which edit introduced each. It can preview an edit, or refuse one that makes a new problem.
-It can save that history, and say what broke while the model was closed.
+remembers which edit introduced each. It can preview an edit, refuse one that makes a new problem, and
+undo the latest. It can save that history, and say what broke while the model was closed.
 
 Add it to your program with `stet add PATH_TO_THIS_FOLDER local/standing`.
 
@@ -54,6 +54,8 @@ fn main() {
 | `add_rule(name, condition)` | Watches a rule. What it finds now is *inherited*. It fails if the name is taken. |
 | `apply(label, changes)` | Makes one edit from a list of `collection.put(id, record)` and `collection.remove(id)`, and reports what `opened` and `closed`. Only the final state is judged. |
 | `preview(changes)` | Says what that edit `opens` and `closes`, and keeps nothing. |
+| `undo()` | Takes back the latest edit, and reports what `opened` and `closed`. It fails with `NothingToUndo` if there's none. |
+| `edit_to_undo()` | That edit's `number` and `label`, or none. |
 | `is_strict = true` | Makes `apply` fail with `Refused`, and keep nothing, if the edit would open a violation. |
 | `violations()`, `violation_count()`, `violation(breach)` | The live violations. Each has a `number`, a `breach` (its rule and records) and the edit that it was `introduced_by`, or none if it's inherited. |
 | `violations_since(n)` | Those that came after edit n. Pass 0 for all that aren't inherited, or an earlier `edit_count`. |
@@ -94,6 +96,47 @@ four. "For all bookings, at most three share its room" refuses it.
 
 Records that break several parts of one rule are one violation. To tell a shared email from a shared
 phone, add `unique(email)` and `unique(phone)` as two rules, and don't join them with `and`.
+
+## Undoing an edit
+`undo()` puts the records back as they were before the latest edit. The violations that the edit
+opened are closed, and those that it closed come back with their old numbers and blame. They aren't
+new, so strict mode lets them in.
+
+```stet
+import local/standing { Collection, Model, constant }
+
+data Booking { guests: Int }
+
+fn to_record(booking: Booking) -> Booking { booking }
+fn as_booking(record: Booking) -> read Booking? { record }
+const bookings = Collection.new("bookings", to_record, as_booking)
+
+fn guests(booking: Booking) -> Int { booking.guests }
+
+fn main() {
+  var model = Model.new([bookings.put("drama", Booking { guests: 0 })])
+  model.add_rule("has guests", bookings.for_all(booking => {
+    booking.field(guests).at_least(constant(1))
+  }))
+
+  model.is_strict = true
+  model.apply("drop drama", [bookings.remove("drama")])
+  if model.edit_to_undo() is some(latest) { Console.print("Undo {latest.label}") }
+  // Undo drop drama
+
+  report = model.undo()
+  for violation in report.opened { Console.print("{violation}") }
+  // #1 has guests (bookings/drama), inherited
+
+  model.undo() catch e { Console.print("{e}") }
+  // there's nothing to undo: the model has had no edit since it was made, reopened or last undone
+}
+```
+
+- There's one step, and no redo. A new or reopened model has nothing to undo.
+- An undo isn't an edit, and leaves `edit_count` as it is.
+- A rule that was added after the edit stays. What it finds in the restored records is inherited.
+- If you put records back with `apply` instead, what that breaks is new.
 
 ## Saving and reopening
 Store `model.history()` beside your records. To reopen it, give the records as they are now, and your
@@ -185,11 +228,15 @@ With 100,000 violations of one rule ([benchmark/saving.stet](benchmark/saving.st
 0.03 s. Reopening takes 0.2 s, about as long as loading the records and adding the rule afresh, or
 0.3 s if every violation closes and as many open.
 
+In that model ([benchmark/undo.stet](benchmark/undo.stet)), removing a booking and undoing it takes
+8 µs, and previewing the removal takes 7 µs. Until the next edit or undo, a model keeps the records
+that its latest edit replaced and the violations that it closed.
+
 ## What's proved, and what's tested
 These are proved for every rule and every sequence of calls, as long as none of them panics:
 - **The list of violations is exactly what a complete recheck finds,** after an edit, a new rule, a
-  preview, a refusal or a reopening, whatever the history says. [meaning.stet](meaning.stet) is that
-  recheck, in about a hundred lines. It includes reading a negation as moved inward.
+  preview, a refusal, an undo or a reopening, whatever the history says. [meaning.stet](meaning.stet)
+  is that recheck, in about a hundred lines. It includes reading a negation as moved inward.
 - A rule has a violation exactly when it's false. Under "there is no such record", each such record
   comes first in a violation, whatever other such records there are.
 - Strict mode refuses exactly the edits after which a recheck would find a violation that it doesn't
@@ -203,6 +250,13 @@ These are proved for every rule and every sequence of calls, as long as none of 
   No two violations ever have one number.
 - An edit's report has exactly the violations that joined and left the list. Those that joined are
   blamed on that edit, and those that a new rule finds are blamed on none.
+- After an edit and its undo, every record is as it was. Each rule that the model had then has exactly
+  the violations that it had, with their numbers and blame, and those of a newer rule are inherited.
+  The undo's report has exactly the violations that joined and left the list. The rules, the count of
+  edits and strict mode stay as they are.
+- An edit that's kept is the edit to undo, and a preview, a refusal or a new rule doesn't change that.
+  A model that's new, reopened or just undone has none. An undo fails exactly when there's none, and
+  then changes nothing.
 - No report, preview or refusal names a violation twice.
 - `violations()` lists each live violation once, oldest first, and `violation_count()` is how many.
   `violations_since(n)` does the same for those that are blamed on an edit after n.
@@ -230,7 +284,7 @@ These are only tested:
   wordings that they're read as.
 - **That the package doesn't panic or loop forever by itself.** Its lookups are guarded at run time.
 - **That an edit rechecks only what it touches.** With random rules whose quantifiers all have a
-  join, no edit, preview or refusal reads, filters or compares a record that no join leads to.
+  join, no edit, preview, refusal or undo reads, filters or compares a record that no join leads to.
   Examples count the fields read, the filters and the comparisons exactly, including those for taking
   a change back. An edit that replaces all the records takes no more checks than checking the old
   model twice and the new one once. A script times edits, previews and refusals in a small model and
@@ -238,6 +292,8 @@ These are only tested:
   records, it isn't such". Rules of 20,000 parts, negated or not, are added within a time limit.
 - The order of a report or a preview, and so the order in which one edit's violations are numbered.
   Random models that are reopened again and again number theirs just like ones that stayed open.
+- The order of an undo's report, and its cost. Random undos, among edits, previews, refusals, new
+  rules and reopenings, are compared with the second recheck. A script times undos against previews.
 - The order in which a reopening numbers what it finds. Random reopenings, with records and rules
   that were added, changed and dropped, are compared with the second recheck.
 - That a history that's cut short, has lost or gained a line or is of another version is refused, and
