@@ -233,47 +233,64 @@ In that model ([benchmark/undo.stet](benchmark/undo.stet)), removing a booking a
 that its latest edit replaced and the violations that it closed.
 
 ## What's proved, and what's tested
-These are proved for every rule and every sequence of calls, as long as none of them panics:
+The proofs start from a rule as the package holds it, which is a tree of for-alls, counts, comparisons
+and logic. Turning what you wrote into that tree is only tested. They cover every rule and every
+sequence of calls, as long as no call panics. They're made for sample types of record: an Int and, for
+most of them, the demo's and the benchmarks'. They need a rule's for-alls to have distinct variables,
+which `add_rule` checks on every call.
+
+Proved of the list:
 - **The list of violations is exactly what a complete recheck finds,** after an edit, a new rule, a
   preview, a refusal, an undo or a reopening, whatever the history says. [meaning.stet](meaning.stet)
   is that recheck, in about a hundred lines. It includes reading a negation as moved inward.
-- A rule has a violation exactly when it's false. Under "there is no such record", each such record
-  comes first in a violation, whatever other such records there are.
-- Strict mode refuses exactly the edits after which a recheck would find a violation that it doesn't
-  find now, and the refusal names exactly those.
+- A rule has a violation exactly when it's false.
+- Under the rule "there is no such record", each such record has a violation that names it first. So
+  an old offender can't hide a new one.
+- A violation that's listed before and after an edit or a new rule keeps its number and its blame.
+  A model never gives one number to two violations.
+- `violations()` lists each live violation once, oldest first, and `violation_count()` is how many.
+  `violations_since(n)` lists those that are blamed on an edit after n, in the same way.
+- No report, preview or refusal names a violation twice.
+
+Proved of edits, previews and new rules:
+- An edit that's kept leaves each record as its last change says, and the others alone.
+- An edit's report has exactly the violations that joined and left the list. Those that joined are
+  blamed on that edit.
+- Strict mode refuses an edit exactly when it would open a violation, and names exactly those that it
+  would open.
 - A preview names exactly the violations that the edit would open and close.
 - A preview or a refused edit leaves the records, the rules, the list and the numbering as they were,
   and makes no difference to what a later edit opens and closes.
-- Adding a rule changes no record, and doesn't turn strict mode on or off.
-- An edit that's kept leaves each record as its last change says, and the others alone.
-- A violation that's listed before and after an edit or a new rule keeps its number and its blame.
-  No two violations ever have one number.
-- An edit's report has exactly the violations that joined and left the list. Those that joined are
-  blamed on that edit, and those that a new rule finds are blamed on none.
-- After an edit and its undo, every record is as it was. Each rule that the model had then has exactly
-  the violations that it had, with their numbers and blame, and those of a newer rule are inherited.
-  The undo's report has exactly the violations that joined and left the list. The rules, the count of
+- What a new rule finds is inherited. Adding it changes no record, and leaves strict mode as it is.
+
+Proved of an undo:
+- After an edit and its undo, every record is as it was. So are the violations, with their numbers and
+  blame, except that a rule added since the edit may have some, which are inherited.
+- An undo's report has exactly the violations that joined and left the list. The rules, the count of
   edits and strict mode stay as they are.
 - An edit that's kept is the edit to undo, and a preview, a refusal or a new rule doesn't change that.
   A model that's new, reopened or just undone has none. An undo fails exactly when there's none, and
   then changes nothing.
-- No report, preview or refusal names a violation twice.
-- `violations()` lists each live violation once, oldest first, and `violation_count()` is how many.
-  `violations_since(n)` does the same for those that are blamed on an edit after n.
-- A model's own history always reopens, unless two rules have one name or a count is above 10^18.
-  Each violation then keeps its number and blame, or is reported as closed, and no number that the
-  saved model used is given to another.
-- With the same records and rules, reopening reports nothing, and gives the same violations, numbers,
-  blame, counts and strictness. An edit is then refused by both models or by neither, and leaves the
-  same records breaking the same rules in both.
-- A reopened model has just the records and rules that it was given. Its report closes exactly the
-  saved violations that are gone, and opens exactly the other violations of saved rules. Those are
-  blamed on one new edit, which is counted only if there are any. What other rules find is inherited.
-- No text makes the reader of histories panic, and no history that it accepts contradicts itself.
 
-The proofs are for sample types of record: an Int, the demo's and the benchmarks'. They start from a
-rule as the package holds it, which is a tree of for-alls, counts, comparisons and logic.
-`add_rule` checks on every call that the tree's for-alls have distinct variables, as the proof needs.
+Proved of reopening a history just as a model gave it:
+- It always reopens, unless you give two rules one name, or the model had counted more than 10^18
+  edits or violations.
+- The reopened model has just the records and rules that you give it.
+- Each saved violation keeps its number and blame if it still stands. The report closes exactly those
+  that don't. No number that was used before the save is given to another violation.
+- The report opens exactly the saved rules' new violations. Those are blamed on one new edit, which is
+  counted only if there are any. What other rules find is inherited.
+- With the same records and rules, the report is empty, and the violations, numbers, blame, count of
+  edits and strict mode are the same. The next edit is refused by both models or by neither, and
+  leaves the same records breaking the same rules in both.
+
+Proved of any other text that's given as a history:
+- Reading it never panics.
+- It's refused if it lists a number or a violation twice, has a number or an edit outside its own
+  counts, gives one edit two labels, or has a violation of a rule that it doesn't list.
+
+Other damage inside a line may go unnoticed. The right violations are still listed, but their numbers
+and blame may be wrong.
 
 These are only tested:
 - **That the tree says what you wrote.** That covers the methods in the table under Rules, such as
@@ -289,11 +306,14 @@ These are only tested:
   a change back. An edit that replaces all the records takes no more checks than checking the old
   model twice and the new one once. A script times edits, previews and refusals in a small model and
   a large one. Random rules take the same checks as "there is no such record" and as "for all
-  records, it isn't such". Rules of 20,000 parts, negated or not, are added within a time limit.
+  records, it isn't such".
+- That a rule of 20,000 parts, negated or not, is added in good time to a model of a few records. Some
+  much shorter rules take minutes or gigabytes, as [REVIEWS.md](REVIEWS.md) shows.
 - The order of a report or a preview, and so the order in which one edit's violations are numbered.
   Random models that are reopened again and again number theirs just like ones that stayed open.
 - The order of an undo's report, and its cost. Random undos, among edits, previews, refusals, new
-  rules and reopenings, are compared with the second recheck. A script times undos against previews.
+  rules and reopenings, are compared with the second recheck. A script times undoing the removal of
+  one record. Undoing a large removal can cost far more than the edit did.
 - The order in which a reopening numbers what it finds. Random reopenings, with records and rules
   that were added, changed and dropped, are compared with the second recheck.
 - That a history that's cut short, has lost or gained a line or is of another version is refused, and
