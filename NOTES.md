@@ -1,9 +1,7 @@
 # Notes
 
 ## Open questions about the spec
-- What should an undo do if a rule was added after the edit? The ticket doesn't say. For now the edit
-  can still be undone, and what that rule then finds in the restored records is inherited, so even
-  strict mode lets it in. The other choice is that adding a rule leaves nothing to undo.
+None.
 
 ## What must always hold
 1. The list of violations is exactly what checking every rule from scratch would find.

@@ -135,7 +135,9 @@ fn main() {
 
 - There's one step, and no redo. A new or reopened model has nothing to undo.
 - An undo isn't an edit, and leaves `edit_count` as it is.
-- A rule that was added after the edit stays. What it finds in the restored records is inherited.
+- A rule that was added after the edit stays. What it finds in the restored records is inherited,
+  even in strict mode.
+- Undoing a removal may cost what putting those records back would.
 - If you put records back with `apply` instead, what that breaks is new.
 
 ## Saving and reopening

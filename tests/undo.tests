@@ -151,3 +151,11 @@ test "what a rule that's newer than the edit finds after the undo is inherited" 
   expect shown(report.opened) == [drama, large_yoga, yoga] and shown(report.closed) == [large_drama]
   expect shown(model.violations()) == [choir, drama, yoga, large_choir, large_yoga]
 }
+
+test "strict mode doesn't refuse an undo for what a newer rule finds" {
+  var model = Model.new([book("drama", "hall", 0)])
+  model.is_strict = true
+  model.apply("drop drama", [bookings.remove("drama")])
+  expect model.add_rule("has guests", has_guests()) == []
+  expect shown(model.undo().opened) == ["#1 has guests (bookings/drama), inherited"]
+}
