@@ -232,3 +232,25 @@ test "a model can go on from the largest counts that a history may have" {
   expect shown(model.apply("empty quiz", [book("quiz", "hall", 0)]).opened)
     == ["#{most + 2} has guests (bookings/quiz), from edit {most + 2}: empty quiz"]
 }
+
+test "a line that has lost its blame is refused, and doesn't reopen as inherited" {
+  var model = Model.new([book("drama", "hall", 0)])
+  model.add_rule("has guests", has_guests())
+  model.apply("book quiz", [book("quiz", "hall", 0)])
+  records = [book("drama", "hall", 0), book("quiz", "hall", 0)]
+  rules: List<NamedRule<Record>> = [("has guests", has_guests())]
+
+  expect shown(Model.reopen(records, rules, model.history(), "import").0.violations()) == [
+    "#1 has guests (bookings/drama), inherited",
+    "#2 has guests (bookings/quiz), from edit 1: book quiz",
+  ]
+
+  (blame, line) =
+    each((`,"introduced_by":{"number":1,"label":"book quiz"}`, 5), (`,"introduced_by":null`, 4))
+  _ = Model.reopen(records, rules, model.history().replace(blame, ""), "import") catch e {
+    expect "{e}" == "line {line} of the history can't be read: \"introduced_by\": is needed"
+    return
+  }
+
+  expect false
+}
