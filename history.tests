@@ -73,6 +73,59 @@ test "a history that has lost or gained any line is refused" {
     == "the history has gained a line: its violation_count is 3, but it lists 4"
 }
 
+// The JSON, with each member of each of its objects left out in turn.
+fn with_one_member_lost(whole: json.Tree) -> List<json.Tree> {
+  var damaged = List<json.Tree>()
+  if whole is :list(items) {
+    for i, item in items {
+      for part in with_one_member_lost(item) {
+        damaged.push(:list(items[..i] + [part] + items[i + 1..]))
+      }
+    }
+  } else if whole is :object(fields) {
+    for i, name in fields.names {
+      damaged.push(whole)
+      _ = damaged[damaged.size - 1].remove(name)
+      for part in with_one_member_lost(fields.values[i]) {
+        damaged.push(whole)
+        _ = damaged[damaged.size - 1].put(name, part)
+      }
+    }
+  }
+
+  damaged
+}
+
+test "a line that has lost any member is refused by its number" (
+  breach: Breach,
+  label: Text?,
+  is_strict: Bool,
+) {
+  introduced_by = label.map(text => Edit { number: 1, label: text })
+  violations: List<Violation> = [Violation { number: 1, breach, introduced_by }]
+  text =
+    History { rules: [breach.rule], edit_count: 1, highest_number: 1, is_strict, violations }.text()
+
+  lines = text.lines()
+  for at in 1..lines.size {
+    for damaged in with_one_member_lost(json.parse(lines[at]).tree()) {
+      line = damaged.json()
+      expect refusal(joined(lines[..at] + [line[..]] + lines[at + 1..]))
+        .starts_with("line {at + 1} of the history can't be read: ")
+    }
+  }
+}
+
+test "whatever is cut out of a line, its violation doesn't become inherited" {
+  start = saved.size - saved.lines()[5].size - 1
+  for from in start..saved.size {
+    for to in from..saved.size {
+      history = History.parse(saved[..from] + saved[to..]) catch _ { continue }
+      expect history.violations[2].introduced_by is not none
+    }
+  }
+}
+
 test "a refusal says which line is wrong, or how many are missing" {
   lines = saved.lines()
   expect refusal(joined(lines[..2]))
