@@ -38,6 +38,7 @@ None.
 15. After an edit and its undo, every record is as it was, and each violation that was listed before
     the edit is listed with the same number and blame.
 16. An undo that fails changes nothing.
+17. A violation never reopens as inherited merely because its line has lost its blame.
 
 ## Other rules
 - A violation that gets worse isn't a new one. If a room may have three bookings and has four, strict

@@ -197,7 +197,8 @@ old violations then close, and all that it finds is inherited.
 
 `reopen` fails with `DuplicateRule` if two rules have one name. It fails with `BadHistory`, whose text
 says what's wrong, if the text isn't a history, is of an unknown version, is cut short, has lost or
-gained a line, or contradicts itself.
+gained a line, or contradicts itself. It also fails, and names the line, if a violation's line says
+neither which edit introduced it nor that none did.
 
 The text suits version control. It begins with its format's version, the rules' sorted names and the
 counts, and then has a line of JSON for each violation, oldest first. The same history always gives
@@ -276,7 +277,7 @@ Proved of an undo:
 
 Proved of reopening a history just as a model gave it:
 - It always reopens, unless you give two rules one name, or the model had counted more than 10^18
-  edits or violations.
+  edits or violations. That an inherited violation's line says so is checked on every save.
 - The reopened model has just the records and rules that you give it.
 - Each saved violation keeps its number and blame if it still stands. The report closes exactly those
   that don't. No number that was used before the save is given to another violation.
@@ -291,8 +292,8 @@ Proved of any other text that's given as a history:
 - It's refused if it lists a number or a violation twice, has a number or an edit outside its own
   counts, gives one edit two labels, or has a violation of a rule that it doesn't list.
 
-Other damage inside a line may go unnoticed. The right violations are still listed, but their numbers
-and blame may be wrong.
+A value that was changed inside a line may go unnoticed. The right violations are still listed, but
+their numbers and blame may be wrong.
 
 These are only tested:
 - **That the tree says what you wrote.** That covers the methods in the table under Rules, such as
@@ -318,7 +319,7 @@ These are only tested:
   one record. Undoing a large removal can cost far more than the edit did.
 - The order in which a reopening numbers what it finds. Random reopenings, with records and rules
   that were added, changed and dropped, are compared with the second recheck.
-- That a history that's cut short, has lost or gained a line or is of another version is refused, and
-  with what reason. That CR LF reads the same, and that the same history gives the same text. A script
-  times saving and reopening.
+- That a history that's cut short, has lost or gained a line, has lost its blame or any other member
+  from a line, or is of another version is refused, and with what reason. That CR LF reads the same,
+  and that the same history gives the same text. A script times saving and reopening.
 - Naming a record by its collection and id, and reading it back with `get` and `ids`.

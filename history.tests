@@ -126,6 +126,13 @@ test "whatever is cut out of a line, its violation doesn't become inherited" {
   }
 }
 
+test "a line may say that it's inherited with any spacing, and in any place" {
+  line = saved.lines()[3]
+  rest = line.trim_prefix("\{").trim_suffix(`,"introduced_by":null}`)
+  rearranged = each("\{{rest}, \"introduced_by\": null }", "\{\"introduced_by\":null,{rest}}")
+  expect History.parse(changed(line, rearranged)).text() == saved
+}
+
 test "a refusal says which line is wrong, or how many are missing" {
   lines = saved.lines()
   expect refusal(joined(lines[..2]))
