@@ -119,6 +119,24 @@ test "the parts of a prohibition that have no join or for-all are one check" {
   expect checks(rule.negated(), large) == 1 + 1
 }
 
+test "a list of forbidden values is one check, even beside a part with a join of its own" {
+  is_beside_a_join = each(false, true)
+  rule = bookings.for_all(booking => rooms.for_all(room => {
+    var is_allowed = room.field(seats).differs_from(constant(100))
+    for n in 101..200 {
+      is_allowed = is_allowed.and(room.field(seats).differs_from(constant(n)))
+    }
+
+    if is_beside_a_join {
+      is_allowed = is_allowed.and(room.field(seats).differs_from(booking.field(guests)))
+    }
+
+    room.id().equals(booking.field(room_of)).implies(is_allowed)
+  }))
+
+  expect checks(rule, bookings.put("new", Booking { room: "2" })) == 1 + Int(is_beside_a_join)
+}
+
 fn start(booking: Booking) -> Int { booking.start }
 
 fn starting(count: Int, is_staggered: Bool) -> List<Change<Record>> {
