@@ -117,7 +117,7 @@ fn random_comparison(edit rng: Rng, bound: Int, depth: Int) -> Formula {
   }
 }
 
-fn random_number(edit rng: Rng, bound: Int, depth: Int) -> Number {
+pub fn random_number(edit rng: Rng, bound: Int, depth: Int) -> Number {
   match rng.below(8) {
     0..=3 if depth > 0 and bound < 3 => {
       :count(pick(edit rng, Side.all), random_formula(edit rng, bound + 1, depth - 1))

@@ -1,0 +1,78 @@
+// Two wordings that mean the same should find the same, and take the same work.
+
+import random { Rng }
+import standing { Change, Model }
+import ./formulas {
+  collection, condition, pick, random_formula, random_number, random_point, with_negations, words,
+}
+import ./plain { Formula, Point, Side }
+
+fn random_changes(edit rng: Rng) -> List<Change<Point>> {
+  List.filled_by(1 + rng.below(3), _ => {
+    source = collection(pick(edit rng, Side.all))
+    id = pick(edit rng, words)
+    if rng.below(4) == 0 { source.remove(id) } else { source.put(id, random_point(edit rng)) }
+  })
+}
+
+fn watching(formula: Formula) -> Model<Point> {
+  var model = Model<Point>.new()
+  model.add_rule("rule", condition(formula, []))
+  model
+}
+
+type ListWording = is_none_of | is_not_any_of
+
+// A list of the values that a field, a sum or a count mustn't have.
+fn random_list(edit rng: Rng, bound: Int, wording: ListWording) -> Formula {
+  term = random_number(edit rng, bound, 1)
+  least = rng.below(3)
+  var is_none = Formula.compare(:unequal, term, :literal(least))
+  var is_any = Formula.compare(:equal, term, :literal(least))
+  for n in least + 1..least + 5 {
+    is_none = :both(is_none, :compare(:unequal, term, :literal(n)))
+    is_any = :either(is_any, :compare(:equal, term, :literal(n)))
+  }
+
+  if wording == :is_none_of { is_none } else { :negation(is_any) }
+}
+
+// Puts a list in place of some part of the formula, or beside it.
+fn with_list(edit rng: Rng, formula: Formula, bound: Int, wording: ListWording) -> Formula {
+  is_first = rng.below(2) == 0
+  match formula {
+    _ if rng.below(8) == 0 => :both(formula, random_list(edit rng, bound, wording))
+    :for_all(side, body) => :for_all(side, with_list(edit rng, body, bound + 1, wording))
+    :exists(side, body) => :exists(side, with_list(edit rng, body, bound + 1, wording))
+    :for_all_pairs(side, body) =>
+      :for_all_pairs(side, with_list(edit rng, body, bound + 2, wording))
+    :compare(how, :count(side, body), limit) =>
+      :compare(how, :count(side, with_list(edit rng, body, bound + 1, wording)), limit)
+    :negation(inner) => :negation(with_list(edit rng, inner, bound, wording))
+    :both(a, b) if is_first => :both(with_list(edit rng, a, bound, wording), b)
+    :both(a, b) => :both(a, with_list(edit rng, b, bound, wording))
+    :either(a, b) if is_first => :either(with_list(edit rng, a, bound, wording), b)
+    :either(a, b) => :either(a, with_list(edit rng, b, bound, wording))
+    :implies(a, b) if is_first => :implies(with_list(edit rng, a, bound, wording), b)
+    :implies(a, b) => :implies(a, with_list(edit rng, b, bound, wording))
+    else => random_list(edit rng, bound, wording)
+  }
+}
+
+fn random_rule_with_list(seed: u64, wording: ListWording) -> Formula {
+  var rng = random.new(seed)
+  var formula = random_formula(edit rng, 0, 2 + rng.below(3))
+  if rng.below(2) == 0 { formula = with_negations(edit rng, formula) }
+  with_list(edit rng, formula, 0, wording)
+}
+
+test "a list of forbidden values takes the same checks in either wording, anywhere" (seed: u64) {
+  set_time_limit(120s)
+  var rng = random.new(seed)
+  var first = watching(random_rule_with_list(seed, :is_none_of))
+  var second = watching(random_rule_with_list(seed, :is_not_any_of))
+  for _ in 0..20 {
+    changes = random_changes(edit rng)
+    expect first.apply("edit", changes) == second.apply("edit", changes)
+  }
+}
