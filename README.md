@@ -215,7 +215,9 @@ whole of the other collection. `Report.checks` shows what an edit took.
 `exists(is_bad).negated()` takes the same checks as a for-all of `is_bad.negated()`. On a rule's
 chain, each part of a negated `or` that has a join or an `exists` is checked separately, with its own
 index and its own copy of the conditions in front of it. The other parts are checked as one
-condition, so a long list of forbidden values is cheap.
+condition. So are the parts of an `and` that have no join or quantifier and read the same records,
+or that forbid values of one count. A long list of forbidden values is therefore cheap, whether it's
+worded "isn't 0, and isn't 1" or "not (is 0, or is 1)".
 
 `unique` makes a violation for each pair of duplicates. If thousands of records may share a key, use
 `unique_per_record`.
@@ -310,6 +312,8 @@ These are only tested:
   model twice and the new one once. A script times edits, previews and refusals in a small model and
   a large one. Random rules take the same checks as "there is no such record" and as "for all
   records, it isn't such".
+- That a list of forbidden values takes the same checks in either wording, wherever it stands in a
+  random rule. A script times both.
 - That a rule of 20,000 parts, negated or not, is added in good time to a model of a few records. Some
   much shorter rules take minutes or gigabytes, as [REVIEWS.md](REVIEWS.md) shows.
 - The order of a report or a preview, and so the order in which one edit's violations are numbered.

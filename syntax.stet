@@ -1,6 +1,6 @@
 // A rule as its author wrote it, without its types.
 
-part proofs/negations, proofs/rewriting
+part syntax/lists, proofs/negations, proofs/rewriting
 
 import ./meaning { World, breaks, total_weight, weight }
 import ./records { RecordId, Store }
@@ -70,10 +70,12 @@ internal fn quantify<R: Owned + Copy>(binder: Binder, take body: Node<R>) -> Nod
   :conjunction(parts.map(part => :for_all(binder, part)))
 }
 
-// The conditions that `and` has put together, each with the guards that are in front of it.
+// The conditions that `and` has put together, each with the guards that are in front of it. A list
+// counts as one.
 fn Node.parts<R: Owned + Copy>(self) -> List<Node<R>> {
   match self {
-    :conjunction(parts) => parts.flat_map(part => part.parts())
+    // allow(may-not-terminate): what `gathered` puts together isn't split again.
+    :conjunction(parts) => gathered(parts).flat_map(part => part.parts())
     :implication(guard, rest) => rest.parts().map(part => :implication(guard, part))
     else => [self]
   }
@@ -143,8 +145,9 @@ internal fn Node.clauses<R: Owned + Copy>(self, chain: [Binder] = []) -> List<No
   }
 
   match self {
-    :conjunction(parts) => {
+    :conjunction(written) => {
       var clauses = List<Node<R>>()
+      parts = gathered(written)
       for done, part in parts {
         invariant every world: World<R> {
           world.all_hold(clauses)
