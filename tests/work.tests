@@ -78,6 +78,30 @@ test "a pair is looked up by index if only one of the two is joined to an enclos
   expect checks(rule, bookings.put("new", Booking { room: "2" })) == 2 * (1 + 4 + 3)
 }
 
+test "a pair is looked up by all its joins, if each of the two has one to an enclosing record" {
+  is_room_first = each(true, false)
+  rule = rooms.for_all(room => bookings.for_all_pairs((a, b) => {
+    are_here = a.field(room_of).equals(room.id()).and(b.field(room_of).equals(a.field(room_of)))
+    fill_it = b.field(guests).equals(a.field(guests)).and(b.field(guests).equals(room.field(seats)))
+    are_rivals = if is_room_first { are_here.and(fill_it) } else { fill_it.and(are_here) }
+    are_rivals.implies(a.field(start).differs_from(b.field(start)))
+  }))
+
+  // Every room has four seats, but the booking is only checked in its own.
+  expect checks(rule, bookings.put("new", Booking { room: "2", guests: 4 })) == 2 * (1 + 1)
+}
+
+test "a pair is looked up from the record whose join to an enclosing record is written first" {
+  rule = rooms.for_all(room => bookings.for_all_pairs((a, b) => {
+    is_here = a.field(room_of).equals(room.id())
+    would_fill_it = b.field(guests).equals(room.field(seats))
+    is_here.and(would_fill_it).implies(a.field(start).differs_from(b.field(start)))
+  }))
+
+  later = Booking { room: "2", guests: 4, start: 9 }
+  expect checks(rule, bookings.put("new", later)) == 2 * (1 + 1)
+}
+
 test "each part of a for-all keeps its own join when the for-all is only part of a rule" {
   rule = rooms.for_all(room => {
     is_sensible = bookings.for_all(booking => {
