@@ -5,7 +5,7 @@ import standing { Change, Model }
 import ./formulas {
   collection, condition, pick, random_formula, random_number, random_point, with_negations, words,
 }
-import ./plain { Formula, Point, Side }
+import ./plain { Formula, Key, Point, Side }
 
 fn random_changes(edit rng: Rng) -> List<Change<Point>> {
   List.filled_by(1 + rng.below(3), _ => {
@@ -74,5 +74,71 @@ test "a list of forbidden values takes the same checks in either wording, anywhe
   for _ in 0..20 {
     changes = random_changes(edit rng)
     expect first.apply("edit", changes) == second.apply("edit", changes)
+  }
+}
+
+// Says that a pair, which is records 1 and 2, has the keys of record 0. For each key, any two of
+// the three equalities will do, in any order and either way round.
+fn random_sharing(edit rng: Rng, keys: [Key]) -> Formula {
+  var equalities = List<Formula>()
+  for key in keys {
+    var records = [0, 1, 2]
+    rng.shuffle(edit records)
+    for end in records[1..] {
+      (a, b) = if rng.below(2) == 0 { (records[0], end) } else { (end, records[0]) }
+      equalities.push(:same_key(key, a, b))
+    }
+  }
+
+  rng.shuffle(edit equalities)
+  var whole = equalities[0]
+  for equality in equalities[1..] { whole = :both(whole, equality) }
+  whole
+}
+
+type Placing = on_the_chain | negated | in_a_guard | counted
+
+fn about_pairs(are_alike: Formula, placing: Placing) -> Formula {
+  differ = Formula.compare(:unequal, :coordinate(1, :y), :coordinate(2, :y))
+  holds = Formula.for_all_pairs(:right, :implies(are_alike, differ))
+  match placing {
+    :on_the_chain => :for_all(:left, holds)
+    :negated => :for_all(:left, :negation(holds))
+    :in_a_guard => :for_all(:left, :implies(holds, :is_diagonal(0)))
+    :counted => :compare(:less, :count(:left, holds), :literal(2))
+  }
+}
+
+test "a pair takes the same checks, whichever of its records each equality names" (seed: u64) {
+  set_time_limit(120s)
+  var rng = random.new(seed), keys = copy Key.all[..]
+  rng.shuffle(edit keys)
+  keys.truncate(2 + rng.below(2))
+  placing = pick(edit rng, Placing.all)
+
+  // Both begin alike. Off the chain, checking stops at the first way round that breaks the rule, so
+  // it matters which of the pair is looked up first.
+  lead = Formula.same_key(keys[0], 1 + rng.below(2), 0)
+  var direct = lead
+  for key in keys {
+    direct = :both(direct, :both(:same_key(key, 1, 0), :same_key(key, 2, 0)))
+  }
+
+  var first = watching(about_pairs(:both(lead, random_sharing(edit rng, keys)), placing))
+  var second = watching(about_pairs(direct, placing))
+
+  // The records have much in common, or they'd seldom share three keys.
+  sample = random_point(edit rng)
+  for _ in 0..30 {
+    other = random_point(edit rng)
+    point = pick(edit rng, [
+      other,
+      Point { ..sample, x: other.x, y: other.y, name: other.name },
+      Point { ..sample, link: other.link, weight: other.weight },
+      Point { ..sample, tags: other.tags, place: other.place, is_on: other.is_on },
+    ])
+
+    change = collection(pick(edit rng, Side.all)).put(pick(edit rng, words), point)
+    expect first.apply("edit", [change]) == second.apply("edit", [change])
   }
 }
