@@ -208,9 +208,13 @@ the same text, and its line ends may become CR LF. It has records' ids, but not 
 ## Speed
 A quantifier looks records up by index if its condition says that one of their fields `equals` a
 field of an enclosing record, joined to the rest by `and`, or on the left of a for-all's `implies`.
-In a pair, either record may be the one that's joined to an enclosing record. An edit then checks
-only the records that match. With no such equality, it may check the changed record against the
-whole of the other collection. `Report.checks` shows what an edit took.
+An edit then checks only the records that match. With no such equality, it may check the changed
+record against the whole of the other collection. `Report.checks` shows what an edit took.
+
+In a pair, either record or both may be joined to an enclosing record. The one whose join is written
+first is looked up first, and also by the joins that it has through the other: if b's day equals both
+a's day and the room's, a is looked up by the room's day. For that, read b's day with the same
+function both times.
 
 `exists(is_bad).negated()` takes the same checks as a for-all of `is_bad.negated()`. On a rule's
 chain, each part of a negated `or` that has a join or an `exists` is checked separately, with its own
@@ -313,7 +317,8 @@ These are only tested:
   a large one. Random rules take the same checks as "there is no such record" and as "for all
   records, it isn't such".
 - That a list of forbidden values takes the same checks in either wording, wherever it stands in a
-  random rule. A script times both.
+  random rule. So does a rule on pairs, whichever of the two records each equality names. Scripts
+  time both.
 - That a rule of 20,000 parts, negated or not, is added in good time to a model of a few records. Some
   much shorter rules take minutes or gigabytes, as [REVIEWS.md](REVIEWS.md) shows.
 - The order of a report or a preview, and so the order in which one edit's violations are numbered.

@@ -97,7 +97,9 @@ pub fn Collection.for_all_pairs(
   condition: pure fn(Variable<R, T>, Variable<R, T>) -> Condition<R>,
 ) -> Condition<R> {
   // With both ways round inside one quantifier, the condition's joins wouldn't always be found.
-  @for_sorted_pairs(condition).and(@for_sorted_pairs((first, second) => condition(second, first)))
+  forward = @for_sorted_pairs(condition)
+  backward = @for_sorted_pairs((first, second) => condition(second, first))
+  Condition { node: forward.and(backward).node.with_implied_joins() }
 }
 
 fn Collection.for_sorted_pairs(

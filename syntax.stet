@@ -1,6 +1,6 @@
 // A rule as its author wrote it, without its types.
 
-part syntax/lists, proofs/negations, proofs/rewriting
+part syntax/lists, syntax/pairs, proofs/negations, proofs/rewriting
 
 import ./meaning { World, breaks, total_weight, weight }
 import ./records { RecordId, Store }
@@ -314,19 +314,6 @@ internal fn Node.conjuncts<R: Owned + Copy>(self, wanted: Bool) -> List<Node<R>>
     :for_all(binder, body) if not wanted => some_record_meets(binder, body.conjuncts(false))
     else => [if wanted { self } else { :negation(self) }]
   }
-}
-
-// A pair is in the order of its ids, which the rule's author can't choose. If only the second is
-// joined to an enclosing record, that one has to be looked up first, or the other has no index.
-fn starts_from_second<R: Owned + Copy>(first: Binder, second: Binder, body: Node<R>) -> Bool {
-  claim if result { first.variable != second.variable }
-
-  :implication(:less(:field(lower, :id), :field(higher, :id)), _) = body else return false
-  if lower == higher or (lower, higher) != (first.variable, second.variable) { return false }
-
-  joins = body.conjuncts(false).filter_map(conjunct => conjunct.joined_variables())
-  joins.any(join => join.has(higher) and not join.has(lower))
-    and not joins.any(join => join.has(lower) and not join.has(higher))
 }
 
 fn all_conjuncts<R: Owned + Copy>(parts: [Node<R>]) -> List<Node<R>> {

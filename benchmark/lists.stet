@@ -3,11 +3,9 @@
 
 import standing { Condition, Model, RecordId, Term, Violation, constant }
 import ./missing_rooms { WrongAnswer, timed }
-import ./numbered { Booking, Record, Room, bookings, rooms }
+import ./numbered { Booking, Record, Room, bookings, number, room_of, rooms }
 
-fn number(room: Room) -> Int { room.number }
 fn code(room: Room) -> Int { room.code }
-fn room_of(booking: Booking) -> Int { booking.room }
 fn spare_room(booking: Booking) -> Int { booking.spare_room }
 
 type Wording = none_of | not_any_of

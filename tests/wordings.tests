@@ -1,7 +1,7 @@
 // Two wordings that mean the same should find the same, and take the same work.
 
 import random { Rng }
-import standing { Change, Model }
+import standing { Change, Condition, Model }
 import ./formulas {
   collection, condition, pick, random_formula, random_number, random_point, with_negations, words,
 }
@@ -140,5 +140,51 @@ test "a pair takes the same checks, whichever of its records each equality names
 
     change = collection(pick(edit rng, Side.all)).put(pick(edit rng, words), point)
     expect first.apply("edit", [change]) == second.apply("edit", [change])
+  }
+}
+
+fn x(point: Point) -> Int { point.x }
+fn y(point: Point) -> Int { point.y }
+fn is_on(point: Point) -> Bool { point.is_on }
+
+// With 0.0 it's x, and with -0.0 it's y, though the two stored functions are `==`.
+fn x_or_y(point: Point, zero: F64) -> Int {
+  if 1.0 / zero > 0.0 { point.x } else { point.y }
+}
+
+// Forbids a pair in which one field of b is a's x, and another is the enclosing record's.
+fn linked(
+  take one: fn(Point) -> Int,
+  take other: fn(Point) -> Int,
+  is_negated: Bool,
+) -> Model<Point> {
+  var model = Model<Point>.new()
+  model.add_rule("rule", collection(:left).for_all(outer => {
+    holds = collection(:right).for_all_pairs((a, b) => {
+      a.field(is_on)
+        .equals(outer.field(is_on))
+        .and(b.field(one).equals(a.field(x)))
+        .and(b.field(other).equals(outer.field(x)))
+        .negated()
+    })
+
+    if is_negated { holds.negated() } else { holds }
+  }))
+
+  model
+}
+
+test "two functions that are equal but give different values don't pass for one field" (
+  seed: u64,
+  is_negated: Bool,
+) {
+  var rng = random.new(seed)
+  var alike = linked(x_or_y(_, 0.0), x_or_y(_, -0.0), is_negated)
+  var apart = linked(x, y, is_negated)
+  for _ in 0..20 {
+    changes = random_changes(edit rng)
+    alike.apply("edit", changes)
+    apart.apply("edit", changes)
+    expect alike.violations() == apart.violations()
   }
 }
