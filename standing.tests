@@ -8,7 +8,7 @@ import ./plan
 import ./syntax
 import ./tests/formulas { collection, condition, pick, random_formula, random_point, words }
 import ./tests/plain { Formula, Number, Point, Side }
-import ./tests/venue { Booking, Record, Room, bookings, fits, rooms }
+import ./tests/venue { Booking, Record, Room, bookings, fits, room_of, rooms, seats }
 import ./tests/work { venue_of }
 
 // Records with one x are a site. Edits stay in the sites below this, and a crowd is in this one.
@@ -214,4 +214,41 @@ test "only the changed record is read and filtered, and taking it back costs no 
   extend = bookings.put("6", Booking { room: "2", end: 5 })
   expect attempt(edit model, extend, false, Calls { fields: 3, filters: 0, comparisons: 0 })
     == :kept
+}
+
+// Returns the package's own count of checks.
+fn apply_within<R: Owned + Copy>(
+  edit model: Model<R>,
+  changes: [Change<R>],
+  _comparisons: Int,
+) -> Int {
+  tested claim plan.Operator.apply.calls.size <= _comparisons
+
+  model.apply("edit", changes).checks
+}
+
+fn start(booking: Booking) -> Int { booking.start }
+fn plus(a: Int, b: Int) -> Int { a + b }
+
+test "a second new record doesn't have a long sum worked out again for each of its terms" {
+  var model = venue_of(10, rooms.for_all(room => {
+    var total = constant<Record, Int>(0)
+    for hour in 0..100 {
+      starting = bookings.count(booking => {
+        booking.field(room_of).equals(room.id()).and(booking.field(start).equals(constant(hour)))
+      })
+
+      total = total.combine(starting, plus)
+    }
+
+    total.at_most(room.field(seats))
+  }))
+
+  var changes = List.filled_by(10, n => rooms.put("{n}", Room { seats: 9 }))
+  for n in 0..2 {
+    changes.push(bookings.put("new {n}", Booking { room: "{n}", start: 1 }))
+  }
+
+  // Each room takes 100 additions and a comparison, and each booking 100 filters, perhaps twice.
+  expect apply_within(edit model, changes, 10 * 101 + 2 * 2 * 100) == 10 + 2
 }
