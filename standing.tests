@@ -252,3 +252,44 @@ test "a second new record doesn't have a long sum worked out again for each of i
   // Each room takes 100 additions and a comparison, and each booking 100 filters, perhaps twice.
   expect apply_within(edit model, changes, 10 * 101 + 2 * 2 * 100) == 10 + 2
 }
+
+// A condition on record 0 with this many counts, joined by sums, `and` and `or` in any shape.
+fn with_counts(edit rng: Rng, size: Int) -> Formula {
+  shape = rng.below(4)
+  var whole = Formula.is_diagonal(0), total = Number.literal(0)
+  for n in 0..size {
+    is_joined = Formula.compare(:equal, :coordinate(1, :x), :coordinate(0, :x))
+    total = :sum(total, :count(:right, is_joined))
+    if n < size - 1 and (shape == 0 or rng.below(4) == 0) { continue }
+
+    // The part doesn't decide the answer, so that a check goes on to the counts after it.
+    holds = Formula.compare(
+      :less,
+      replace(edit total, :literal(0)),
+      :sum(:coordinate(0, :y), :literal(999)),
+    )
+    whole = match (shape, rng.below(2)) {
+      (1, _) | (3, 0) => :both(whole, holds)
+      else => :either(:negation(whole), holds)
+    }
+  }
+
+  whole
+}
+
+test "an edit compares no more than a few times what its rule does, however many counts it has" (
+  seed: u64,
+) {
+  set_time_limit(120s)
+  var rng = random.new(seed), model = Model<Point>.new()
+  size = 60
+  body = with_counts(edit rng, size)
+  model.add_rule("rule", condition(:compare(:less, :count(:left, body), :literal(9)), []))
+
+  for _ in 0..3 {
+    changes = List.filled_by(1 + rng.below(6), _ => random_change(edit rng))
+
+    // A record's check has three comparisons at most for each count, and may be made twice.
+    _ = apply_within(edit model, changes, words.size * 2 * 3 * size)
+  }
+}
