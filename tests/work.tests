@@ -189,6 +189,35 @@ test "records that leave aren't checked against those that arrive in the same ed
   expect report.opened == [] and report.checks == 100
 }
 
+fn could_be_seated() -> Condition<Record> {
+  bookings.for_all(booking => {
+    rooms.exists(room => room.field(seats).at_least(booking.field(guests)))
+  })
+}
+
+// Twenty rooms, and 100 bookings that each have a different number of guests.
+fn seating() -> Model<Record> {
+  var records = List.filled_by(20, n => rooms.put("{n}", Room { seats: 100 * n }))
+  for n in 0..100 {
+    records.push(bookings.put("{n}", Booking { room: "", guests: n }))
+  }
+
+  var model = Model.new(records)
+  model.add_rule("rule", could_be_seated())
+  model
+}
+
+fn new_rooms(count: Int) -> List<Change<Record>> {
+  List.filled_by(count, n => rooms.put("new {n}", Room { seats: n }))
+}
+
+test "new rooms aren't checked against the bookings that the same edit removes" {
+  var model = seating()
+  removals = List.filled_by(100, n => bookings.remove("{n}"))
+  report = model.apply("start over", removals + new_rooms(each(1, 2, 10, 20, 21)))
+  expect report.opened == [] and report.closed == [] and report.checks == 0
+}
+
 test "a batch keeps the partial results that it's still going to need" {
   two_more = [
     bookings.put("a", Booking { room: "2", start: -1 }),
