@@ -6,6 +6,7 @@ import random { Rng }
 import ./evaluation
 import ./plan
 import ./syntax
+import ./values { Value }
 import ./tests/formulas { collection, condition, pick, random_formula, random_point, words }
 import ./tests/plain { Formula, Number, Point, Side }
 import ./tests/venue { Booking, Record, Room, bookings, fits, room_of, rooms, seats }
@@ -292,4 +293,79 @@ test "an edit compares no more than a few times what its rule does, however many
     // A record's check has three comparisons at most for each count, and may be made twice.
     _ = apply_within(edit model, changes, words.size * 2 * 3 * size)
   }
+}
+
+// Records that an edit takes away have an x below 0, and those that it brings in have one above 99.
+fn is_leaving(value: Value) -> Bool { value is :number(n) and -999 < n < -9 }
+fn is_arriving(value: Value) -> Bool { value is :number(n) and 99 < n < 999 }
+
+// Has each quantifier first compare its record's x with that of each record that encloses it.
+fn witnessed(formula: Formula, bound: Int) -> Formula {
+  match formula {
+    :for_all(side, body) => :for_all(side, :implies(witness(bound), witnessed(body, bound + 1)))
+    :exists(side, body) => :exists(side, :both(witness(bound), witnessed(body, bound + 1)))
+    :for_all_pairs(side, body) => {
+      both = Formula.both(witness(bound), witness(bound + 1))
+      :for_all_pairs(side, :implies(both, witnessed(body, bound + 2)))
+    }
+    :negation(inner) => :negation(witnessed(inner, bound))
+    :both(a, b) => :both(witnessed(a, bound), witnessed(b, bound))
+    :either(a, b) => :either(witnessed(a, bound), witnessed(b, bound))
+    :implies(a, b) => :implies(witnessed(a, bound), witnessed(b, bound))
+    :compare(how, a, b) => :compare(how, count_witnessed(a, bound), count_witnessed(b, bound))
+    :adds_to_two(a, b) => :adds_to_two(count_witnessed(a, bound), count_witnessed(b, bound))
+    else => formula
+  }
+}
+
+fn count_witnessed(number: Number, bound: Int) -> Number {
+  match number {
+    :count(side, body) => :count(side, :both(witness(bound), witnessed(body, bound + 1)))
+    :sum(a, b) => :sum(count_witnessed(a, bound), count_witnessed(b, bound))
+    else => number
+  }
+}
+
+fn witness(item: Int) -> Formula {
+  var whole = Formula.compare(:less, :literal(0), :literal(1))
+  for outer in 0..item {
+    whole = :both(whole, :negation(:adds_to_two(:coordinate(item, :x), :coordinate(outer, :x))))
+  }
+
+  whole
+}
+
+fn exchange(edit model: Model<Point>, changes: [Change<Point>]) {
+  tested claim before plan.Operator.apply(_, a, b) {
+    not (is_leaving(a) and is_arriving(b)) and not (is_arriving(a) and is_leaving(b))
+  }
+
+  _ = model.preview(changes)
+  model.apply("exchange", changes)
+  model.undo()
+}
+
+test "an edit never checks what it brings in against what it takes away" (seed: u64) {
+  set_time_limit(120s)
+  var rng = random.new(seed), records = List<Change<Point>>(), changes = List<Change<Point>>()
+  for side in Side.all {
+    source = collection(side)
+    for n in 0..rng.below(5) { records.push(source.put("kept {n}", random_point(edit rng))) }
+
+    // An old record and a new one that have the same id are one record, which is replaced.
+    (leaving, arriving) = (rng.below(3), rng.below(3))
+    offset = rng.below(leaving + 1)
+    for n in 0..leaving {
+      records.push(source.put("{n}", Point { ..random_point(edit rng), x: -50 - rng.below(2) }))
+      changes.push(source.remove("{n}"))
+    }
+
+    for n in offset..offset + arriving {
+      changes.push(source.put("{n}", Point { ..random_point(edit rng), x: 200 + rng.below(2) }))
+    }
+  }
+
+  var model = Model.new(records)
+  model.add_rule("rule", condition(witnessed(random_formula(edit rng, 0, 2 + rng.below(3)), 0), []))
+  exchange(edit model, changes)
 }
