@@ -13,7 +13,7 @@ None.
 4. In strict mode, an edit is refused exactly when it would open a violation. Old problems never block
    an edit, and fixing one doesn't pay for making another.
 5. A refused edit or a trial leaves no trace, and a trial tells what the real edit would do.
-6. An edit or its undo rechecks only the combinations of records that it touches, and doesn't check
+6. An edit or its undo rechecks only the combinations of records that it touches, and never checks
    what it brings in against what it takes away.
 7. After any edits, a negation on a rule's chain of for-alls has exactly the violations of the wording
    on the right. Any other negation names no more records, and nor does a count.

@@ -223,6 +223,9 @@ condition. So are the parts of an `and` that have no join or quantifier and read
 or that forbid values of one count. A long list of forbidden values is therefore cheap, whether it's
 worded "isn't 0, and isn't 1" or "not (is 0, or is 1)".
 
+An edit never checks the records that it brings in against those that it takes away, however many
+there are of each.
+
 `unique` makes a violation for each pair of duplicates. If thousands of records may share a key, use
 `unique_per_record`.
 
@@ -316,11 +319,15 @@ These are only tested:
   model twice and the new one once. A script times edits, previews and refusals in a small model and
   a large one. Random rules take the same checks as "there is no such record" and as "for all
   records, it isn't such".
+- **That an edit never checks what it brings in against what it takes away.** Every comparison is
+  watched in random edits, previews and undos under random rules. Under a rule with many counts, an
+  edit's comparisons grow only with the size of the rule. A script runs both kinds at full size.
 - That a list of forbidden values takes the same checks in either wording, wherever it stands in a
   random rule. So does a rule on pairs, whichever of the two records each equality names. Scripts
   time both.
 - That a rule of 20,000 parts, negated or not, is added in good time to a model of a few records. Some
-  much shorter rules take minutes or gigabytes, as [REVIEWS.md](REVIEWS.md) shows.
+  much shorter rules take minutes or gigabytes, such as one with two dozen quantifiers inside one
+  another.
 - The order of a report or a preview, and so the order in which one edit's violations are numbered.
   Random models that are reopened again and again number theirs just like ones that stayed open.
 - The order of an undo's report, and its cost. Random undos, among edits, previews, refusals, new

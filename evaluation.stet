@@ -15,6 +15,7 @@ part evaluation/invariants, proofs/counts, proofs/violations
 import idmap { Id, NamedIdMap }
 import ./plan { Expr, Operand, Plan, Subject }
 import ./records { RecordId, Store }
+import ./route { Route, no_step }
 import ./tallying {
   Scene, answer, candidates, count_among, counts, depth, filtering, finds, finds_at,
   leads_by_asking, named, row, row_key, same_answers, scene, tally_key,
@@ -28,6 +29,7 @@ internal type Evaluation<R: Owned + Copy> {
   branches: Map<BranchId, Branch> = Map(),  // Leaves out those that don't match and read nothing.
   unread: List<Id<Tally>> = [],  // Tallies that lost their last reader since the last sweep.
   inner: List<Evaluation<R>>,
+  route: Route,  // The plan's conditions, for looking ahead.
   checked: ProofOnly<Checked> = proof_only(SpecMap()),
 }
 
@@ -66,7 +68,7 @@ internal fn Evaluation.start(
   }
 
   var root = Evaluation<R>.empty(plan)
-  _ = root.propagate(plan, proof_only(Store<R>.new()), store, everything, edit work)
+  _ = root.propagate(plan, proof_only(Store<R>.new()), store, everything, Set(), edit work)
   _ = root.ask(plan, [], Asker { branch: nobody, store: proof_only(store) }, edit work)
   root.sweep(plan, proof_only(store), edit work)
   root
@@ -90,7 +92,7 @@ fn Evaluation.empty(plan: Plan<R>) -> Evaluation<R> {
     inner.push(Evaluation<R>.empty(part))
   }
 
-  var fresh = Evaluation { inner }
+  var fresh = Evaluation { inner, route: Route.of(plan.conditions) }
   prove fresh.is_consistent(plan)
   if plan.collection is none { _ = fresh.add_row(plan, "", []) }
   fresh
@@ -109,7 +111,7 @@ internal fn Evaluation.update(
   claim @is_settled(plan, store)
   claim @has_reported(work, old self, old work)
 
-  _ = @propagate(plan, before, store, touched, edit work)
+  _ = @propagate(plan, before, store, touched, Set(), edit work)
   @sweep(plan, proof_only(store), edit work)
 }
 
@@ -117,13 +119,15 @@ internal fn Evaluation.update(
 type Pending { stale: Set<BranchId>, counts_before: Map<Id<Tally>, Int> = Map() }
 
 // Returns the enclosing quantifier's branches that read an answer which has now changed. Inner
-// quantifiers go first, so a check never reads an answer that's out of date.
+// quantifiers go first, so a check never reads an answer that's out of date. The enclosing
+// quantifier is `expected` to ask for some new tallies afterwards.
 fn Evaluation.propagate(
   edit self,
   plan: Plan<R>,
   before: ProofOnly<Store<R>>,
   store: Store<R>,
   touched: [RecordId],
+  take expected: Questions,
   edit work: Work,
 ) -> List<BranchId> {
   proved require @is_current(plan, before), store.differs_only_in(touched, before)
@@ -144,7 +148,10 @@ fn Evaluation.propagate(
   claim @has_reported(work, old self, old work)
 
   spec start = self
-  var pending = Pending { stale: @propagate_inner(plan, before, store, touched, edit work) }
+  var pending = Pending {
+    stale: @propagate_inner(plan, before, store, touched, expected, edit work),
+  }
+
   @update_rows(plan, before, store, touched, edit pending, edit work)
   @recheck_stale(plan, proof_only(store), edit pending, edit work)
   prove @is_current(plan, store)
@@ -169,6 +176,7 @@ fn Evaluation.propagate_inner(
   before: ProofOnly<Store<R>>,
   store: Store<R>,
   touched: [RecordId],
+  take expected: Questions,
   edit work: Work,
 ) -> Set<BranchId> {
   proved require @is_current(plan, before), store.differs_only_in(touched, before)
@@ -177,8 +185,9 @@ fn Evaluation.propagate_inner(
   claim @has_reported(work, old self, old work)
 
   spec start = self
-  replacements = @replacements(plan, store, touched)
-  var stale = @branches_of(replacements)
+  var outlook = Outlook { expected }
+  if reaches_inside(plan, touched) { outlook.leaving = @leaving_rows(plan, store, touched) }
+  var stale = @branches_of(outlook.leaving)
   for i, inner in plan.inner {
     invariant @inner.size == plan.inner.size
     invariant every j in 0..i { @inner[j].is_current(plan.inner[j], store) }
@@ -201,13 +210,8 @@ fn Evaluation.propagate_inner(
 
     invariant @has_reported(work, old self, old work)
 
-    change_count = touched.count(target => inner.ranges_over(target.collection))
-    if change_count > 1 {
-      abandoned = @find_abandoned(plan, proof_only(store), i, stale, replacements, edit work)
-      @inner[i].abandon(inner, before, abandoned, change_count, edit work)
-    }
-
-    stale.extend(@inner[i].propagate(inner, before, store, touched, edit work))
+    questions = @look_ahead(plan, before, store, touched, i, stale, edit outlook, edit work)
+    stale.extend(@inner[i].propagate(inner, before, store, touched, questions, edit work))
   }
 
   prove every branch: BranchId {

@@ -1,42 +1,67 @@
-// Drops the tallies that a batch of changes makes needless, before they'd be brought up to date.
+// Drops the tallies that an edit makes needless, before they'd be brought up to date.
 //
 // Inner quantifiers are updated first, so their new rows would meet the tallies of outer records
 // that the same edit changes or removes, or whose guards it lifts. That could take a check for each
-// pair of changes. What's foreseen here only saves work: a tally that's dropped by mistake is
-// counted again when it's asked for.
+// pair of changes. So the checks that are still to come are followed as far as each inner plan, to
+// see what they'll ask of it. That only saves work: a tally that's dropped by mistake is counted
+// again when it's asked for.
 
 part of evaluation
 
-// The new columns of the rows that are about to be replaced, or none for those that are removed.
-type Replacements = Map<Id<Row>, List<Value>?>
+// The arguments that a plan is going to be asked about.
+type Questions = Set<List<Value>>
 
-fn Evaluation.replacements(
+// What one quantifier is going to check, once those inside it are up to date.
+type Outlook {
+  expected: Questions,  // These have no tally yet.
+  leaving: Set<Id<Row>> = Set(),
+  checks: List<ComingCheck> = [],
+  stale_seen: Int? = none,  // How many of the stale branches are in `checks`, once it's begun.
+}
+
+type ComingCheck { arguments: List<Value>, columns: List<Value>, step: Int }
+
+fn reaches_inside<R: Owned>(plan: Plan<R>, touched: [RecordId]) -> Bool {
+  plan.inner.any(inner => touched.any(target => inner.ranges_over(target.collection)))
+}
+
+// The rows that are about to be removed or replaced.
+fn Evaluation.leaving_rows(
   self,
   plan: Plan<R>,
   store: Store<R>,
   touched: [RecordId],
-) -> Replacements {
-  var replacements = Replacements()
-  if touched.size <= 1 or plan.inner.is_empty() { return replacements }
+) -> Set<Id<Row>> {
+  var leaving = Set<Id<Row>>()
   for target in touched {
     if plan.collection != target.collection { continue }
     found = @rows.find(target.id) else continue
     values = store.get(target).map(record => read_columns(plan, target, record))
-    if values != @rows.at(found).values { replacements[found] = values }
+    if values != @rows.at(found).values { leaving.add(found) }
   }
 
-  replacements
+  leaving
 }
 
-fn Evaluation.branches_of(self, replacements: Replacements) -> Set<BranchId> {
+// The columns of the row that a record is about to be given, unless it has that row or gets none.
+fn Evaluation.arriving_row(self, plan: Plan<R>, store: Store<R>, target: RecordId) -> List<Value>? {
+  if plan.collection != target.collection { return none }
+  columns = read_columns(plan, target, try store.get(target))
+  if @rows.find(target.id) is some(found) and @rows.at(found).values == columns { return none }
+
+  var unused = Work {}
+  if passes_filters(plan, columns, edit unused) { columns } else { none }
+}
+
+fn Evaluation.branches_of(self, rows: Set<Id<Row>>) -> Set<BranchId> {
   claim every branch: BranchId {
     if result.has(branch) { @branches.has(branch) }
   }
 
   var branches = Set<BranchId>()
-  for replaced, _ in replacements {
-    for tally in @groups.at(@rows.at(replaced).group).tallies {
-      branch = BranchId { tally, row: replaced }
+  for each_row in rows {
+    for tally in @groups.at(@rows.at(each_row).group).tallies {
+      branch = BranchId { tally, row: each_row }
       if @branches.has(branch) { branches.add(branch) }
     }
   }
@@ -44,141 +69,222 @@ fn Evaluation.branches_of(self, replacements: Replacements) -> Set<BranchId> {
   branches
 }
 
-type Reading { reader: BranchId, tally: Id<Tally> }
+// Drops the tallies of the inner plan `i` that won't be read after the update, and returns the
+// questions that it will need new ones for. The inner plans before that one are up to date.
+fn Evaluation.look_ahead(
+  edit self,
+  plan: Plan<R>,
+  before: ProofOnly<Store<R>>,
+  store: Store<R>,
+  touched: [RecordId],
+  i: Int,
+  stale: Set<BranchId>,
+  edit outlook: Outlook,
+  edit work: Work,
+) -> Questions {
+  proved require @is_ready_before(i, plan, store), @inner[i].is_current(plan.inner[i], before)
+  claim @is_ready_before(i, plan, store), @inner[i].is_current(plan.inner[i], before)
+  claim identical(self, Evaluation { ..old self, inner: @inner })
+  claim every j in 0..=i { @inner[j].has_lost_only(stale, old @inner[j]) }
+  claim every j in i + 1..@inner.size { identical(@inner[j], old @inner[j]) }
+  claim @has_reported(work, old self, old work)
 
-// What the stale branches read of the inner plan `i`, and won't ask for again. The inner plans
-// before that one are up to date, and count whatever they have to for the answer.
-fn Evaluation.find_abandoned(
+  if stale.is_empty() and @inner[i].unread.is_empty() { return Set() }
+  inner = plan.inner[i]
+  leaving = @inner[i].leaving_rows(inner, store, touched)
+  if leaving.is_empty()
+      and touched.all(target => @inner[i].arriving_row(inner, store, target) is none)
+      and not reaches_inside(inner, touched) {
+    return Set()
+  }
+
+  @add_coming_checks(plan, store, touched, stale, edit outlook)
+  var questions = @questions_for(plan, proof_only(store), i, edit outlook.checks, edit work)
+  @inner[i].stop_all(inner, before, @readings_of(i, stale))
+  @inner[i].drop_needless(inner, before, questions, leaving, edit work)
+  questions.retain(arguments => @inner[i].tallies.find(arguments) is none)
+  questions
+}
+
+// The first time, this adds the checks of new rows and new tallies. More branches may go stale as
+// each inner plan is updated.
+fn Evaluation.add_coming_checks(
+  self,
+  plan: Plan<R>,
+  store: Store<R>,
+  touched: [RecordId],
+  stale: Set<BranchId>,
+  edit outlook: Outlook,
+) {
+  if outlook.stale_seen is none { @add_new_checks(plan, store, touched, edit outlook) }
+  for branch in stale.keys()[outlook.stale_seen else 0..] {
+    if outlook.leaving.has(branch.row) { continue }
+    @add_check(@tallies.name_of(branch.tally), @rows.at(branch.row).values, edit outlook.checks)
+  }
+
+  outlook.stale_seen = stale.size
+}
+
+fn Evaluation.add_new_checks(
+  self,
+  plan: Plan<R>,
+  store: Store<R>,
+  touched: [RecordId],
+  edit outlook: Outlook,
+) {
+  var expected_by_key = Map<List<Value>, List<List<Value>>>()
+  for arguments in outlook.expected {
+    key = plan.joins.map(join => arguments[join.argument])
+    expected_by_key.get_or_insert(key, []).push(arguments)
+    for each_row in @groups.at(@groups.find(key) else continue).rows {
+      if outlook.leaving.has(each_row) { continue }
+      @add_check(arguments, @rows.at(each_row).values, edit outlook.checks)
+    }
+  }
+
+  for target in touched {
+    columns = @arriving_row(plan, store, target) else continue
+    key = plan.joins.map(join => columns[join.column])
+    if expected_by_key.get(key) is some(expected) {
+      for arguments in expected { @add_check(arguments, columns, edit outlook.checks) }
+    }
+
+    for tally in @groups.at(@groups.find(key) else continue).tallies {
+      @add_check(@tallies.name_of(tally), columns, edit outlook.checks)
+    }
+  }
+}
+
+// A check that asks nothing is left out, since there may be one for each pair of records.
+fn Evaluation.add_check(
+  self,
+  arguments: [Value],
+  columns: [Value],
+  edit checks: List<ComingCheck>,
+) {
+  var step = @route.first_step
+  while step != no_step and @route.steps[step].asks.is_empty() {
+    step = @take_step(step, Inputs { arguments, columns }, [])
+  }
+
+  if step != no_step { checks.push(ComingCheck { arguments, columns, step }) }
+}
+
+// Takes each check on as far as the inner plan `i`, and returns what they ask of it.
+fn Evaluation.questions_for(
   edit self,
   plan: Plan<R>,
   store: ProofOnly<Store<R>>,
   i: Int,
-  stale: Set<BranchId>,
-  replacements: Replacements,
+  edit checks: List<ComingCheck>,
   edit work: Work,
-) -> List<Reading> {
+) -> Questions {
   proved require @is_ready_before(i, plan, store)
-  claim @has_looked_ahead(i, plan, store, stale, old self), @has_reported(work, old self, old work)
-  claim every reading in result { stale.has(reading.reader) }
+  claim @has_looked_ahead(i, plan, store, old self), @has_reported(work, old self, old work)
 
-  var abandoned = List<Reading>()
-  for reader in stale {
-    invariant @has_looked_ahead(i, plan, store, stale, old self)
-    invariant @has_reported(work, old self, old work)
+  stop = copy @route.stops[i]
+  var questions = Questions()
+  for edit check in checks {
+    invariant @has_looked_ahead(i, plan, store, old self), @has_reported(work, old self, old work)
 
-    tally = @branches[reader].reads.first_where(read => read.inner == i)?.tally else continue
-    var question = @next_question(plan, i, reader, replacements)
-
-    for earlier in 0..i {
-      invariant @has_looked_ahead(i, plan, store, stale, old self)
+    inputs = Inputs { arguments: check.arguments, columns: check.columns }
+    while check.step > stop.step {
+      invariant @has_looked_ahead(i, plan, store, old self)
       invariant @has_reported(work, old self, old work)
 
-      guard = question else break
-      if guard.inner != earlier { continue }
-      asker = Asker { branch: reader, store }
-      @inner[earlier].count_ahead(plan.inner[earlier], guard.arguments, asker, edit work)
-      question = @next_question(plan, i, reader, replacements)
+      @count_ahead(plan, store, i, check.step, inputs, edit work)
+      check.step = @take_step(check.step, inputs, plan.inner)
     }
 
-    if question != Unanswered { inner: i, arguments: @inner[i].tallies.name_of(tally) } {
-      abandoned.push(Reading { reader, tally })
-    }
+    if check.step == stop.step { questions.add(inputs.get_all(stop.operands)) }
   }
 
-  abandoned
+  questions
 }
 
-// Counts a tally that the asker is going to read when it's rechecked.
+// Counts the tallies that a step is going to read, if they aren't there yet.
 fn Evaluation.count_ahead(
   edit self,
   plan: Plan<R>,
-  arguments: List<Value>,
-  asker: Asker<R>,
+  store: ProofOnly<Store<R>>,
+  ready: Int,
+  step: Int,
+  inputs: Inputs,
   edit work: Work,
 ) {
-  proved require @is_current(plan, asker.store)
-  claim @is_current(plan, asker.store), @has_reported(work, old self, old work)
-  claim every reader: BranchId {
-    every given: List<Value> {
-      @read_by(reader, given) == (old self).read_by(reader, given)
-        or (@read_by(reader, given) is none and reader == asker.branch)
-    }
-  }
+  proved require @is_ready_before(ready, plan, store)
+  claim @has_looked_ahead(ready, plan, store, old self), @has_reported(work, old self, old work)
 
-  tally = @ask(plan, arguments, asker, edit work)
-  @remove_reader(plan, asker.store, tally, asker.branch)
-}
+  for j in copy @route.steps[step].asks {
+    invariant @has_looked_ahead(ready, plan, store, old self)
+    invariant @has_reported(work, old self, old work)
 
-data Unanswered { inner: Int, arguments: List<Value> }
-
-// The first question that a branch will ask, of those that the first `ready` inner plans haven't
-// already answered. A branch asks the inner plans in order, and each at most once.
-fn Evaluation.next_question(
-  self,
-  plan: Plan<R>,
-  ready: Int,
-  branch: BranchId,
-  replacements: Replacements,
-) -> Unanswered? {
-  inputs = Inputs {
-    arguments: @tallies.name_of(branch.tally),
-    columns: if replacements.has(branch.row) {
-      try replacements[branch.row]
-    } else {
-      @rows.at(branch.row).values
-    },
-  }
-
-  if plan.joins.any(join => inputs.columns[join.column] != inputs.arguments[join.argument]) {
-    return none
-  }
-
-  _ = (@will_hold(plan.filters, inputs, plan, ready)
-      and @will_hold(plan.conditions, inputs, plan, ready)) catch question {
-    return question
-  }
-
-  none
-}
-
-fn Evaluation.will_hold(self, parts: [Expr], inputs: Inputs, plan: Plan<R>, ready: Int) -> Bool
-    fails Unanswered {
-  parts.all(part => Bool.from_value(@foresee(part, inputs, plan, ready)))
-}
-
-// What `evaluate` will give, if the answers that it needs are at hand.
-fn Evaluation.foresee(self, expr: Expr, inputs: Inputs, plan: Plan<R>, ready: Int) -> Value
-    fails Unanswered {
-  match expr {
-    :constant(value) => value
-    :operand(operand) => inputs.get(operand)
-    :negation(part) => :flag(not Bool.from_value(@foresee(part, inputs, plan, ready)))
-    :conjunction(parts) => :flag(@will_hold(parts, inputs, plan, ready))
-    :binary(operator, left, right) =>
-      operator.apply(@foresee(left, inputs, plan, ready), @foresee(right, inputs, plan, ready))
-    :ask(i, operands) => {
-      arguments: List<Value> = operands.map(operand => inputs.get(operand))
-      if i < ready and @inner[i].tallies.find(arguments) is some(tally) {
-        return plan.inner[i].question.answer(@inner[i].tallies.at(tally).count)
-      }
-
-      fail Unanswered { inner: i, arguments }
-    }
+    if not 0 <= j < ready { panic("a check asks the inner plans in order") }
+    arguments = inputs.get_all(@route.stops[j].operands)
+    @inner[j].count_unread(plan.inner[j], store, arguments, edit work)
   }
 }
 
-// Takes these readers away, and drops the tallies that have none left. The plan is about to catch
-// up with `change_count` changes.
-fn Evaluation.abandon(
+fn Evaluation.count_unread(
   edit self,
   plan: Plan<R>,
   store: ProofOnly<Store<R>>,
-  readings: [Reading],
-  change_count: Int,
+  arguments: List<Value>,
   edit work: Work,
 ) {
   proved require @is_current(plan, store)
-  claim @is_current(plan, store), @has_reported(work, old self, old work)
+  claim @is_current(plan, store), @has_same_readers(old self)
+  claim @has_reported(work, old self, old work)
+
+  if @tallies.find(arguments) is not none { return }
+  tally = @ask(plan, arguments, Asker { branch: nobody, store }, edit work)
+  @remove_reader(plan, store, tally, nobody)
+}
+
+// Returns the step that comes next. The tallies that this one reads have to be there.
+fn Evaluation.take_step(self, at: Int, inputs: Inputs, plans: [Plan<R>]) -> Int {
+  step = @route.steps[at]
+  if Bool.from_value(@foresee(step.test, inputs, plans)) { step.if_true } else { step.if_false }
+}
+
+// What `evaluate` will give.
+fn Evaluation.foresee(self, test: Expr, inputs: Inputs, plans: [Plan<R>]) -> Value {
+  match test {
+    :constant(value) => value
+    :operand(operand) => inputs.get(operand)
+    :binary(operator, left, right) =>
+      operator.apply(@foresee(left, inputs, plans), @foresee(right, inputs, plans))
+    :ask(i, operands) => {
+      tally = @inner[i].tallies.find(inputs.get_all(operands)) else panic("it was counted ahead")
+      plans[i].question.answer(@inner[i].tallies.at(tally).count)
+    }
+    :negation(_) | :conjunction(_) => panic("a term has no condition in it")
+  }
+}
+
+fn Inputs.get_all(self, operands: [Operand]) -> List<Value> {
+  operands.map(operand => @get(operand))
+}
+
+type Reading { reader: BranchId, tally: Id<Tally> }
+
+// What these branches read of the inner plan `i`.
+fn Evaluation.readings_of(self, i: Int, readers: Set<BranchId>) -> List<Reading> {
+  claim every reading in result { readers.has(reading.reader) }
+
+  var readings = List<Reading>()
+  for reader in readers {
+    reads = @branches[reader].reads
+    found = reads.get(reads.partition_point(read => read.inner < i)) else continue
+    if found.inner == i { readings.push(Reading { reader, tally: found.tally }) }
+  }
+
+  readings
+}
+
+fn Evaluation.stop_all(edit self, plan: Plan<R>, store: ProofOnly<Store<R>>, readings: [Reading]) {
+  proved require @is_current(plan, store)
+  claim @is_current(plan, store), identical(@inner, old @inner), identical(@checked, old @checked)
   claim every reader: BranchId {
     every given: List<Value> {
       @read_by(reader, given) == (old self).read_by(reader, given)
@@ -187,13 +293,33 @@ fn Evaluation.abandon(
   }
 
   for reading in readings { @remove_reader(plan, store, reading.tally, reading.reader) }
+}
+
+// Drops the tallies that have no reader, unless they'll be asked for again.
+fn Evaluation.drop_needless(
+  edit self,
+  plan: Plan<R>,
+  store: ProofOnly<Store<R>>,
+  questions: Questions,
+  leaving: Set<Id<Row>>,
+  edit work: Work,
+) {
+  proved require @is_current(plan, store)
+  claim @is_current(plan, store), @has_same_readers(old self)
+  claim @has_reported(work, old self, old work)
+
+  // A plan that keeps no branches checks each row again as it leaves. If most of a group's are
+  // leaving, it's cheaper to count the others afresh.
+  var losses = Map<Id<Group>, Int>()
+  if not keeps_branches(plan) {
+    for gone in leaving { losses.increment(@rows.at(gone).group) }
+  }
 
   for id in copy @unread {
     tally = @tallies.get(id) else continue
-
-    // A new reader may yet ask for it, so it stays if keeping it up is cheaper than counting again.
-    is_cheap = plan.inner.is_empty() and change_count <= @groups.at(tally.group).rows.size
-    if tally.readers.is_empty() and not is_cheap {
+    is_worth_keeping = questions.has(@tallies.name_of(id))
+      and 2 * (losses.get(tally.group) else 0) <= @groups.at(tally.group).rows.size
+    if tally.readers.is_empty() and not is_worth_keeping {
       @forget_all(plan, store, id, edit work)
       @drop_tally(plan, id)
     }

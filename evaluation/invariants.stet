@@ -299,12 +299,11 @@ spec fn Evaluation.has_looked_ahead(
   i: Int,
   plan: Plan<R>,
   store: Store<R>,
-  stale: Set<BranchId>,
   before: Evaluation<R>,
 ) -> Bool {
   @is_ready_before(i, plan, store)
     and identical(self, Evaluation { ..before, inner: @inner })
-    and (every j in 0..i { @inner[j].has_lost_only(stale, before.inner[j]) })
+    and (every j in 0..i { @inner[j].has_same_readers(before.inner[j]) })
     and every j in i..@inner.size { identical(@inner[j], before.inner[j]) }
 }
 

@@ -201,7 +201,7 @@ fn Evaluation.remove_reader(
 
   claim identical(@inner, old @inner), identical(@checked, old @checked)
 
-  // A branch still lists a tally that it has abandoned, which may have been dropped since.
+  // A stale branch still lists a tally that it has stopped reading, which may be gone by now.
   if not @tallies.has(tally) { return }
   edit readers = @tallies.at(tally).readers
   readers.swap_remove(reader)

@@ -242,3 +242,35 @@ test "a batch keeps the partial results that it's still going to need" {
   raise = rooms.put("0", Room { seats: 999 })
   expect checks_among(each(5, 200), limited, [raise] + two_more) == 1 + 2
 }
+
+test "a record that takes the place of another goes on from the other's counts" {
+  var model = seating()
+  var changes = List.filled_by(100, n => bookings.remove("{n}"))
+  changes.push(bookings.put("renamed", Booking { room: "", guests: 7 }))
+
+  // That's the booking, and each new room for it. The twenty old rooms aren't counted again.
+  expect model.apply("rename", changes + new_rooms(2)).checks == 1 + 2
+}
+
+test "a count is begun again if most of what it counted is leaving" {
+  var model = seating()
+  var changes = List.filled_by(100, n => bookings.remove("{n}"))
+  changes.push(bookings.put("renamed", Booking { room: "", guests: 7 }))
+  for n in 1..20 { changes.push(rooms.remove("{n}")) }
+  expect model.apply("rename", changes).checks == 1 + 1
+}
+
+test "a count is kept for the new records further out that are going to read it" {
+  rule = rooms.for_all(room => bookings.for_all(booking => {
+    is_here = booking.field(room_of).equals(room.id())
+    larger = bookings.count(other => other.field(guests).more_than(booking.field(guests)))
+    is_here.implies(larger.less_than(room.field(seats)))
+  }))
+
+  var model = venue_of(each(5, 200), rule)
+  model.apply("party", [bookings.put("party", Booking { room: "2", guests: 2 })])
+
+  // That's the room, its four bookings, and the new one for each of the two numbers of guests.
+  changes = [rooms.put("2", Room { seats: 5 }), bookings.put("new", Booking { room: "yard" })]
+  expect model.apply("extend and book", changes).checks == 1 + 4 + 2
+}
