@@ -326,8 +326,7 @@ These are only tested:
   random rule. So does a rule on pairs, whichever of the two records each equality names. Scripts
   time both.
 - That a rule of 20,000 parts, negated or not, is added in good time to a model of a few records. Some
-  much shorter rules take minutes or gigabytes, such as one with two dozen quantifiers inside one
-  another.
+  much shorter rules take minutes or gigabytes, as [REVIEWS.md](REVIEWS.md) shows.
 - The order of a report or a preview, and so the order in which one edit's violations are numbered.
   Random models that are reopened again and again number theirs just like ones that stayed open.
 - The order of an undo's report, and its cost. Random undos, among edits, previews, refusals, new

@@ -154,7 +154,7 @@ internal fn Node.clauses<R: Owned + Copy>(self, chain: [Binder] = []) -> List<No
             == every i in 0..done { not is_broken_under(world, chain, parts[i]) }
         }
 
-        // allow(may-not-terminate): `moved_inward` leaves no negation that it would be given again.
+        // allow(may-not-terminate): no negation that `moved_inward` or `gathered` makes is opened.
         clauses.append(part.clauses(chain))
       }
 

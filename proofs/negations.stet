@@ -45,6 +45,26 @@ spec fn has_gained<R: Owned + Copy>(parts: [Node<R>], earlier: [Node<R>], node: 
     }
 }
 
+// Whether the pieces and the lists together say what the parts do.
+spec fn are_shared_out<R: Owned + Copy>(
+  parts: [Node<R>],
+  pieces: [Node<R>],
+  lists: [List<Node<R>>],
+) -> Bool {
+  (every world: World<R> {
+    every records: Records {
+      is_any_broken(world, parts, records)
+        == (is_any_broken(world, pieces, records)
+          or any list in lists { is_any_broken(world, list, records) })
+    }
+  })
+    and every chain: Chain {
+      if are_rules(parts, chain) {
+        are_rules(pieces, chain) and every list in lists { are_rules(list, chain) }
+      }
+    }
+}
+
 spec fn is_any_broken<R: Owned + Copy>(
   world: World<R>,
   parts: [Node<R>],

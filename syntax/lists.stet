@@ -16,7 +16,9 @@ fn gathered<R: Owned + Copy>(parts: [Node<R>]) -> List<Node<R>> {
   claim rewords(:conjunction(result), :conjunction(parts))
 
   var pieces = List<Node<R>>(), topics = List<Topic<R>>(), lists = List<List<Node<R>>>()
-  for part in parts {
+  for done, part in parts {
+    invariant are_shared_out(parts[..done], pieces, lists), lists.size == topics.size
+
     topic = part.topic(true) else {
       pieces.push(part)
       continue
@@ -31,12 +33,20 @@ fn gathered<R: Owned + Copy>(parts: [Node<R>]) -> List<Node<R>> {
     }
   }
 
-  for list in take lists { pieces.push(as_one_part(list)) }
+  spec all = lists
+  for done, list in take lists {
+    invariant are_shared_out(parts, pieces, all[done..])
+
+    pieces.push(as_one_part(list))
+  }
+
   pieces
 }
 
 // Several parts go behind two negations, which `clauses` and `parts` won't look into.
 fn as_one_part<R: Owned + Copy>(take parts: List<Node<R>>) -> Node<R> {
+  claim rewords(result, :conjunction(old parts))
+
   if parts.size == 1 { parts.remove(0) } else { :negation(:negation(:conjunction(parts))) }
 }
 
