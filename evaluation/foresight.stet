@@ -185,11 +185,8 @@ fn Evaluation.questions_for(
   stop = copy @route.stops[i]
   var questions = Questions()
   for edit check in checks {
-    invariant @has_looked_ahead(i, plan, store, old self), @has_reported(work, old self, old work)
-
     inputs = Inputs { arguments: check.arguments, columns: check.columns }
     while check.step > stop.step {
-      invariant @has_looked_ahead(i, plan, store, old self)
       invariant @has_reported(work, old self, old work)
 
       @count_ahead(plan, store, i, check.step, inputs, edit work)
@@ -216,9 +213,6 @@ fn Evaluation.count_ahead(
   claim @has_looked_ahead(ready, plan, store, old self), @has_reported(work, old self, old work)
 
   for j in copy @route.steps[step].asks {
-    invariant @has_looked_ahead(ready, plan, store, old self)
-    invariant @has_reported(work, old self, old work)
-
     if not 0 <= j < ready { panic("a check asks the inner plans in order") }
     arguments = inputs.get_all(@route.stops[j].operands)
     @inner[j].count_unread(plan.inner[j], store, arguments, edit work)
