@@ -89,8 +89,17 @@ fn Evaluation.look_ahead(
   claim every j in i + 1..@inner.size { identical(@inner[j], old @inner[j]) }
   claim @has_reported(work, old self, old work)
 
-  if stale.is_empty() and @inner[i].unread.is_empty() { return Set() }
+  // Even if no tally of the inner plan loses a reader, one further in may, and a new check here may
+  // lead to that one again.
   inner = plan.inner[i]
+  may_lose_readers = not stale.is_empty() or not @inner[i].unread.is_empty()
+  may_lead_inside = not @branches.is_empty()
+    and reaches_inside(inner, touched)
+    and (not outlook.expected.is_empty()
+      or touched.any(target => plan.collection == target.collection))
+  if not may_lose_readers and not may_lead_inside { return Set() }
+
+  // Tallies that no change reaches can wait for the sweep.
   leaving = @inner[i].leaving_rows(inner, store, touched)
   if leaving.is_empty()
       and touched.all(target => @inner[i].arriving_row(inner, store, target) is none)

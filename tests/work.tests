@@ -260,17 +260,36 @@ test "a count is begun again if most of what it counted is leaving" {
   expect model.apply("rename", changes).checks == 1 + 1
 }
 
-test "a count is kept for the new records further out that are going to read it" {
+// Only the party's booking reads the count of those that have more than two guests.
+fn with_party(room_count: Int) -> Model<Record> {
   rule = rooms.for_all(room => bookings.for_all(booking => {
     is_here = booking.field(room_of).equals(room.id())
     larger = bookings.count(other => other.field(guests).more_than(booking.field(guests)))
     is_here.implies(larger.less_than(room.field(seats)))
   }))
 
-  var model = venue_of(each(5, 200), rule)
+  var model = venue_of(room_count, rule)
   model.apply("party", [bookings.put("party", Booking { room: "2", guests: 2 })])
+  model
+}
+
+test "a count is kept for the new records further out that are going to read it" {
+  var model = with_party(each(5, 200))
 
   // That's the room, its four bookings, and the new one for each of the two numbers of guests.
   changes = [rooms.put("2", Room { seats: 5 }), bookings.put("new", Booking { room: "yard" })]
   expect model.apply("extend and book", changes).checks == 1 + 4 + 2
+}
+
+test "a count is kept for a record that moves under a new one" {
+  var model = with_party(each(5, 200))
+
+  // That's the room, its booking, and the new one for each of the two numbers of guests.
+  changes = [
+    rooms.put("attic", Room { seats: 5 }),
+    bookings.put("party", Booking { room: "attic", guests: 2 }),
+    bookings.put("new", Booking { room: "yard" }),
+  ]
+
+  expect model.apply("move and book", changes).checks == 1 + 1 + 2
 }
