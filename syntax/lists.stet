@@ -69,12 +69,3 @@ fn Node.topic<R: Owned + Copy>(self, wanted: Bool) -> Topic<R>? {
     else => :fields_of(Set.of(@variables()).keys().sorted())
   }
 }
-
-// The variables that a term or a comparison reads, if it has no quantifier.
-fn Node.variables(self) -> List<Int> {
-  match self {
-    :field(variable, _) => [variable]
-    :equal(a, b) | :less(a, b) | :call(_, a, b) => a.variables() + b.variables()
-    else => []
-  }
-}
