@@ -52,9 +52,22 @@ internal fn Node.clauses<R: Owned + Copy>(self, chain: [Binder] = []) -> List<No
       clauses
     }
 
+    // This is the test that leaves shut what `kept_together` makes.
     :negation(inner) if inner.is_compound() and inner.is_worth_opening(false) =>
       (copy inner).moved_inward(false).clauses(chain)
 
     else => [:implication(:negation(self), :negation(:subject(copy chain)))]
   }
+}
+
+// Makes one condition of these parts, which gets one clause and isn't split again. None of them may
+// be worth opening.
+//
+// It puts them behind two negations, which change nothing in what they mean. `Node.parts` never
+// looks inside a negation, and `clauses` only does if there's something there that's worth opening.
+fn kept_together<R: Owned + Copy>(take parts: List<Node<R>>) -> Node<R> {
+  claim rewords(result, :conjunction(old parts))
+
+  whole: Node<R> = if parts.size == 1 { parts.remove(0) } else { :conjunction(parts) }
+  :negation(:negation(whole))
 }

@@ -43,11 +43,11 @@ fn gathered<R: Owned + Copy>(parts: [Node<R>]) -> List<Node<R>> {
   pieces
 }
 
-// Several parts go behind two negations, which `clauses` and `parts` won't look into.
+// A part that's alone in its topic may still be split. No part that has a topic is worth opening.
 fn as_one_part<R: Owned + Copy>(take parts: List<Node<R>>) -> Node<R> {
   claim rewords(result, :conjunction(old parts))
 
-  if parts.size == 1 { parts.remove(0) } else { :negation(:negation(:conjunction(parts))) }
+  if parts.size == 1 { parts.remove(0) } else { kept_together(parts) }
 }
 
 // The topic of this condition, or of its negation if it isn't `wanted`. It has none if it needs a

@@ -37,8 +37,8 @@ fn Node.moved_inward<R: Owned + Copy>(take self, wanted: Bool) -> Node<R> {
   }
 }
 
-// The parts that aren't worth opening stay together, behind two negations that `clauses` won't look
-// into. With a clause for each, a long list would have thousands, each with a copy of its guards.
+// The parts that aren't worth opening are kept together. With a clause for each, a long list would
+// have thousands, each with a copy of its guards.
 fn Node.parts_moved_inward<R: Owned + Copy>(take self, wanted: Bool) -> Node<R> {
   claim rewords(result, signed(old self, wanted))
 
@@ -61,11 +61,7 @@ fn Node.parts_moved_inward<R: Owned + Copy>(take self, wanted: Bool) -> Node<R> 
     if part.is_worth_opening(true) { moved.push(part.moved_inward(true)) } else { left.push(part) }
   }
 
-  if not left.is_empty() {
-    together: Node<R> = if left.size == 1 { left.remove(0) } else { :conjunction(left) }
-    moved.push(:negation(:negation(together)))
-  }
-
+  if not left.is_empty() { moved.push(kept_together(left)) }
   :conjunction(moved)
 }
 
