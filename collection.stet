@@ -1,7 +1,7 @@
 // Typed collections, through which an app puts its records in a model and writes rules about them.
 
 import ./records { Change, RecordId }
-import ./syntax { Binder, Node, quantify }
+import ./syntax { Binder, Node, if_sorted, quantify }
 import ./terms { Condition, Term, constant }
 import ./values { Codec, Scalar, Value }
 
@@ -107,7 +107,7 @@ fn Collection.for_sorted_pairs(
   condition: pure fn(Variable<R, T>, Variable<R, T>) -> Condition<R>,
 ) -> Condition<R> {
   @for_all(first => @for_all(second => {
-    first.id().less_than(second.id()).implies(condition(first, second))
+    Condition { node: if_sorted(first.number, second.number, condition(first, second).node) }
   }))
 }
 

@@ -5,6 +5,8 @@ part of syntax
 // Conditions that all hold exactly when this one is `wanted`. In a clause, the subject or the count
 // for the next for-all of the chain always comes last.
 internal fn Node.conjuncts<R: Owned + Copy>(self, wanted: Bool) -> List<Node<R>> {
+  decreases (weight(self), 0)
+  claim terminates
   claim every world: World<R> { world.all_hold(result) == (world.holds(self) == wanted) }
   claim if is_plain(self) { are_plain(result) }
   claim if wanted and is_link(self) { identical(result, [self]) }
@@ -16,19 +18,19 @@ internal fn Node.conjuncts<R: Owned + Copy>(self, wanted: Bool) -> List<Node<R>>
   }
 
   match self {
+    // allow(deep-input): each call gets a part of the rule, which the app built.
     :negation(inner) => inner.conjuncts(not wanted)
     :conjunction(parts) if wanted => all_conjuncts(parts)
     :implication(guard, rest) if not wanted => guard.conjuncts(true) + rest.conjuncts(false)
-    :for_all(first, :for_all(second, body))
-        if not wanted and starts_from_second(first, second, body) => {
-      conjuncts = body.conjuncts(false)
-      inner = some_record_meets(first, conjuncts)
-      outer = some_record_meets(second, inner)
+    _ if not wanted and @as_pair() is some(pair) and pair.starts_from_second() => {
+      conjuncts = pair.body.conjuncts(false)
+      inner = some_record_meets(pair.first, conjuncts)
+      outer = some_record_meets(pair.second, inner)
 
       // Each of the two for-alls is broken in turn, and their order doesn't matter.
-      proof breaking(first, body, conjuncts, inner)
-      proof breaking(second, :for_all(first, body), inner, outer)
-      proof exchanging(first, second, body)
+      proof breaking(pair.first, pair.body, conjuncts, inner)
+      proof breaking(pair.second, :for_all(pair.first, pair.body), inner, outer)
+      proof exchanging(pair.first, pair.second, pair.body)
       outer
     }
     :for_all(binder, body) if not wanted => some_record_meets(binder, body.conjuncts(false))
@@ -37,6 +39,7 @@ internal fn Node.conjuncts<R: Owned + Copy>(self, wanted: Bool) -> List<Node<R>>
 }
 
 fn all_conjuncts<R: Owned + Copy>(parts: [Node<R>]) -> List<Node<R>> {
+  decreases (total_weight(parts), 1)
   claim every world: World<R> { world.all_hold(result) == world.all_hold(parts) }
   claim if are_plain(parts) { are_plain(result) }
   claim if is_chain(parts) { is_chain(result) }

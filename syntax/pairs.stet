@@ -3,16 +3,45 @@
 
 part of syntax
 
-// Whether this pair's second record is looked up first. That's whichever has the first join to an
-// enclosing record, and the other is then looked up from both of those.
-fn starts_from_second<R: Owned + Copy>(first: Binder, second: Binder, body: Node<R>) -> Bool {
-  claim if result { first.variable != second.variable }
+// Two nested for-alls, whose `body` says "if the first id is below the second, then `condition`".
+// `if_sorted` makes that shape, and `as_pair` finds it again, even if an app wrote it by hand.
+type Pair<R: Owned> { first: Binder, second: Binder, body: read Node<R>, condition: read Node<R> }
 
-  :implication(:less(:field(lower, :id), :field(higher, :id)), _) = body else return false
-  if lower == higher or (lower, higher) != (first.variable, second.variable) { return false }
+// The body of a pair with these variables.
+internal fn if_sorted<R: Owned + Copy>(
+  first: Int,
+  second: Int,
+  take condition: Node<R>,
+) -> Node<R> {
+  :implication(:less(:field(first, :id), :field(second, :id)), condition)
+}
 
-  joins = body.conjuncts(false).filter_map(conjunct => conjunct.joined_variables())
-  joins.first_where(join => join.has(lower) != join.has(higher))?.has(higher) == true
+fn Node.as_pair<R: Owned + Copy>(self) -> Pair<R>? {
+  claim if result is some(pair) {
+    pair.first.variable != pair.second.variable
+      and identical(self, :for_all(pair.first, :for_all(pair.second, pair.body)))
+  }
+
+  :for_all(first, :for_all(second, body)) = self else return none
+  :implication(:less(:field(lower, :id), :field(higher, :id)), condition) = body else return none
+  if lower == higher or (lower, higher) != (first.variable, second.variable) { return none }
+  Pair { first, second, body, condition }
+}
+
+// The same rule, but only for the pairs that meet this guard.
+fn Pair.only_if<R: Owned + Copy>(self, take guard: Node<R>) -> Node<R> {
+  body = if_sorted(@first.variable, @second.variable, :implication(guard, @condition))
+  :for_all(@first, :for_all(@second, body))
+}
+
+// Whether the second record is looked up first. That's whichever has the first join to an enclosing
+// record, and the other is then looked up from both of those.
+fn Pair.starts_from_second<R: Owned + Copy>(self) -> Bool {
+  decreases (weight(@body), 1)
+
+  (first, second) = (@first.variable, @second.variable)
+  joins = @body.conjuncts(false).filter_map(conjunct => conjunct.joined_variables())
+  joins.first_where(join => join.has(first) != join.has(second))?.has(second) == true
 }
 
 // Gives each pair's starting record the joins that it only has through the other. If b's day has to
@@ -22,12 +51,14 @@ internal fn Node.with_implied_joins<R: Owned + Copy>(self) -> Node<R> {
     return :conjunction(parts.map(part => part.with_implied_joins()))
   }
 
-  :for_all(first, :for_all(second, body)) = self else return self
-  :implication(is_sorted, rest) = body else return self
+  pair = @as_pair() else return self
+  (start, other) = if pair.starts_from_second() {
+    (pair.second, pair.first)
+  } else {
+    (pair.first, pair.second)
+  }
 
-  is_swapped = starts_from_second(first, second, body)
-  (start, other) = if is_swapped { (second, first) } else { (first, second) }
-  shortcuts = find_shortcuts(start.variable, other.variable, body.conjuncts(false))
+  shortcuts = find_shortcuts(start.variable, other.variable, pair.body.conjuncts(false))
   if shortcuts.is_empty() { return self }
 
   // Two of the app's functions may be `==` and yet give different values (see `Scope.operand`). A
@@ -35,13 +66,7 @@ internal fn Node.with_implied_joins<R: Owned + Copy>(self) -> Node<R> {
   is_odd = Node<R>.negation(:conjunction(shortcuts.map(shortcut => shortcut.premise)))
   has_odd = Node<R>.less(:constant(:number(0)), :count(other, is_odd))
   is_joined = Node<R>.conjunction(shortcuts.map(shortcut => shortcut.join))
-  :conjunction([
-    :for_all(first, :for_all(second, :implication(is_sorted, :implication(is_joined, rest)))),
-    :implication(
-      has_odd,
-      :for_all(first, :for_all(second, :implication(is_sorted, :implication(is_odd, rest)))),
-    ),
-  ])
+  :conjunction([pair.only_if(is_joined), :implication(has_odd, pair.only_if(is_odd))])
 }
 
 // A join that follows from two others, if the field that they share is really one field.
