@@ -113,6 +113,20 @@ internal fn Plan.ranges_over(self, collection: Text) -> Bool {
   @collection == collection or @inner.any(plan => plan.ranges_over(collection))
 }
 
+// A row and a tally are in one group if these two give the same key.
+
+internal fn Plan.key_for_columns<R: Owned + Copy>(self, columns: [Value]) -> List<Value> {
+  claim result == row_key(self, columns)
+
+  @joins.map(join => columns[join.column])
+}
+
+internal fn Plan.key_for_arguments<R: Owned + Copy>(self, arguments: [Value]) -> List<Value> {
+  claim result == tally_key(self, arguments)
+
+  @joins.map(join => arguments[join.argument])
+}
+
 // A plan for each of the rule's clauses.
 internal fn plan_rule<R: Owned + Copy>(rule: Node<R>) -> List<Plan<R>> {
   require rule.is_well_formed()

@@ -34,10 +34,9 @@ fn Evaluation.leaving_rows(
 ) -> Set<Id<Row>> {
   var leaving = Set<Id<Row>>()
   for target in touched {
-    if plan.collection != target.collection { continue }
-    found = @rows.find(target.id) else continue
-    values = store.get(target).map(record => read_columns(plan, target, record))
-    if values != @rows.at(found).values { leaving.add(found) }
+    // A new record has no row to lose, so it needn't be read.
+    if plan.collection != target.collection or @rows.find(target.id) is none { continue }
+    if @row_change(plan, store, target).leaving is some(gone) { leaving.add(gone) }
   }
 
   leaving
@@ -46,11 +45,7 @@ fn Evaluation.leaving_rows(
 // The columns of the row that a record is about to be given, unless it has that row or gets none.
 fn Evaluation.arriving_row(self, plan: Plan<R>, store: Store<R>, target: RecordId) -> List<Value>? {
   if plan.collection != target.collection { return none }
-  columns = read_columns(plan, target, try store.get(target))
-  if @rows.find(target.id) is some(found) and @rows.at(found).values == columns { return none }
-
-  var unused = Work {}
-  if passes_filters(plan, columns, edit unused) { columns } else { none }
+  @row_change(plan, store, target).arriving(plan)
 }
 
 fn Evaluation.branches_of(self, rows: Set<Id<Row>>) -> Set<BranchId> {
@@ -143,7 +138,7 @@ fn Evaluation.add_new_checks(
 ) {
   var expected_by_key = Map<List<Value>, List<List<Value>>>()
   for arguments in outlook.expected {
-    key = plan.joins.map(join => arguments[join.argument])
+    key = plan.key_for_arguments(arguments)
     expected_by_key.get_or_insert(key, []).push(arguments)
     for each_row in @groups.at(@groups.find(key) else continue).rows {
       if outlook.leaving.has(each_row) { continue }
@@ -153,7 +148,7 @@ fn Evaluation.add_new_checks(
 
   for target in touched {
     columns = @arriving_row(plan, store, target) else continue
-    key = plan.joins.map(join => columns[join.column])
+    key = plan.key_for_columns(columns)
     if expected_by_key.get(key) is some(expected) {
       for arguments in expected { @add_check(arguments, columns, edit outlook.checks) }
     }
@@ -322,9 +317,6 @@ fn Evaluation.drop_needless(
     tally = @tallies.get(id) else continue
     is_worth_keeping = questions.has(@tallies.name_of(id))
       and 2 * (losses.get(tally.group) else 0) <= @groups.at(tally.group).rows.size
-    if tally.readers.is_empty() and not is_worth_keeping {
-      @forget_all(plan, store, id, edit work)
-      @drop_tally(plan, id)
-    }
+    if not is_worth_keeping { @drop_if_unread(plan, store, id, edit work) }
   }
 }

@@ -58,15 +58,49 @@ fn Evaluation.update_row(
   claim @has_followed(pending.counts_before, old self, old pending.counts_before)
   claim @has_reported(work, old self, old work)
 
-  values = store.get(target).map(record => read_columns(plan, target, record))
-  if @rows.find(target.id) is some(found) {
-    if values == @rows.at(found).values { return }
-    @remove_row(plan, proof_only(store), found, edit pending, edit work)
+  change = @row_change(plan, store, target)
+  if change.leaving is some(gone) {
+    @remove_row(plan, proof_only(store), gone, edit pending, edit work)
   }
 
-  columns = values else return
-  if not passes_filters(plan, columns, edit work) { return }
+  columns = change.arriving(plan) else return
   @insert_row(plan, proof_only(store), target.id, columns, edit pending, edit work)
+}
+
+// The row that a record had, and the columns that it has now. Both are none if they're the same.
+type RowChange { leaving: Id<Row>?, columns: List<Value>? }
+
+// What an update does with a record of the plan's collection. Looking ahead asks this too.
+fn Evaluation.row_change(self, plan: Plan<R>, store: Store<R>, target: RecordId) -> RowChange {
+  spec now =
+    store.get(target).map(record => { plan.columns.map(field => field.value_in(target, record)) })
+
+  claim if now == @values_of(target.id) {
+    result.leaving is none and result.columns is none
+  } else {
+    result.leaving == @rows.find(target.id) and result.columns == now
+  }
+
+  columns = store.get(target).map(record => read_columns(plan, target, record))
+  leaving = @rows.find(target.id)
+  if leaving is some(found) and columns == @rows.at(found).values {
+    return RowChange { leaving: none, columns: none }
+  }
+
+  RowChange { leaving, columns }
+}
+
+// The columns of the record's new row, if it gets one.
+fn RowChange.arriving<R: Owned + Copy>(take self, plan: Plan<R>) -> List<Value>? {
+  claim result
+    == if old @columns is some(given) and filtering<R>(given).all_hold(plan.filters) {
+      old @columns
+    } else {
+      none
+    }
+
+  columns = try take @columns
+  if passes_filters(plan, columns) { columns } else { none }
 }
 
 fn read_columns<R: Owned + Copy>(plan: Plan<R>, target: RecordId, record: R) -> List<Value> {
@@ -75,12 +109,11 @@ fn read_columns<R: Owned + Copy>(plan: Plan<R>, target: RecordId, record: R) -> 
   plan.columns.map(field => field.read(target.id, record))
 }
 
-fn passes_filters<R: Owned + Copy>(plan: Plan<R>, columns: [Value], edit work: Work) -> Bool {
+fn passes_filters<R: Owned + Copy>(plan: Plan<R>, columns: [Value]) -> Bool {
   claim result == filtering<R>(columns).all_hold(plan.filters)
-  claim every records: List<RecordId> { work.net(records) == (old work).net(records) }
 
   // These stay empty, since a filter asks nothing.
-  var inner = List<Evaluation<R>>(), reads = List<Read>()
+  var inner = List<Evaluation<R>>(), reads = List<Read>(), work = Work {}
   asker = Asker<R> { branch: nobody, store: proof_only(Store<R>.new()) }
   all_hold(
     plan.filters,
@@ -149,9 +182,7 @@ fn Evaluation.add_row(
     other == record_id or @values_of(other) == (old self).values_of(other)
   }
 
-  key = plan.joins.map(join => values[join.column])
-  prove key == row_key(plan, values)
-  group = @group_for(plan, key)
+  group = @group_for(plan, plan.key_for_columns(values))
   added = @rows.add(record_id, Row { group, values }) else panic("its old row is gone")
   @groups.at(group).rows.add(added)
   added

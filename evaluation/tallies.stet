@@ -51,9 +51,7 @@ fn Evaluation.add_tally(
     id == result or identical(@tallies.get(id), (old @tallies).get(id))
   }
 
-  key = plan.joins.map(join => arguments[join.argument])
-  prove key == tally_key(plan, arguments)
-  group = @group_for(plan, key)
+  group = @group_for(plan, plan.key_for_arguments(arguments))
   var readers = Set<BranchId>()
   readers.add(reader)
   tally = @tallies.add(arguments, Tally { group, readers }) else panic("there was no such tally")
@@ -222,11 +220,7 @@ fn Evaluation.sweep(edit self, plan: Plan<R>, store: ProofOnly<Store<R>>, edit w
     invariant @has_reported(work, old self, old work)
     decreases @unread.size
 
-    if @tallies.get(tally)?.readers.is_empty() == true {
-      @forget_all(plan, store, tally, edit work)
-      @drop_tally(plan, tally)
-    }
-
+    @drop_if_unread(plan, store, tally, edit work)
     _ = @unread.pop()
   }
 
@@ -237,6 +231,25 @@ fn Evaluation.sweep(edit self, plan: Plan<R>, store: ProofOnly<Store<R>>, edit w
     invariant @has_reported(work, old self, old work)
 
     @inner[i].sweep(inner, store, edit work)
+  }
+}
+
+// A tally that's listed as unread may have a new reader by now, or be gone already.
+fn Evaluation.drop_if_unread(
+  edit self,
+  plan: Plan<R>,
+  store: ProofOnly<Store<R>>,
+  tally: Id<Tally>,
+  edit work: Work,
+) {
+  proved require @is_current(plan, store)
+  claim @is_current(plan, store), @has_same_readers(old self), identical(@unread, old @unread)
+  claim @tallies.get(tally)?.readers.is_empty() != true
+  claim @has_reported(work, old self, old work)
+
+  if @tallies.get(tally)?.readers.is_empty() == true {
+    @forget_all(plan, store, tally, edit work)
+    @drop_tally(plan, tally)
   }
 }
 
