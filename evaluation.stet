@@ -68,7 +68,8 @@ internal fn Evaluation.start(
   }
 
   var root = Evaluation<R>.empty(plan)
-  _ = root.propagate(plan, proof_only(Store<R>.new()), store, everything, Set(), edit work)
+  delta = Delta { before: proof_only(Store<R>.new()), store, touched: everything }
+  _ = root.propagate(plan, delta, Set(), edit work)
   _ = root.ask(plan, [], Asker { branch: nobody, store: proof_only(store) }, edit work)
   root.sweep(plan, proof_only(store), edit work)
   root
@@ -111,8 +112,27 @@ internal fn Evaluation.update(
   claim @is_settled(plan, store)
   claim @has_reported(work, old self, old work)
 
-  _ = @propagate(plan, before, store, touched, Set(), edit work)
+  _ = @propagate(plan, Delta { before, store, touched }, Set(), edit work)
   @sweep(plan, proof_only(store), edit work)
+}
+
+// The store that an update catches up with, and the records that may have changed since `before`.
+type Delta<R: Owned + Copy> {
+  before: ProofOnly<Store<R>>,
+  store: read Store<R>,
+  touched: [RecordId],
+}
+
+spec fn Delta.is_complete(self) -> Bool { @store.differs_only_in(@touched, @before) }
+
+// Whether a record of the plan's own collection is touched.
+fn Delta.touches(self, plan: Plan<R>) -> Bool {
+  @touched.any(target => plan.collection == target.collection)
+}
+
+// Whether a record that some plan inside this one counts is touched.
+fn Delta.reaches_inside(self, plan: Plan<R>) -> Bool {
+  plan.inner.any(inner => @touched.any(target => inner.ranges_over(target.collection)))
 }
 
 // What's left to do in one quantifier's part of an update.
@@ -124,14 +144,12 @@ type Pending { stale: Set<BranchId>, counts_before: Map<Id<Tally>, Int> = Map() 
 fn Evaluation.propagate(
   edit self,
   plan: Plan<R>,
-  before: ProofOnly<Store<R>>,
-  store: Store<R>,
-  touched: [RecordId],
-  take expected: Questions,
+  delta: Delta<R>,
+  take expected: Requests,
   edit work: Work,
 ) -> List<BranchId> {
-  proved require @is_current(plan, before), store.differs_only_in(touched, before)
-  claim @is_current(plan, store), @has_same_readers(old self)
+  proved require @is_current(plan, delta.before), delta.is_complete()
+  claim @is_current(plan, delta.store), @has_same_readers(old self)
   claim every reader in result {
     any given: List<Value> { @read_by(reader, given) is not none }
   }
@@ -139,7 +157,7 @@ fn Evaluation.propagate(
   claim every reader: BranchId {
     every given: List<Value> {
       if @read_by(reader, given) is not none
-          and answer(plan, before, given) != answer(plan, store, given) {
+          and answer(plan, delta.before, given) != answer(plan, delta.store, given) {
         result.has(reader)
       }
     }
@@ -148,22 +166,20 @@ fn Evaluation.propagate(
   claim @has_reported(work, old self, old work)
 
   spec start = self
-  var pending = Pending {
-    stale: @propagate_inner(plan, before, store, touched, expected, edit work),
-  }
+  var pending = Pending { stale: @propagate_inner(plan, delta, expected, edit work) }
 
-  @update_rows(plan, before, store, touched, edit pending, edit work)
-  @recheck_stale(plan, proof_only(store), edit pending, edit work)
-  prove @is_current(plan, store)
+  @update_rows(plan, delta, edit pending, edit work)
+  @recheck_stale(plan, proof_only(delta.store), edit pending, edit work)
+  prove @is_current(plan, delta.store)
   prove every id: Id<Tally> {
     if @tallies.has(id) {
-      plan.question.answer(@tallies.at(id).count) == answer(plan, store, @tallies.name_of(id))
+      plan.question.answer(@tallies.at(id).count) == answer(plan, delta.store, @tallies.name_of(id))
         and plan.question.answer(start.tallies.at(id).count)
-          == answer(plan, before, @tallies.name_of(id))
+          == answer(plan, delta.before, @tallies.name_of(id))
     }
   } by {
-    count_is_right(self, plan, store, id)
-    count_is_right(start, plan, before, id)
+    count_is_right(self, plan, delta.store, id)
+    count_is_right(start, plan, delta.before, id)
   }
 
   @readers_of_new_answers(plan, pending.counts_before)
@@ -173,36 +189,34 @@ fn Evaluation.propagate(
 fn Evaluation.propagate_inner(
   edit self,
   plan: Plan<R>,
-  before: ProofOnly<Store<R>>,
-  store: Store<R>,
-  touched: [RecordId],
-  take expected: Questions,
+  delta: Delta<R>,
+  take expected: Requests,
   edit work: Work,
 ) -> Set<BranchId> {
-  proved require @is_current(plan, before), store.differs_only_in(touched, before)
-  claim @is_current_but_for(plan, store, result)
+  proved require @is_current(plan, delta.before), delta.is_complete()
+  claim @is_current_but_for(plan, delta.store, result)
   claim identical(self, Evaluation { ..old self, inner: @inner })
   claim @has_reported(work, old self, old work)
 
   spec start = self
-  var outlook = Outlook { expected }
-  if reaches_inside(plan, touched) { outlook.leaving = @leaving_rows(plan, store, touched) }
-  var stale = @branches_of(outlook.leaving)
+  leaving = if delta.reaches_inside(plan) { @leaving_rows(plan, delta) } else { Set<Id<Row>>() }
+  var outlook = Outlook { expected, stale: @branches_of(leaving), leaving }
   for i, inner in plan.inner {
     invariant @inner.size == plan.inner.size
-    invariant every j in 0..i { @inner[j].is_current(plan.inner[j], store) }
-    invariant every j in i..@inner.size { @inner[j].is_current(plan.inner[j], before) }
-    invariant every j in 0..@inner.size { @inner[j].has_lost_only(stale, start.inner[j]) }
+    invariant every j in 0..i { @inner[j].is_current(plan.inner[j], delta.store) }
+    invariant every j in i..@inner.size { @inner[j].is_current(plan.inner[j], delta.before) }
+    invariant every j in 0..@inner.size { @inner[j].has_lost_only(outlook.stale, start.inner[j]) }
     invariant every reader: BranchId {
-      if stale.has(reader) { @branches.has(reader) }
+      if outlook.stale.has(reader) { @branches.has(reader) }
     }
 
     invariant every j in 0..i {
       every reader: BranchId {
         every given: List<Value> {
           if start.inner[j].read_by(reader, given) is not none
-              and answer(plan.inner[j], before, given) != answer(plan.inner[j], store, given) {
-            stale.has(reader)
+              and answer(plan.inner[j], delta.before, given)
+                != answer(plan.inner[j], delta.store, given) {
+            outlook.stale.has(reader)
           }
         }
       }
@@ -210,17 +224,17 @@ fn Evaluation.propagate_inner(
 
     invariant @has_reported(work, old self, old work)
 
-    questions = @look_ahead(plan, before, store, touched, i, stale, edit outlook, edit work)
-    stale.extend(@inner[i].propagate(inner, before, store, touched, questions, edit work))
+    requests = @look_ahead(plan, delta, i, edit outlook, edit work)
+    outlook.stale.extend(@inner[i].propagate(inner, delta, requests, edit work))
   }
 
   prove every branch: BranchId {
-    if not stale.has(branch) { @is_right(plan, store, branch) }
+    if not outlook.stale.has(branch) { @is_right(plan, delta.store, branch) }
   } by {
-    stays_right(plan, before, store, branch, @checked.get(branch), start.inner, @inner)
+    stays_right(plan, delta.before, delta.store, branch, @checked.get(branch), start.inner, @inner)
   }
 
-  stale
+  outlook.stale
 }
 
 fn Evaluation.recheck_stale(

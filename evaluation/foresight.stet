@@ -8,35 +8,32 @@
 
 part of evaluation
 
-// The arguments that a plan is going to be asked about.
-type Questions = Set<List<Value>>
+// The lists of arguments for which a plan is going to be asked for a tally.
+type Requests = Set<List<Value>>
 
 // What one quantifier is going to check, once those inside it are up to date.
 type Outlook {
-  expected: Questions,  // These have no tally yet.
-  leaving: Set<Id<Row>> = Set(),
+  expected: Requests,  // These have no tally yet.
+  leaving: Set<Id<Row>>,
+
+  // This grows as each inner plan is updated. A Set keeps the order in which its keys were added,
+  // so long as none is removed, and so the first `stale_followed` are those that are in `checks`.
+  stale: Set<BranchId>,
+  stale_followed: Int = 0,
+
   checks: List<ComingCheck> = [],
-  stale_seen: Int? = none,  // How many of the stale branches are in `checks`, once it's begun.
+  has_new_checks: Bool = false,  // Whether those of new rows and new tallies are in `checks` yet.
 }
 
 type ComingCheck { arguments: List<Value>, columns: List<Value>, step: Int }
 
-fn reaches_inside<R: Owned>(plan: Plan<R>, touched: [RecordId]) -> Bool {
-  plan.inner.any(inner => touched.any(target => inner.ranges_over(target.collection)))
-}
-
 // The rows that are about to be removed or replaced.
-fn Evaluation.leaving_rows(
-  self,
-  plan: Plan<R>,
-  store: Store<R>,
-  touched: [RecordId],
-) -> Set<Id<Row>> {
+fn Evaluation.leaving_rows(self, plan: Plan<R>, delta: Delta<R>) -> Set<Id<Row>> {
   var leaving = Set<Id<Row>>()
-  for target in touched {
+  for target in delta.touched {
     // A new record has no row to lose, so it needn't be read.
     if plan.collection != target.collection or @rows.find(target.id) is none { continue }
-    if @row_change(plan, store, target).leaving is some(gone) { leaving.add(gone) }
+    if @row_change(plan, delta.store, target).leaving is some(gone) { leaving.add(gone) }
   }
 
   leaving
@@ -65,77 +62,92 @@ fn Evaluation.branches_of(self, rows: Set<Id<Row>>) -> Set<BranchId> {
 }
 
 // Drops the tallies of the inner plan `i` that won't be read after the update, and returns the
-// questions that it will need new ones for. The inner plans before that one are up to date.
+// requests that it will need new ones for. The inner plans before that one are up to date.
+//
+// This only pays if some tally may lose its readers, and the update would otherwise work on it. Any
+// other can wait for the sweep.
 fn Evaluation.look_ahead(
   edit self,
   plan: Plan<R>,
-  before: ProofOnly<Store<R>>,
-  store: Store<R>,
-  touched: [RecordId],
+  delta: Delta<R>,
   i: Int,
-  stale: Set<BranchId>,
   edit outlook: Outlook,
   edit work: Work,
-) -> Questions {
-  proved require @is_ready_before(i, plan, store), @inner[i].is_current(plan.inner[i], before)
-  claim @is_ready_before(i, plan, store), @inner[i].is_current(plan.inner[i], before)
+) -> Requests {
+  proved require @is_ready_before(i, plan, delta.store)
+  proved require @inner[i].is_current(plan.inner[i], delta.before)
+  claim @is_ready_before(i, plan, delta.store), @inner[i].is_current(plan.inner[i], delta.before)
   claim identical(self, Evaluation { ..old self, inner: @inner })
-  claim every j in 0..=i { @inner[j].has_lost_only(stale, old @inner[j]) }
+  claim identical(outlook.stale, old outlook.stale)
+  claim every j in 0..=i { @inner[j].has_lost_only(outlook.stale, old @inner[j]) }
   claim every j in i + 1..@inner.size { identical(@inner[j], old @inner[j]) }
   claim @has_reported(work, old self, old work)
 
-  // Even if no tally of the inner plan loses a reader, one further in may, and a new check here may
-  // lead to that one again.
   inner = plan.inner[i]
-  may_lose_readers = not stale.is_empty() or not @inner[i].unread.is_empty()
-  may_lead_inside = not @branches.is_empty()
-    and reaches_inside(inner, touched)
-    and (not outlook.expected.is_empty()
-      or touched.any(target => plan.collection == target.collection))
-  if not may_lose_readers and not may_lead_inside { return Set() }
-
-  // Tallies that no change reaches can wait for the sweep.
-  leaving = @inner[i].leaving_rows(inner, store, touched)
-  if leaving.is_empty()
-      and touched.all(target => @inner[i].arriving_row(inner, store, target) is none)
-      and not reaches_inside(inner, touched) {
-    return Set()
+  var requests = Requests()
+  if @may_lose_readers(plan, delta, i, outlook) and @inner[i].impact(inner, delta) is some(impact) {
+    @add_coming_checks(plan, delta, edit outlook)
+    requests = @requests_for(plan, proof_only(delta.store), i, edit outlook.checks, edit work)
+    @inner[i].stop_all(inner, delta.before, @readings_of(i, outlook.stale))
+    @inner[i].drop_needless(inner, delta.before, requests, impact, edit work)
+    requests.retain(arguments => @inner[i].tallies.find(arguments) is none)
   }
 
-  @add_coming_checks(plan, store, touched, stale, edit outlook)
-  var questions = @questions_for(plan, proof_only(store), i, edit outlook.checks, edit work)
-  @inner[i].stop_all(inner, before, @readings_of(i, stale))
-  @inner[i].drop_needless(inner, before, questions, leaving, edit work)
-  questions.retain(arguments => @inner[i].tallies.find(arguments) is none)
-  questions
+  requests
 }
 
-// The first time, this adds the checks of new rows and new tallies. More branches may go stale as
-// each inner plan is updated.
-fn Evaluation.add_coming_checks(
+// Whether a tally of the inner plan `i` may lose its readers. One further in counts too, if a new
+// check here may lead to it again, since it's only kept if that request is passed on.
+fn Evaluation.may_lose_readers(
   self,
   plan: Plan<R>,
-  store: Store<R>,
-  touched: [RecordId],
-  stale: Set<BranchId>,
-  edit outlook: Outlook,
-) {
-  if outlook.stale_seen is none { @add_new_checks(plan, store, touched, edit outlook) }
-  for branch in stale.keys()[outlook.stale_seen else 0..] {
+  delta: Delta<R>,
+  i: Int,
+  outlook: Outlook,
+) -> Bool {
+  if not outlook.stale.is_empty() or not @inner[i].unread.is_empty() { return true }
+  not @branches.is_empty()
+    and delta.reaches_inside(plan.inner[i])
+    and (not outlook.expected.is_empty() or delta.touches(plan))
+}
+
+// What an update will cost a plan's tallies: how many of each group's rows are checked again as
+// they leave. Only a plan that keeps no branches does that.
+type Impact { losses: Map<Id<Group>, Int> = Map() }
+
+// This is none if the update changes no row of this plan, and reaches none of the plans inside it.
+fn Evaluation.impact(self, plan: Plan<R>, delta: Delta<R>) -> Impact? {
+  leaving = @leaving_rows(plan, delta)
+  is_reached = not leaving.is_empty()
+    or delta.touched.any(target => @arriving_row(plan, delta.store, target) is not none)
+    or delta.reaches_inside(plan)
+  if not is_reached { return none }
+
+  var impact = Impact {}
+  if not keeps_branches(plan) {
+    for gone in leaving { impact.losses.increment(@rows.at(gone).group) }
+  }
+
+  impact
+}
+
+// Adds the checks that have come into view since the last inner plan was looked at.
+fn Evaluation.add_coming_checks(self, plan: Plan<R>, delta: Delta<R>, edit outlook: Outlook) {
+  claim identical(outlook.stale, old outlook.stale)
+
+  if not outlook.has_new_checks { @add_new_checks(plan, delta, edit outlook) }
+  outlook.has_new_checks = true
+
+  for at in outlook.stale_followed..outlook.stale.size {
+    branch = outlook.stale.key_at(at)
     if outlook.leaving.has(branch.row) { continue }
     @add_check(@tallies.name_of(branch.tally), @rows.at(branch.row).values, edit outlook.checks)
   }
 
-  outlook.stale_seen = stale.size
+  outlook.stale_followed = outlook.stale.size
 }
 
-fn Evaluation.add_new_checks(
-  self,
-  plan: Plan<R>,
-  store: Store<R>,
-  touched: [RecordId],
-  edit outlook: Outlook,
-) {
+fn Evaluation.add_new_checks(self, plan: Plan<R>, delta: Delta<R>, edit outlook: Outlook) {
   var expected_by_key = Map<List<Value>, List<List<Value>>>()
   for arguments in outlook.expected {
     key = plan.key_for_arguments(arguments)
@@ -146,8 +158,8 @@ fn Evaluation.add_new_checks(
     }
   }
 
-  for target in touched {
-    columns = @arriving_row(plan, store, target) else continue
+  for target in delta.touched {
+    columns = @arriving_row(plan, delta.store, target) else continue
     key = plan.key_for_columns(columns)
     if expected_by_key.get(key) is some(expected) {
       for arguments in expected { @add_check(arguments, columns, edit outlook.checks) }
@@ -175,19 +187,19 @@ fn Evaluation.add_check(
 }
 
 // Takes each check on as far as the inner plan `i`, and returns what they ask of it.
-fn Evaluation.questions_for(
+fn Evaluation.requests_for(
   edit self,
   plan: Plan<R>,
   store: ProofOnly<Store<R>>,
   i: Int,
   edit checks: List<ComingCheck>,
   edit work: Work,
-) -> Questions {
+) -> Requests {
   proved require @is_ready_before(i, plan, store)
   claim @has_looked_ahead(i, plan, store, old self), @has_reported(work, old self, old work)
 
   stop = copy @route.stops[i]
-  var questions = Questions()
+  var requests = Requests()
   for edit check in checks {
     inputs = Inputs { arguments: check.arguments, columns: check.columns }
     while check.step > stop.step {
@@ -197,10 +209,10 @@ fn Evaluation.questions_for(
       check.step = @take_step(check.step, inputs, plan.inner)
     }
 
-    if check.step == stop.step { questions.add(inputs.get_all(stop.operands)) }
+    if check.step == stop.step { requests.add(inputs.get_all(stop.operands)) }
   }
 
-  questions
+  requests
 }
 
 // Counts the tallies that a step is going to read, if they aren't there yet.
@@ -298,25 +310,20 @@ fn Evaluation.drop_needless(
   edit self,
   plan: Plan<R>,
   store: ProofOnly<Store<R>>,
-  questions: Questions,
-  leaving: Set<Id<Row>>,
+  requests: Requests,
+  impact: Impact,
   edit work: Work,
 ) {
   proved require @is_current(plan, store)
   claim @is_current(plan, store), @has_same_readers(old self)
   claim @has_reported(work, old self, old work)
 
-  // A plan that keeps no branches checks each row again as it leaves. If most of a group's are
-  // leaving, it's cheaper to count the others afresh.
-  var losses = Map<Id<Group>, Int>()
-  if not keeps_branches(plan) {
-    for gone in leaving { losses.increment(@rows.at(gone).group) }
-  }
-
   for id in copy @unread {
     tally = @tallies.get(id) else continue
-    is_worth_keeping = questions.has(@tallies.name_of(id))
-      and 2 * (losses.get(tally.group) else 0) <= @groups.at(tally.group).rows.size
+
+    // If most of a group's rows would be checked again, it's cheaper to count the others afresh.
+    is_worth_keeping = requests.has(@tallies.name_of(id))
+      and 2 * (impact.losses.get(tally.group) else 0) <= @groups.at(tally.group).rows.size
     if not is_worth_keeping { @drop_if_unread(plan, store, id, edit work) }
   }
 }

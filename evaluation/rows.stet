@@ -5,32 +5,32 @@ part of evaluation
 fn Evaluation.update_rows(
   edit self,
   plan: Plan<R>,
-  before: ProofOnly<Store<R>>,
-  store: Store<R>,
-  touched: [RecordId],
+  delta: Delta<R>,
   edit pending: Pending,
   edit work: Work,
 ) {
-  proved require @is_current_but_for(plan, store, pending.stale),
-    store.differs_only_in(touched, before)
-  proved require every target: RecordId { @columns_of(plan, target) == row(plan, before, target) }
-  claim @is_current_but_for(plan, store, pending.stale)
-  claim every target: RecordId { @columns_of(plan, target) == row(plan, store, target) }
+  proved require @is_current_but_for(plan, delta.store, pending.stale), delta.is_complete()
+  proved require every target: RecordId {
+    @columns_of(plan, target) == row(plan, delta.before, target)
+  }
+
+  claim @is_current_but_for(plan, delta.store, pending.stale)
+  claim every target: RecordId { @columns_of(plan, target) == row(plan, delta.store, target) }
   claim @has_followed(pending.counts_before, old self, old pending.counts_before)
   claim @has_reported(work, old self, old work)
 
-  for done, target in touched {
+  for done, target in delta.touched {
     invariant every other: RecordId {
       @columns_of(plan, other)
-        == if touched[..done].has(other) {
-          row(plan, store, other)
+        == if delta.touched[..done].has(other) {
+          row(plan, delta.store, other)
         } else {
-          row(plan, before, other)
+          row(plan, delta.before, other)
         }
     }
 
     if plan.collection != target.collection { continue }
-    @update_row(plan, store, target, edit pending, edit work)
+    @update_row(plan, delta.store, target, edit pending, edit work)
   }
 }
 
