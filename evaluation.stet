@@ -167,7 +167,6 @@ fn Evaluation.propagate(
 
   spec start = self
   var pending = Pending { stale: @propagate_inner(plan, delta, expected, edit work) }
-
   @update_rows(plan, delta, edit pending, edit work)
   @recheck_stale(plan, proof_only(delta.store), edit pending, edit work)
   prove @is_current(plan, delta.store)
@@ -197,6 +196,15 @@ fn Evaluation.propagate_inner(
   claim @is_current_but_for(plan, delta.store, result)
   claim identical(self, Evaluation { ..old self, inner: @inner })
   claim @has_reported(work, old self, old work)
+
+  // The innermost quantifiers have nothing to look ahead for.
+  if plan.inner.is_empty() {
+    prove every branch: BranchId { @is_right(plan, delta.store, branch) } by {
+      stays_right(plan, delta.before, delta.store, branch, @checked.get(branch), @inner, @inner)
+    }
+
+    return Set()
+  }
 
   spec start = self
   leaving = if delta.reaches_inside(plan) { @leaving_rows(plan, delta) } else { Set<Id<Row>>() }

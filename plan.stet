@@ -115,13 +115,16 @@ internal fn Plan.ranges_over(self, collection: Text) -> Bool {
 
 // A row and a tally are in one group if these two give the same key.
 
-internal fn Plan.key_for_columns<R: Owned + Copy>(self, columns: [Value]) -> List<Value> {
+internal inline fn Plan.key_for_columns<R: Owned + Copy>(self, columns: [Value]) -> List<Value> {
   claim result == row_key(self, columns)
 
   @joins.map(join => columns[join.column])
 }
 
-internal fn Plan.key_for_arguments<R: Owned + Copy>(self, arguments: [Value]) -> List<Value> {
+internal inline fn Plan.key_for_arguments<R: Owned + Copy>(
+  self,
+  arguments: [Value],
+) -> List<Value> {
   claim result == tally_key(self, arguments)
 
   @joins.map(join => arguments[join.argument])

@@ -42,7 +42,9 @@ fn Evaluation.leaving_rows(self, plan: Plan<R>, delta: Delta<R>) -> Set<Id<Row>>
 // The columns of the row that a record is about to be given, unless it has that row or gets none.
 fn Evaluation.arriving_row(self, plan: Plan<R>, store: Store<R>, target: RecordId) -> List<Value>? {
   if plan.collection != target.collection { return none }
-  @row_change(plan, store, target).arriving(plan)
+
+  var unused = Work {}
+  @row_change(plan, store, target).arriving(plan, edit unused)
 }
 
 fn Evaluation.branches_of(self, rows: Set<Id<Row>>) -> Set<BranchId> {
@@ -84,21 +86,21 @@ fn Evaluation.look_ahead(
   claim @has_reported(work, old self, old work)
 
   inner = plan.inner[i]
-  var requests = Requests()
   if @may_lose_readers(plan, delta, i, outlook) and @inner[i].impact(inner, delta) is some(impact) {
     @add_coming_checks(plan, delta, edit outlook)
-    requests = @requests_for(plan, proof_only(delta.store), i, edit outlook.checks, edit work)
+    var requests = @requests_for(plan, proof_only(delta.store), i, edit outlook.checks, edit work)
     @inner[i].stop_all(inner, delta.before, @readings_of(i, outlook.stale))
     @inner[i].drop_needless(inner, delta.before, requests, impact, edit work)
     requests.retain(arguments => @inner[i].tallies.find(arguments) is none)
+    requests
+  } else {
+    Set()
   }
-
-  requests
 }
 
 // Whether a tally of the inner plan `i` may lose its readers. One further in counts too, if a new
 // check here may lead to it again, since it's only kept if that request is passed on.
-fn Evaluation.may_lose_readers(
+inline fn Evaluation.may_lose_readers(
   self,
   plan: Plan<R>,
   delta: Delta<R>,
@@ -119,8 +121,8 @@ type Impact { losses: Map<Id<Group>, Int> = Map() }
 fn Evaluation.impact(self, plan: Plan<R>, delta: Delta<R>) -> Impact? {
   leaving = @leaving_rows(plan, delta)
   is_reached = not leaving.is_empty()
-    or delta.touched.any(target => @arriving_row(plan, delta.store, target) is not none)
     or delta.reaches_inside(plan)
+    or delta.touched.any(target => @arriving_row(plan, delta.store, target) is not none)
   if not is_reached { return none }
 
   var impact = Impact {}

@@ -63,7 +63,7 @@ fn Evaluation.update_row(
     @remove_row(plan, proof_only(store), gone, edit pending, edit work)
   }
 
-  columns = change.arriving(plan) else return
+  columns = change.arriving(plan, edit work) else return
   @insert_row(plan, proof_only(store), target.id, columns, edit pending, edit work)
 }
 
@@ -71,7 +71,12 @@ fn Evaluation.update_row(
 type RowChange { leaving: Id<Row>?, columns: List<Value>? }
 
 // What an update does with a record of the plan's collection. Looking ahead asks this too.
-fn Evaluation.row_change(self, plan: Plan<R>, store: Store<R>, target: RecordId) -> RowChange {
+inline fn Evaluation.row_change(
+  self,
+  plan: Plan<R>,
+  store: Store<R>,
+  target: RecordId,
+) -> RowChange {
   spec now =
     store.get(target).map(record => { plan.columns.map(field => field.value_in(target, record)) })
 
@@ -91,7 +96,12 @@ fn Evaluation.row_change(self, plan: Plan<R>, store: Store<R>, target: RecordId)
 }
 
 // The columns of the record's new row, if it gets one.
-fn RowChange.arriving<R: Owned + Copy>(take self, plan: Plan<R>) -> List<Value>? {
+inline fn RowChange.arriving<R: Owned + Copy>(
+  take self,
+  plan: Plan<R>,
+  edit work: Work,
+) -> List<Value>? {
+  claim every records: List<RecordId> { work.net(records) == (old work).net(records) }
   claim result
     == if old @columns is some(given) and filtering<R>(given).all_hold(plan.filters) {
       old @columns
@@ -100,7 +110,7 @@ fn RowChange.arriving<R: Owned + Copy>(take self, plan: Plan<R>) -> List<Value>?
     }
 
   columns = try take @columns
-  if passes_filters(plan, columns) { columns } else { none }
+  if passes_filters(plan, columns, edit work) { columns } else { none }
 }
 
 fn read_columns<R: Owned + Copy>(plan: Plan<R>, target: RecordId, record: R) -> List<Value> {
@@ -109,11 +119,12 @@ fn read_columns<R: Owned + Copy>(plan: Plan<R>, target: RecordId, record: R) -> 
   plan.columns.map(field => field.read(target.id, record))
 }
 
-fn passes_filters<R: Owned + Copy>(plan: Plan<R>, columns: [Value]) -> Bool {
+fn passes_filters<R: Owned + Copy>(plan: Plan<R>, columns: [Value], edit work: Work) -> Bool {
   claim result == filtering<R>(columns).all_hold(plan.filters)
+  claim every records: List<RecordId> { work.net(records) == (old work).net(records) }
 
   // These stay empty, since a filter asks nothing.
-  var inner = List<Evaluation<R>>(), reads = List<Read>(), work = Work {}
+  var inner = List<Evaluation<R>>(), reads = List<Read>()
   asker = Asker<R> { branch: nobody, store: proof_only(Store<R>.new()) }
   all_hold(
     plan.filters,
