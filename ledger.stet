@@ -55,26 +55,28 @@ internal spec fn Preview.has_no_repeats(self) -> Bool {
   @opens.all_distinct(breach => breach) and @closes.all_distinct(breach => breach)
 }
 
-internal type Ledger { live: Map<Breach, Violation>, internal readonly issued: Int }
+// `highest_number` is the latest that was given to a violation, whether or not that's still live.
+internal type Ledger { live: Map<Breach, Violation>, internal readonly highest_number: Int }
   claim every breach, violation in @live {
-    violation.breach == breach and 1 <= violation.number <= @issued
+    violation.breach == breach and 1 <= violation.number <= @highest_number
   }
 
-  claim @issued >= 0
+  claim @highest_number >= 0
 
   // No two violations have one number.
   claim every first, a in @live {
     every second, b in @live { first == second or a.number != b.number }
   }
 
-internal fn Ledger.new() -> Ledger { Ledger { live: Map(), issued: 0 } }
+internal fn Ledger.new() -> Ledger { Ledger { live: Map(), highest_number: 0 } }
 
 // A ledger as it was saved.
-internal fn Ledger.of(take violations: List<Violation>, issued: Int) -> Ledger {
-  proved require issued >= 0, every violation in violations { 1 <= violation.number <= issued }
+internal fn Ledger.of(take violations: List<Violation>, highest_number: Int) -> Ledger {
+  proved require highest_number >= 0,
+    every violation in violations { 1 <= violation.number <= highest_number }
   proved require violations.all_distinct(violation => violation.number)
   proved require violations.all_distinct(violation => violation.breach)
-  claim result.issued == issued
+  claim result.highest_number == highest_number
   claim every violation: Violation {
     (result.get(violation.breach) == violation) == violations.has(violation)
   }
@@ -88,7 +90,7 @@ internal fn Ledger.of(take violations: List<Violation>, issued: Int) -> Ledger {
     live.put(copy violation.breach, violation)
   }
 
-  Ledger { live, issued }
+  Ledger { live, highest_number }
 }
 
 internal fn Ledger.size(self) -> Size { @live.size }
@@ -161,11 +163,11 @@ internal fn Ledger.compare_all(self, take findings: Findings) -> Preview {
 
 // Opens a violation for each of these breaches that doesn't have one, and returns those.
 internal fn Ledger.open(edit self, breaches: [Breach], introduced_by: Edit?) -> List<Violation> {
-  claim @issued == old @issued + result.size
+  claim @highest_number == old @highest_number + result.size
   claim every breach: Breach {
     if breaches.has(breach) and (old self).get(breach) is none {
       @get(breach) is some(violation)
-        and violation.number > old @issued
+        and violation.number > old @highest_number
         and violation.introduced_by == introduced_by
     } else {
       @get(breach) == (old self).get(breach)
@@ -178,8 +180,8 @@ internal fn Ledger.open(edit self, breaches: [Breach], introduced_by: Edit?) -> 
   var opened = List<Violation>()
   for breach in breaches {
     if @live.has(breach) { continue }
-    @issued += 1
-    violation = Violation { number: @issued, breach, introduced_by }
+    @highest_number += 1
+    violation = Violation { number: @highest_number, breach, introduced_by }
     @live[breach] = violation
     opened.push(violation)
   }
@@ -189,7 +191,7 @@ internal fn Ledger.open(edit self, breaches: [Breach], introduced_by: Edit?) -> 
 
 // Closes the violations of these breaches, and returns them.
 internal fn Ledger.close(edit self, breaches: [Breach]) -> List<Violation> {
-  claim @issued == old @issued
+  claim @highest_number == old @highest_number
   claim every breach: Breach {
     if breaches.has(breach) { @get(breach) is none } else { @get(breach) == (old self).get(breach) }
   }
@@ -209,7 +211,7 @@ internal fn Ledger.close(edit self, breaches: [Breach]) -> List<Violation> {
 internal fn Ledger.bring_back(edit self, violations: [Violation], earlier: ProofOnly<Ledger>) {
   proved require @follows(earlier)
   proved require every violation in violations { earlier.get(violation.breach) == violation }
-  claim @issued == old @issued
+  claim @highest_number == old @highest_number
   claim every breach: Breach {
     if earlier.get(breach) is some(former) and violations.has(former) {
       @get(breach) == former
@@ -233,11 +235,11 @@ internal fn Ledger.bring_back(edit self, violations: [Violation], earlier: Proof
 
 // Whether each violation is as it was in the earlier ledger, or else was numbered after it.
 internal spec fn Ledger.follows(self, earlier: Ledger) -> Bool {
-  @issued >= earlier.issued and every breach, violation in @live {
+  @highest_number >= earlier.highest_number and every breach, violation in @live {
     if earlier.get(breach) is some(former) {
       violation == former
     } else {
-      violation.number > earlier.issued
+      violation.number > earlier.highest_number
     }
   }
 }

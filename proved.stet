@@ -86,17 +86,22 @@ pub fn reopening_changes_nothing(
   prove report.opened.is_empty() or report.opened.has(report.opened[0])
   prove report.closed.is_empty() or report.closed.has(report.closed[0])
   prove report.opened.is_empty() and report.closed.is_empty()
-  proof_only(report.opened.is_empty() and report.closed.is_empty() and reopened.matches(model))
+  proof_only(
+    report.opened.is_empty()
+      and report.closed.is_empty()
+      and reopened.is_same_apart_from_undo(model)
+  )
 }
 
-// Models that match, as those two do, refuse the same edits and list the same breaches after one.
+// Models that are the same apart from their undo, as those two are, refuse the same edits and list
+// the same breaches after one.
 pub fn matching_models_go_on_alike(
   take first: Model<Int>,
   take second: Model<Int>,
   changes: [Change<Int>],
   breach: Breach,
 ) -> Bool {
-  proved require first.matches(second)
+  proved require first.is_same_apart_from_undo(second)
   claim result
 
   proof judge_alike(first, second, changes)

@@ -68,7 +68,7 @@ pub type Model<R: Owned + Copy> {
   }
 
   // Numbers only go up, so one that has been used is never used again.
-  claim every pub method { @ledger.issued >= old @ledger.issued }
+  claim every pub method { @ledger.highest_number >= old @ledger.highest_number }
 
 // The latest edit, and what it replaced.
 type Undoable<R: Owned + Copy> {
@@ -136,7 +136,7 @@ pub fn Model.ids<R: Owned + Copy, T: Owned>(self, source: Collection<R, T>) -> L
 pub fn Model.add_rule(edit self, name: Str, condition: Condition<R>) -> ignorable List<Violation>
     fails DuplicateRule {
   claim fails == (old @checker).has_rule(name)
-  claim if fails { @looks_like(old self) }
+  claim if fails { @is_same_including_undo(old self) }
 
   // The rule is watched as it was given, and the records and the other rules stay as they are.
   claim if succeeds { identical(@checker.rule(name), condition.node) }
@@ -160,7 +160,7 @@ pub fn Model.add_rule(edit self, name: Str, condition: Condition<R>) -> ignorabl
     if (old self).violation(breach) is some(before) {
       @violation(breach) == before
     } else if @violation(breach) is some(found) {
-      found.introduced_by is none and found.number > old @ledger.issued
+      found.introduced_by is none and found.number > old @ledger.highest_number
     }
   }
 
@@ -207,7 +207,7 @@ pub fn Model.apply(edit self, label: Str, changes: [Change<R>]) -> ignorable Rep
   claim if succeeds { @edit_count == old @edit_count + 1 }
   claim if succeeds {
     every violation in result.opened {
-      violation.number > old @ledger.issued
+      violation.number > old @ledger.highest_number
         and violation.introduced_by is some(cause)
         and cause.number == @edit_count
         and cause.label == label
@@ -235,7 +235,7 @@ pub fn Model.apply(edit self, label: Str, changes: [Change<R>]) -> ignorable Rep
   }
 
   claim @is_strict == old @is_strict
-  claim if fails { @looks_like(old self) }
+  claim if fails { @is_same_including_undo(old self) }
 
   trial = try_out(changes, edit @store, edit @checker, @ledger)
   if @is_strict and not trial.effect.opens.is_empty() {
@@ -293,7 +293,7 @@ pub fn Model.undo(edit self) -> ignorable Report fails NothingToUndo {
         if (old @ledger).get(breach) is some(before) {
           after == before
         } else {
-          undone.ledger_before.get(breach) == after or after.number > old @ledger.issued
+          undone.ledger_before.get(breach) == after or after.number > old @ledger.highest_number
         }
       }
     }
@@ -333,7 +333,7 @@ pub fn Model.preview(edit self, changes: [Change<R>]) -> Preview {
       and result.closes.has(breach) == (old self).would_close(changes, breach)
   }
 
-  claim result.has_no_repeats(), @looks_like(old self)
+  claim result.has_no_repeats(), @is_same_including_undo(old self)
 
   trial = try_out(changes, edit @store, edit @checker, @ledger)
   _ = take_back(trial.earlier, edit @store, edit @checker)
@@ -432,7 +432,7 @@ fn Model.to_history(self) -> History {
   History {
     rules: @checker.rule_names(),
     edit_count: @edit_count,
-    highest_number: @ledger.issued,
+    highest_number: @ledger.highest_number,
     is_strict: @is_strict,
     violations: @violations(),
   }
@@ -486,9 +486,9 @@ fn Model.resume(
 
   // Any other violation has a number that was never used. It's from the outside edit if its rule
   // was saved, and is otherwise inherited.
-  claim if succeeds { result.0.ledger.issued >= saved.highest_number }
+  claim if succeeds { result.0.ledger.highest_number >= saved.highest_number }
   claim if succeeds and every rule in rules { saved.rules.has(rule.0) } {
-    result.0.ledger.issued == saved.highest_number + result.1.opened.size
+    result.0.ledger.highest_number == saved.highest_number + result.1.opened.size
   }
 
   claim if succeeds {
@@ -622,14 +622,16 @@ spec fn Model.would_close(self, changes: [Change<R>], breach: Breach) -> Bool {
 
 // Whether two models have the same records, rules, violations, numbering and edit to undo. Their
 // partial results may be laid out differently, but Model's own claim says that both are right.
-spec fn Model.looks_like(self, other: Model<R>) -> Bool {
-  identical(@ledger, other.ledger) and identical(@undoable, other.undoable) and @matches(other)
+spec fn Model.is_same_including_undo(self, other: Model<R>) -> Bool {
+  identical(@ledger, other.ledger)
+    and identical(@undoable, other.undoable)
+    and @is_same_apart_from_undo(other)
 }
 
 // The same, except for the edit to undo and the order in which their violations are stored.
-internal spec fn Model.matches(self, other: Model<R>) -> Bool {
+internal spec fn Model.is_same_apart_from_undo(self, other: Model<R>) -> Bool {
   (every breach: Breach { @ledger.get(breach) == other.ledger.get(breach) })
-    and @ledger.issued == other.ledger.issued
+    and @ledger.highest_number == other.ledger.highest_number
     and @edit_count == other.edit_count
     and @is_strict == other.is_strict
     and @store.has_same_records(other.store)
@@ -646,7 +648,7 @@ internal spec fn Model.has_same_records(self, other: Model<R>) -> Bool {
 }
 
 internal spec fn Model.has_modest_counts(self) -> Bool {
-  @edit_count <= max_count and @ledger.issued <= max_count
+  @edit_count <= max_count and @ledger.highest_number <= max_count
 }
 
 // Whether this is the earlier model with more rules, whose violations are new and inherited.
@@ -655,7 +657,7 @@ spec fn Model.extends(self, earlier: Model<R>) -> Bool {
     and identical(@undoable, earlier.undoable)
     and @edit_count == earlier.edit_count
     and @is_strict == earlier.is_strict
-    and @ledger.issued >= earlier.ledger.issued
+    and @ledger.highest_number >= earlier.ledger.highest_number
     and (every name: Text {
       earlier.checker.rule(name) is none
         or identical(@checker.rule(name), earlier.checker.rule(name))
@@ -664,7 +666,7 @@ spec fn Model.extends(self, earlier: Model<R>) -> Bool {
       if earlier.checker.rule(breach.rule) is not none {
         @ledger.get(breach) == earlier.ledger.get(breach)
       } else if @ledger.get(breach) is some(found) {
-        found.introduced_by is none and found.number > earlier.ledger.issued
+        found.introduced_by is none and found.number > earlier.ledger.highest_number
       } else {
         true
       }
@@ -714,13 +716,13 @@ spec fn lists_exactly<R: Owned + Copy>(
   }
 }
 
-// Two models that match judge every edit alike.
+// Two models that are the same apart from their undo judge every edit alike.
 internal proof fn judge_alike<R: Owned + Copy>(
   first: Model<R>,
   second: Model<R>,
   changes: [Change<R>],
 ) {
-  require first.matches(second)
+  require first.is_same_apart_from_undo(second)
   claim every breach: Breach {
     first.would_open(changes, breach) == second.would_open(changes, breach)
       and first.would_close(changes, breach) == second.would_close(changes, breach)
@@ -739,4 +741,4 @@ internal proof fn break_alike<R: Owned + Copy>(first: Model<R>, second: Model<R>
   order_is_ignored(first.store, second.store)
 }
 
-internal spec fn Model.highest_number(self) -> Int { @ledger.issued }
+internal spec fn Model.highest_number(self) -> Int { @ledger.highest_number }

@@ -34,7 +34,7 @@ type Expected {
   world: List<Item> = [],
   rules: List<(Text, Formula)> = [],
   violations: List<Violation> = [],
-  issued: Int = 0,
+  highest_number: Int = 0,
   edit_count: Int = 0,
   opened_by_edit: List<List<Violation>> = [],
   snapshot: Snapshot? = none,
@@ -123,8 +123,8 @@ fn Expected.recheck(
     if may_come_back.first_where(violation => violation.breach == breach) is some(former) {
       opened.push(former)
     } else {
-      @issued += 1
-      opened.push(Violation { number: @issued, breach, introduced_by })
+      @highest_number += 1
+      opened.push(Violation { number: @highest_number, breach, introduced_by })
     }
   }
 
