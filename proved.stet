@@ -1,6 +1,26 @@
-// Laws that compare two calls. This file is only here for its proofs, and can't be imported.
+// Laws that follow from the calls' claims. This file is only here for its proofs, and can't be
+// imported.
 
 import ./standing { Breach, Change, Model, NamedRule, Violation, break_alike, judge_alike }
+
+// Strict mode lets no new violation in, and never refuses an edit for an old one. This follows from
+// `apply`'s claims, but doesn't use their `would_open`, so a slip in that would show here.
+pub fn strict_mode_stops_only_new_violations(
+  model: Model<Int>,
+  changes: [Change<Int>],
+  breach: Breach,
+) -> Bool {
+  claim result
+
+  var edited = copy model
+  edited.apply("", changes) catch e {
+    return model.is_strict
+      and not e.opens.is_empty()
+      and (not e.opens.has(breach) or edited.violation(breach) is none)
+  }
+
+  not model.is_strict or edited.violation(breach) is none or model.violation(breach) is not none
+}
 
 // Strict mode refuses exactly the edits that would otherwise have opened a violation.
 pub fn refusal_matches_lenient_edit(model: Model<Int>, changes: [Change<Int>]) -> Bool {

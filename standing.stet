@@ -208,17 +208,6 @@ pub fn Model.apply(edit self, label: Str, changes: [Change<R>]) -> ignorable Rep
     }
   }
 
-  // Strict mode lets no new violation in, and never refuses an edit for an old one.
-  claim if succeeds and @is_strict {
-    every breach: Breach {
-      @violation(breach) is none or (old self).violation(breach) is not none
-    }
-  }
-
-  claim if fails Refused { opens } {
-    @is_strict and not opens.is_empty() and every breach in opens { @violation(breach) is none }
-  }
-
   // It's now the edit to undo, and an undo leads back to the model as it was.
   claim if succeeds { @edit_to_undo() == Edit { number: @edit_count, label } }
   claim if succeeds {
