@@ -8,7 +8,9 @@ import ./plan
 import ./syntax
 import ./values { Value }
 import ./tests/formulas { collection, condition, pick, random_formula, random_point, words }
+import ./tests/models { watching }
 import ./tests/plain { Formula, Number, Point, Side }
+import ./tests/steps { random_changes }
 import ./tests/venue { Booking, Record, Room, bookings, fits, room_of, rooms, seats }
 import ./tests/work { venue_of }
 
@@ -105,12 +107,6 @@ fn act(edit model: Model<Point>, action: Action, changes: [Change<Point>]) -> In
   report.checks
 }
 
-fn random_change(edit rng: Rng) -> Change<Point> {
-  source = collection(pick(edit rng, Side.all))
-  id = pick(edit rng, words)
-  if rng.below(4) == 0 { source.remove(id) } else { source.put(id, random_point(edit rng)) }
-}
-
 test "records that no join leads to are never read, filtered or checked" (seed: u64) {
   set_time_limit(120s)
   var rng = random.new(seed)
@@ -120,14 +116,12 @@ test "records that no join leads to are never read, filtered or checked" (seed: 
 
   body = in_site(edit rng, random_formula(edit rng, 1, 2 + rng.below(3)), 1)
   guarded = Formula.implies(is_in_site(0, 0), body)
-  rule = condition(:for_all(:left, pick(edit rng, [guarded, body])), [])
-  var alone = Model<Point>.new(), crowded = Model.new(crowd)
-  alone.add_rule("rule", rule)
-  crowded.add_rule("rule", rule)
+  rule = condition(:for_all(:left, pick(edit rng, [guarded, body])))
+  var alone = watching(rule), crowded = watching(rule, crowd)
 
   for _ in 0..30 {
     action = pick(edit rng, Action.all)
-    changes = List.filled_by(1 + rng.below(2), _ => random_change(edit rng))
+    changes = random_changes(edit rng, [1, 2])
     expect act(edit crowded, action, changes) == act(edit alone, action, changes)
   }
 }
@@ -155,7 +149,7 @@ fn checks_from_scratch(model: Model<Point>, rule: Condition<Point>) -> Int {
 test "an edit takes no more checks than the models before and after it need" (seed: u64) {
   set_time_limit(120s)
   var rng = random.new(seed), model = Model<Point>.new()
-  rule = condition(random_formula(edit rng, 0, 2 + rng.below(3)), [])
+  rule = condition(random_formula(edit rng, 0, 2 + rng.below(3)))
   model.add_rule("rule", rule)
 
   for _ in 0..6 {
@@ -285,10 +279,10 @@ test "an edit compares no more than a few times what its rule does, however many
   var rng = random.new(seed), model = Model<Point>.new()
   size = 60
   body = with_counts(edit rng, size)
-  model.add_rule("rule", condition(:compare(:less, :count(:left, body), :literal(9)), []))
+  model.add_rule("rule", condition(:compare(:less, :count(:left, body), :literal(9))))
 
   for _ in 0..3 {
-    changes = List.filled_by(1 + rng.below(6), _ => random_change(edit rng))
+    changes = random_changes(edit rng, [1, 2, 3, 4, 5, 6])
 
     // A record's check has three comparisons at most for each count, and may be made twice.
     _ = apply_within(edit model, changes, words.size * 2 * 3 * size)
@@ -365,7 +359,7 @@ test "an edit never checks what it brings in against what it takes away" (seed: 
     }
   }
 
-  var model = Model.new(records)
-  model.add_rule("rule", condition(witnessed(random_formula(edit rng, 0, 2 + rng.below(3)), 0), []))
+  rule = condition(witnessed(random_formula(edit rng, 0, 2 + rng.below(3)), 0))
+  var model = watching(rule, records)
   exchange(edit model, changes)
 }

@@ -157,7 +157,7 @@ fn random_link(edit rng: Rng, bound: Int) -> Link {
 
 type Chosen = Variable<Point, Point>
 
-pub fn condition(formula: Formula, chosen: [Chosen]) -> Condition<Point> {
+pub fn condition(formula: Formula, chosen: [Chosen] = []) -> Condition<Point> {
   match formula {
     :for_all(side, body) => collection(side).for_all(item => condition(body, chosen + [item]))
     :exists(side, body) => collection(side).exists(item => condition(body, chosen + [item]))

@@ -2,32 +2,11 @@
 
 import random { Rng }
 import standing {
-  Breach, Change, Edit, Model, NothingToUndo, Preview, RecordId, Refused, Report, Violation,
+  Breach, Edit, Model, NothingToUndo, Preview, RecordId, Refused, Report, Violation,
 }
-import ./formulas {
-  collection, condition, pick, random_formula, random_point, with_negations, words,
-}
-import ./plain { Formula, Item, Point, Side, offenders, opposite }
-
-data Step { side: Side, id: Text, point: Point? }
-
-fn random_steps(edit rng: Rng) -> List<Step> {
-  List.filled_by(pick(edit rng, [0, 1, 1, 1, 1, 1, 2, 2, 3, 8]), _ => {
-    point = random_point(edit rng)
-    Step {
-      side: pick(edit rng, Side.all),
-      id: pick(edit rng, words),
-      point: if rng.below(4) == 0 { none } else { point },
-    }
-  })
-}
-
-fn changes_of(steps: [Step]) -> List<Change<Point>> {
-  steps.map(step => match step.point {
-    some(point) => collection(step.side).put(step.id, point)
-    none => collection(step.side).remove(step.id)
-  })
-}
+import ./formulas { collection, condition, pick, random_formula, with_negations }
+import ./plain { Formula, Item, Point, Side, offenders }
+import ./steps { Step, changes_of, random_steps }
 
 // What the model should hold.
 type Expected {
@@ -171,7 +150,7 @@ fn compare_with_recheck(seed: u64, adds_negations: Bool) {
       var formula = random_formula(edit rng, 0, 2 + rng.below(4))
       if adds_negations { formula = with_negations(edit rng, formula) }
       expected.rules.push(("rule {turn}", formula))
-      expect model.add_rule("rule {turn}", condition(formula, [])) == expected.recheck(none).opened
+      expect model.add_rule("rule {turn}", condition(formula)) == expected.recheck(none).opened
     }
 
     steps = random_steps(edit rng)
@@ -208,7 +187,7 @@ fn reopened(
 ) -> (Model<Point>, Report) {
   var records = expected.world.map(item => collection(item.side).put(item.id, item.point))
   rng.shuffle(edit records)
-  Model.reopen(records, rules.map(rule => (rule.0, condition(rule.1, []))), history, "outside")
+  Model.reopen(records, rules.map(rule => (rule.0, condition(rule.1))), history, "outside")
 }
 
 fn random_rule(edit rng: Rng) -> Formula {
@@ -261,7 +240,7 @@ test "a model that's reopened again and again goes on like one that stayed open"
   set_time_limit(120s)
   var rng = random.new(seed), stayed = Model<Point>.new(), expected = Expected {}
   var rules = List.filled_by(3, n => ("rule {n}", random_rule(edit rng)))
-  for (name, formula) in rules { stayed.add_rule(name, condition(formula, [])) }
+  for (name, formula) in rules { stayed.add_rule(name, condition(formula)) }
 
   var model = copy stayed
   for turn in 0..20 {
@@ -305,7 +284,7 @@ test "a model agrees with a complete recheck, whatever comes before an undo" (se
       :add_rule => {
         formula = random_rule(edit rng)
         expected.rules.push((label, formula))
-        expect model.add_rule(label, condition(formula, [])) == expected.recheck(none).opened
+        expect model.add_rule(label, condition(formula)) == expected.recheck(none).opened
       }
       :reopen => {
         expected.snapshot = none
@@ -315,60 +294,5 @@ test "a model agrees with a complete recheck, whatever comes before an undo" (se
 
     expect expected.matches(model) and model.is_strict == is_strict
     expect model.edit_to_undo() == expected.snapshot?.latest
-  }
-}
-
-// The formula with the negations on its chain moved inward by hand.
-fn reworded(formula: Formula) -> Formula {
-  match formula {
-    :for_all(side, body) => :for_all(side, reworded(body))
-    :for_all_pairs(side, body) => :for_all_pairs(side, reworded(body))
-    :both(a, b) => :both(reworded(a), reworded(b))
-    :either(a, b) => :either(a, reworded(b))
-    :implies(a, b) => :implies(a, reworded(b))
-    :negation(inner) if opposite(inner) is some(moved) => reworded(moved)
-    else => formula
-  }
-}
-
-fn watching(formula: Formula) -> Model<Point> {
-  var model = Model<Point>.new()
-  model.add_rule("rule", condition(formula, []))
-  model
-}
-
-test "a negated rule has the violations of its other wording, after any edits" (seed: u64) {
-  set_time_limit(120s)
-  var rng = random.new(seed)
-  formula = with_negations(edit rng, random_formula(edit rng, 0, 2 + rng.below(4)))
-  var written = watching(formula), moved = watching(reworded(formula))
-  for _ in 0..20 {
-    changes = changes_of(random_steps(edit rng))
-    written.apply("edit", changes)
-    moved.apply("edit", changes)
-    expect written.violations() == moved.violations()
-  }
-}
-
-test "\"there is no such record\" takes the checks of \"for all records, it isn't such\"" (
-  seed: u64,
-) {
-  set_time_limit(120s)
-  var rng = random.new(seed)
-  bound = rng.below(2)
-  side = pick(edit rng, Side.all)
-  is_such = with_negations(edit rng, random_formula(edit rng, bound + 1, 1 + rng.below(3)))
-  var none_is = Formula.negation(:exists(side, is_such))
-  var each_is_not = Formula.for_all(side, :negation(is_such))
-  if bound > 0 {
-    guard = random_formula(edit rng, bound, 1)
-    none_is = :for_all(:left, :implies(guard, none_is))
-    each_is_not = :for_all(:left, :implies(guard, each_is_not))
-  }
-
-  var first = watching(none_is), second = watching(each_is_not)
-  for _ in 0..20 {
-    changes = changes_of(random_steps(edit rng))
-    expect first.apply("edit", changes) == second.apply("edit", changes)
   }
 }

@@ -1,15 +1,14 @@
 // Answers that follow from the rules, but that a user may not expect. The README warns of most.
 
 import standing { BadHistory, Change, Condition, DuplicateRule, Model, NamedRule, constant }
+import ./models { watching }
 import ./saving { book, has_guests }
 import ./venue { Booking, Record, bookings, guests, room_of, rooms, shown }
 
 fn empty(id: Str) -> Change<Record> { book(id, "hall", 0) }
 
 fn with_empty(ids: [Str], rule: Condition<Record> = has_guests()) -> Model<Record> {
-  var model = Model.new(ids.map(id => empty(id)))
-  model.add_rule("rule", rule)
-  model
+  watching(rule, ids.map(id => empty(id)))
 }
 
 // What an edit opens and closes, or why it's refused.
@@ -64,8 +63,8 @@ test "a pair with a none in it is a key like any other" {
 }
 
 test "two records may trade one part of a rule for another" {
-  var model = Model.new([book("a", "x", 1), book("b", "x", 2)])
-  model.add_rule("rule", bookings.unique(room_of).and(bookings.unique(guests)))
+  rule = bookings.unique(room_of).and(bookings.unique(guests))
+  var model = watching(rule, [book("a", "x", 1), book("b", "x", 2)])
   clash = "#1 rule (bookings/a, bookings/b), inherited"
   expect shown(model.violations()) == [clash]
 

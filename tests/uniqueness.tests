@@ -1,4 +1,5 @@
-import standing { Change, Condition, Model }
+import standing { Change, Model }
+import ./models { watching }
 import ./venue { Booking, Record, Room, bookings, rooms, shown }
 
 fn code(booking: Booking) -> Text? { booking.code }
@@ -8,12 +9,6 @@ fn room_and_start(booking: Booking) -> (Text, Int) { (booking.room, booking.star
 
 fn coded(id: Str, given: Text?) -> Change<Record> {
   bookings.put(id, Booking { room: "hall", code: given })
-}
-
-fn watching(rule: Condition<Record>, initial: [Change<Record>]) -> Model<Record> {
-  var model = Model.new(initial)
-  model.add_rule("rule", rule)
-  model
 }
 
 fn breaches(model: Model<Record>) -> List<Text> {

@@ -1,24 +1,63 @@
 // Two wordings that mean the same should find the same, and take the same work.
 
 import random { Rng }
-import standing { Change, Condition, Model }
+import standing { Model }
 import ./formulas {
   collection, condition, pick, random_formula, random_number, random_point, with_negations, words,
 }
-import ./plain { Formula, Key, Point, Side }
+import ./models { watching }
+import ./plain { Formula, Key, Point, Side, opposite }
+import ./steps { random_changes }
 
-fn random_changes(edit rng: Rng) -> List<Change<Point>> {
-  List.filled_by(1 + rng.below(3), _ => {
-    source = collection(pick(edit rng, Side.all))
-    id = pick(edit rng, words)
-    if rng.below(4) == 0 { source.remove(id) } else { source.put(id, random_point(edit rng)) }
-  })
+// The formula with the negations on its chain moved inward by hand.
+fn reworded(formula: Formula) -> Formula {
+  match formula {
+    :for_all(side, body) => :for_all(side, reworded(body))
+    :for_all_pairs(side, body) => :for_all_pairs(side, reworded(body))
+    :both(a, b) => :both(reworded(a), reworded(b))
+    :either(a, b) => :either(a, reworded(b))
+    :implies(a, b) => :implies(a, reworded(b))
+    :negation(inner) if opposite(inner) is some(moved) => reworded(moved)
+    else => formula
+  }
 }
 
-fn watching(formula: Formula) -> Model<Point> {
-  var model = Model<Point>.new()
-  model.add_rule("rule", condition(formula, []))
-  model
+test "a negated rule has the violations of its other wording, after any edits" (seed: u64) {
+  set_time_limit(120s)
+  var rng = random.new(seed)
+  formula = with_negations(edit rng, random_formula(edit rng, 0, 2 + rng.below(4)))
+  var written = watching(condition(formula))
+  var moved = watching(condition(reworded(formula)))
+  for _ in 0..20 {
+    changes = random_changes(edit rng)
+    written.apply("edit", changes)
+    moved.apply("edit", changes)
+    expect written.violations() == moved.violations()
+  }
+}
+
+test "\"there is no such record\" takes the checks of \"for all records, it isn't such\"" (
+  seed: u64,
+) {
+  set_time_limit(120s)
+  var rng = random.new(seed)
+  bound = rng.below(2)
+  side = pick(edit rng, Side.all)
+  is_such = with_negations(edit rng, random_formula(edit rng, bound + 1, 1 + rng.below(3)))
+  var none_is = Formula.negation(:exists(side, is_such))
+  var each_is_not = Formula.for_all(side, :negation(is_such))
+  if bound > 0 {
+    guard = random_formula(edit rng, bound, 1)
+    none_is = :for_all(:left, :implies(guard, none_is))
+    each_is_not = :for_all(:left, :implies(guard, each_is_not))
+  }
+
+  var first = watching(condition(none_is))
+  var second = watching(condition(each_is_not))
+  for _ in 0..20 {
+    changes = random_changes(edit rng)
+    expect first.apply("edit", changes) == second.apply("edit", changes)
+  }
 }
 
 type ListWording = is_none_of | is_not_any_of
@@ -69,10 +108,10 @@ fn random_rule_with_list(seed: u64, wording: ListWording) -> Formula {
 test "a list of forbidden values takes the same checks in either wording, anywhere" (seed: u64) {
   set_time_limit(120s)
   var rng = random.new(seed)
-  var first = watching(random_rule_with_list(seed, :is_none_of))
-  var second = watching(random_rule_with_list(seed, :is_not_any_of))
+  var first = watching(condition(random_rule_with_list(seed, :is_none_of)))
+  var second = watching(condition(random_rule_with_list(seed, :is_not_any_of)))
   for _ in 0..20 {
-    changes = random_changes(edit rng)
+    changes = random_changes(edit rng, [1, 2, 3])
     expect first.apply("edit", changes) == second.apply("edit", changes)
   }
 }
@@ -124,8 +163,8 @@ test "a pair takes the same checks, whichever of its records each equality names
     direct = :both(direct, :both(:same_key(key, 1, 0), :same_key(key, 2, 0)))
   }
 
-  var first = watching(about_pairs(:both(lead, random_sharing(edit rng, keys)), placing))
-  var second = watching(about_pairs(direct, placing))
+  var first = watching(condition(about_pairs(:both(lead, random_sharing(edit rng, keys)), placing)))
+  var second = watching(condition(about_pairs(direct, placing)))
 
   // The records have much in common, or they'd seldom share three keys.
   sample = random_point(edit rng)
@@ -158,8 +197,7 @@ fn linked(
   take other: fn(Point) -> Int,
   is_negated: Bool,
 ) -> Model<Point> {
-  var model = Model<Point>.new()
-  model.add_rule("rule", collection(:left).for_all(outer => {
+  watching(collection(:left).for_all(outer => {
     holds = collection(:right).for_all_pairs((a, b) => {
       a.field(is_on)
         .equals(outer.field(is_on))
@@ -170,8 +208,6 @@ fn linked(
 
     if is_negated { holds.negated() } else { holds }
   }))
-
-  model
 }
 
 test "two functions that are equal but give different values don't pass for one field" (
@@ -182,7 +218,7 @@ test "two functions that are equal but give different values don't pass for one 
   var alike = linked(x_or_y(_, 0.0), x_or_y(_, -0.0), is_negated)
   var apart = linked(x, y, is_negated)
   for _ in 0..20 {
-    changes = random_changes(edit rng)
+    changes = random_changes(edit rng, [1, 2, 3])
     alike.apply("edit", changes)
     apart.apply("edit", changes)
     expect alike.violations() == apart.violations()

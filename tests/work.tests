@@ -1,6 +1,7 @@
 // An edit should cost the same in a large model as in a small one.
 
 import standing { Change, Condition, Model, constant }
+import ./models { watching }
 import ./venue { Booking, Record, Room, bookings, fits, guests, has_room, room_of, rooms, seats }
 
 // A model of this many rooms, with three bookings each.
@@ -10,9 +11,7 @@ pub fn venue_of(room_count: Int, rule: Condition<Record>) -> Model<Record> {
     initial.push(bookings.put("{n}", Booking { room: "{n / 3}" }))
   }
 
-  var model = Model.new(initial)
-  model.add_rule("rule", rule)
-  model
+  watching(rule, initial)
 }
 
 fn checks_among(room_count: Int, rule: Condition<Record>, changes: [Change<Record>]) -> Int {
@@ -202,9 +201,7 @@ fn seating() -> Model<Record> {
     records.push(bookings.put("{n}", Booking { room: "", guests: n }))
   }
 
-  var model = Model.new(records)
-  model.add_rule("rule", could_be_seated())
-  model
+  watching(could_be_seated(), records)
 }
 
 fn new_rooms(count: Int) -> List<Change<Record>> {
