@@ -11,8 +11,9 @@ import ./tests/formulas { collection, condition, pick, random_formula, random_po
 import ./tests/models { watching }
 import ./tests/plain { Formula, Number, Point, Side }
 import ./tests/steps { random_changes }
-import ./tests/venue { Booking, Record, Room, bookings, fits, room_of, rooms, seats }
-import ./tests/work { venue_of }
+import ./tests/venue {
+  Booking, Record, Room, bookings, fits, room_of, rooms, seats, start, venue_of,
+}
 
 // Records with one x are a site. Edits stay in the sites below this, and a crowd is in this one.
 const far = 100
@@ -222,7 +223,6 @@ fn apply_within<R: Owned + Copy>(
   model.apply("edit", changes).checks
 }
 
-fn start(booking: Booking) -> Int { booking.start }
 fn plus(a: Int, b: Int) -> Int { a + b }
 
 test "a second new record doesn't have a long sum worked out again for each of its terms" {

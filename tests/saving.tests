@@ -1,27 +1,12 @@
 // Saving a model's history, and reopening it.
 
-import standing { BadHistory, Change, Condition, DuplicateRule, Model, NamedRule, Report, constant }
-import ./venue { Booking, Record, Room, bookings, guests, has_room, rooms, shown }
+import standing { BadHistory, Change, DuplicateRule, Model, NamedRule, Report, constant }
+import ./rota { both_rules, choir, drama, rota, yoga }
+import ./venue { Record, Room, book, bookings, guests, has_guests, has_room, rooms, shown }
 
-pub fn book(id: Str, room: Str, party: Int) -> Change<Record> {
-  bookings.put(id, Booking { room, guests: party })
-}
-
-pub fn has_guests(least: Int = 1) -> Condition<Record> {
-  bookings.for_all(booking => booking.field(guests).at_least(constant(least)))
-}
-
-// It has two inherited violations and one of its own, and a fourth has come and gone.
-fn rota() -> Model<Record> {
-  var model = Model.new([
-    rooms.put("hall", Room { seats: 50 }),
-    book("choir", "attic", 5),
-    book("drama", "hall", 0),
-  ])
-
-  model.add_rule("room exists", has_room())
-  model.add_rule("has guests", has_guests())
-  model.apply("book yoga", [book("yoga", "gym", 8)])
+// The rota, once a fourth violation has come and gone.
+fn after_the_quiz() -> Model<Record> {
+  var model = rota()
   model.apply("book quiz", [book("quiz", "hall", 0)])
   model.apply("fill quiz", [book("quiz", "hall", 6)])
   model
@@ -31,11 +16,11 @@ fn rota() -> Model<Record> {
 const saved: Str = embed "rota.history"
 
 test "a history has its version, the rules' names, the counts and a line for each violation" {
-  expect rota().history() == saved
+  expect after_the_quiz().history() == saved
 }
 
 test "a preview or a refusal doesn't show in the history, and strict mode does" {
-  var model = rota()
+  var model = after_the_quiz()
   _ = model.preview([rooms.remove("hall"), bookings.remove("choir")])
   expect model.history() == saved
 
@@ -49,10 +34,6 @@ test "the order in which rules were added doesn't show in the history" {
   for name in ["a", "b", ""] { first.add_rule(name, has_room()) }
   for name in ["b", "", "a"] { second.add_rule(name, has_room()) }
   expect first.history() == second.history()
-}
-
-pub fn both_rules() -> List<NamedRule<Record>> {
-  [("room exists", has_room()), ("has guests", has_guests())]
 }
 
 // Reopens a history with the rota's records, after these changes were made to them outside.
@@ -72,10 +53,6 @@ fn reopen(
   Model.reopen(records + outside, rules, history, "import")
 }
 
-pub const choir = "#1 room exists (bookings/choir), inherited"
-pub const drama = "#2 has guests (bookings/drama), inherited"
-pub const yoga = "#3 room exists (bookings/yoga), from edit 1: book yoga"
-
 test "with the same records and rules, in any order, a model goes on where it left off" {
   var (model, report) = reopen(saved, rules: both_rules().reversed())
   expect report.opened == [] and report.closed == [] and model.edit_count == 3
@@ -90,7 +67,7 @@ test "with the same records and rules, in any order, a model goes on where it le
 }
 
 test "what broke outside is blamed on one edit, and isn't refused even in strict mode" {
-  var strict = rota()
+  var strict = after_the_quiz()
   strict.is_strict = true
   var (model, report) = reopen(strict.history(), [
     rooms.put("attic", Room { seats: 4 }),
@@ -163,7 +140,7 @@ test "what closed is reported by rule and then by records, and not by number" {
 test "an empty name and awkward characters are saved, with either line end" {
   awkward = "\",/\\\t\r\né"
   has_crowd = bookings.exists(booking => booking.field(guests).more_than(constant(100)))
-  var model = rota()
+  var model = after_the_quiz()
   expect shown(model.add_rule("", has_crowd)) == ["#5 , inherited"]
   expect model.apply(awkward, [book(awkward, "hall", 0)]).opened.map(found => found.number) == [6]
 

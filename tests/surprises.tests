@@ -2,8 +2,7 @@
 
 import standing { BadHistory, Change, Condition, DuplicateRule, Model, NamedRule, constant }
 import ./models { watching }
-import ./saving { book, has_guests }
-import ./venue { Booking, Record, bookings, guests, room_of, rooms, shown }
+import ./venue { Booking, Record, book, bookings, guests, has_guests, room_of, rooms, shown }
 
 fn empty(id: Str) -> Change<Record> { book(id, "hall", 0) }
 

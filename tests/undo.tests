@@ -1,21 +1,8 @@
 // Undoing the latest edit.
 
-import standing { Change, Edit, Model, NothingToUndo, Refused, constant }
-import ./saving { book, both_rules, choir, drama, has_guests, yoga }
-import ./venue { Booking, Record, Room, bookings, guests, has_room, rooms, shown }
-
-fn first_records() -> List<Change<Record>> {
-  [rooms.put("hall", Room { seats: 50 }), book("choir", "attic", 5), book("drama", "hall", 0)]
-}
-
-// It has two inherited violations, and one from its only edit.
-fn rota() -> Model<Record> {
-  var model = Model.new(first_records())
-  model.add_rule("room exists", has_room())
-  model.add_rule("has guests", has_guests())
-  model.apply("book yoga", [book("yoga", "gym", 8)])
-  model
-}
+import standing { Edit, Model, NothingToUndo, Refused, constant }
+import ./rota { both_rules, choir, drama, first_records, rota, yoga }
+import ./venue { Booking, Room, book, bookings, guests, has_guests, rooms, shown }
 
 test "an undo brings a violation back with its number and blame, even in strict mode" {
   var model = rota()

@@ -1,9 +1,8 @@
 import standing { Change, Model }
 import ./models { watching }
-import ./venue { Booking, Record, Room, bookings, rooms, shown }
+import ./venue { Booking, Record, Room, bookings, rooms, shown, start }
 
 fn code(booking: Booking) -> Text? { booking.code }
-fn start(booking: Booking) -> Int { booking.start }
 fn end(booking: Booking) -> Int { booking.end }
 fn room_and_start(booking: Booking) -> (Text, Int) { (booking.room, booking.start) }
 

@@ -2,16 +2,8 @@
 
 import standing { Change, Condition, Model, constant }
 import ./models { watching }
-import ./venue { Booking, Record, Room, bookings, fits, guests, has_room, room_of, rooms, seats }
-
-// A model of this many rooms, with three bookings each.
-pub fn venue_of(room_count: Int, rule: Condition<Record>) -> Model<Record> {
-  var initial = List.filled_by(room_count, n => rooms.put("{n}", Room { seats: 4 }))
-  for n in 0..3 * room_count {
-    initial.push(bookings.put("{n}", Booking { room: "{n / 3}" }))
-  }
-
-  watching(rule, initial)
+import ./venue {
+  Booking, Record, Room, bookings, fits, guests, has_room, room_of, rooms, seats, start, venue_of,
 }
 
 fn checks_among(room_count: Int, rule: Condition<Record>, changes: [Change<Record>]) -> Int {
@@ -159,8 +151,6 @@ test "a list of forbidden values is one check, even beside a part with a join of
 
   expect checks(rule, bookings.put("new", Booking { room: "2" })) == 1 + Int(is_beside_a_join)
 }
-
-fn start(booking: Booking) -> Int { booking.start }
 
 fn starting(count: Int, is_staggered: Bool) -> List<Change<Record>> {
   List.filled_by(count, n => {
