@@ -2,8 +2,10 @@
 // take. An argument sets the number of people.
 
 import standing { Change, Condition, Model, constant }
-import ./missing_rooms { WrongAnswer }
-import ./numbered { Booking, Person, Record, Room, Shift, bookings, people, rooms, shifts }
+import ./harness { Stopwatch, WrongAnswer, size_argument, timed, usual_tries }
+import ./venue {
+  Booking, Person, Record, Room, Shift, bookings, guests, people, rooms, seats, shifts,
+}
 
 fn number(person: Person) -> Int { person.number }
 fn limit(person: Person) -> Int { person.limit }
@@ -32,23 +34,21 @@ fn set_limit(n: Int, most: Int) -> Change<Record> {
   people.put("{n}", Person { number: n, limit: most })
 }
 
-// Prints the best of three times, as `timed` does, but leaves out the undos in between.
+// The time leaves out the undos between tries.
 fn lower_limits(edit model: Model<Record>, size: Int, shift_count: Int) {
   var changes = List.filled_by(size, n => set_limit(n, 240))
   for n in 0..shift_count {
     changes.push(shifts.put("new {n}", Shift { person: n, day: max(n, 1) }))
   }
 
-  var best = 24h
-  for attempt in 0..3 {
+  var stopwatch = Stopwatch.new()
+  for attempt in 0..usual_tries {
     if attempt > 0 { model.undo() }
-    start = Clock.monotonic()
-    report = model.apply("lower", changes)
-    best = min(best, Clock.monotonic() - start)
+    report = stopwatch.time(() => model.apply("lower", changes))
     if report.opened != [] or report.closed != [] { fail WrongAnswer { part: "lower" } }
   }
 
-  Console.print("{shift_count} new: {best.ms()} ms")
+  stopwatch.print("{shift_count} new")
 }
 
 fn change_limits(size: Int) {
@@ -69,14 +69,9 @@ fn change_limits(size: Int) {
   }
 }
 
-fn seats(room: Room) -> Int { room.seats }
-fn guests(booking: Booking) -> Int { booking.guests }
-
 fn start_over() {
   var records = List.filled_by(2_000, n => rooms.put("{n}", Room { number: n, seats: 100 * n }))
-  for n in 0..100_000 {
-    records.push(bookings.put("{n}", Booking { room: 0, guests: n }))
-  }
+  for n in 0..100_000 { records.push(bookings.put("{n}", Booking { guests: n })) }
 
   var loaded = Model.new(records)
   loaded.add_rule("could be seated", bookings.for_all(booking => {
@@ -89,22 +84,16 @@ fn start_over() {
       changes.push(rooms.put("new {n}", Room { number: n, seats: n }))
     }
 
-    start = Clock.monotonic()
-    report = model.apply("start over", changes)
-    Console.print("start over with {room_count}: {(Clock.monotonic() - start).ms()} ms")
+    part = "start over with {room_count}"
+    report = timed(part, () => model.apply("start over", changes), tries: 1)
     if report.opened != [] or report.closed != [] or report.checks != 0 {
-      fail WrongAnswer { part: "start over" }
+      fail WrongAnswer { part }
     }
   }
 }
 
 fn main() {
-  size = if Env.args().first() is some(arg) {
-    arg.to_int() else panic("expected a number")
-  } else {
-    2_000
-  }
-
+  size = size_argument(2_000)
   change_limits(size)
   start_over()
 }

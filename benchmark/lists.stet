@@ -2,11 +2,11 @@
 // takes.
 
 import standing { Condition, Model, RecordId, Term, Violation, constant }
-import ./missing_rooms { WrongAnswer, timed }
-import ./numbered { Booking, Record, Room, bookings, number, room_of, rooms }
+import ./harness { WrongAnswer, timed }
+import ./venue { Booking, Record, Room, bookings, number, room_number, rooms }
 
 fn code(room: Room) -> Int { room.code }
-fn spare_room(booking: Booking) -> Int { booking.spare_room }
+fn spare_room_number(booking: Booking) -> Int { booking.spare_room_number }
 
 type Wording = none_of | not_any_of
 
@@ -36,7 +36,7 @@ fn add_list(loaded: Model<Record>, size: Int, wording: Wording) {
   var model = timed(part, () => {
     var fresh = copy loaded
     fresh.add_rule("unlisted", bookings.for_all(booking => rooms.for_all(room => {
-      is_booked = room.field(number).equals(booking.field(room_of))
+      is_booked = room.field(number).equals(booking.field(room_number))
       is_booked.implies(is_unlisted(room.field(code), size, wording))
     })))
 
@@ -51,8 +51,8 @@ fn add_list(loaded: Model<Record>, size: Int, wording: Wording) {
 // The parts of this rule have different joins, so they mustn't be put together as a list's are.
 fn add_two_joins(take model: Model<Record>) {
   found = model.add_rule("two joins", bookings.for_all(booking => rooms.for_all(room => {
-    is_booked = room.field(number).equals(booking.field(room_of))
-    is_spare = room.field(number).equals(booking.field(spare_room))
+    is_booked = room.field(number).equals(booking.field(room_number))
+    is_spare = room.field(number).equals(booking.field(spare_room_number))
     is_booked.implies(room.field(code).differs_from(constant(0)))
       .and(is_spare.implies(room.field(code).differs_from(constant(1))))
   })))
@@ -66,7 +66,10 @@ fn add_two_joins(take model: Model<Record>) {
 fn main() {
   var records = List.filled_by(10_000, n => rooms.put("{n}", Room { number: n }))
   for n in 0..100_000 {
-    records.push(bookings.put("{n}", Booking { room: n % 10_000, spare_room: (n + 1) % 10_000 }))
+    records.push(bookings.put("{n}", Booking {
+      room_number: n % 10_000,
+      spare_room_number: (n + 1) % 10_000,
+    }))
   }
 
   loaded = Model.new(records)

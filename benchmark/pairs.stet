@@ -1,8 +1,8 @@
 // Adds a rule on pairs in several wordings, checks the answers and prints how long each takes.
 
 import standing { Condition, Model }
-import ./missing_rooms { WrongAnswer, timed }
-import ./numbered { Booking, Record, Room, bookings, number, room_of, rooms }
+import ./harness { WrongAnswer, timed }
+import ./venue { Booking, Record, Room, bookings, number, room_number, rooms }
 
 fn cleaning_day(room: Room) -> Int { room.cleaning_day }
 fn day(booking: Booking) -> Int { booking.day }
@@ -13,8 +13,9 @@ type Wording = day_of_a | day_of_b | day_of_b_first
 
 fn starts_differ(wording: Wording) -> Condition<Record> {
   rooms.for_all(room => bookings.for_all_pairs((a, b) => {
-    are_here =
-      a.field(room_of).equals(room.field(number)).and(b.field(room_of).equals(a.field(room_of)))
+    are_here = a.field(room_number)
+      .equals(room.field(number))
+      .and(b.field(room_number).equals(a.field(room_number)))
     one_day = if wording == :day_of_a { a.field(day) } else { b.field(day) }
     are_then = b.field(day).equals(a.field(day)).and(one_day.equals(room.field(cleaning_day)))
     meet = if wording == :day_of_b_first { are_then.and(are_here) } else { are_here.and(are_then) }
@@ -26,7 +27,7 @@ fn main() {
   var records =
     List.filled_by(3_000, n => rooms.put("{n}", Room { number: n, cleaning_day: n % 7 }))
   for n in 0..30_000 {
-    records.push(bookings.put("{n}", Booking { room: n / 10, day: n % 7, start: n }))
+    records.push(bookings.put("{n}", Booking { room_number: n / 10, day: n % 7, start: n }))
   }
 
   loaded = Model.new(records)
@@ -38,7 +39,8 @@ fn main() {
       fresh
     })
 
-    report = model.apply("book", [bookings.put("new", Booking { room: 0, day: 0, start: 7 })])
+    report =
+      model.apply("book", [bookings.put("new", Booking { room_number: 0, day: 0, start: 7 })])
     if model.violations() != report.opened
         or report.opened.map(violation => violation.breach.records) != [copy clash]
         or report.checks > 8 {

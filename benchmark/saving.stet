@@ -2,15 +2,11 @@
 // long each part takes. An argument sets the number of bookings.
 
 import standing { Condition, Model }
-import ./missing_rooms { Record, WrongAnswer, book_all, room_exists, timed }
+import ./harness { WrongAnswer, size_argument, timed }
+import ./venue { Record, book_all, room_exists }
 
 fn main() {
-  size = if Env.args().first() is some(arg) {
-    arg.to_int() else panic("expected a number")
-  } else {
-    100_000
-  }
-
+  size = size_argument(100_000)
   records = book_all("b", size)
   model = timed("load", () => {
     var fresh = Model.new(records)

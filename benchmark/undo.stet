@@ -2,15 +2,11 @@
 // part takes. An argument sets the number of bookings.
 
 import standing { Model }
-import ./missing_rooms { WrongAnswer, book_all, bookings, room_exists, timed }
+import ./harness { WrongAnswer, size_argument, timed }
+import ./venue { book_all, bookings, room_exists }
 
 fn main() {
-  size = if Env.args().first() is some(arg) {
-    arg.to_int() else panic("expected a number")
-  } else {
-    100_000
-  }
-
+  size = size_argument(100_000)
   var model = Model.new(book_all("b", size))
   at_first = model.add_rule("room exists", room_exists())
 
