@@ -5,21 +5,9 @@
 # Lowering 2,000 limits has to take about three times as long at most with two new shifts as with
 # one. It takes as long. With a new shift on each of 365 days it takes about twice as long, and it
 # would take hundreds of times if each day's count were foreseen from the start of the sum.
-set -e
-folder=$(mktemp -d)
-trap 'rm -rf "$folder"' EXIT
-stet build benchmark/batches.stet -o "$folder/benchmark"
-"$folder/benchmark" 2000 > "$folder/times"
-cat "$folder/times"
+. test/timing.sh
+build batches
+run 2000
 
-milliseconds() { sed -n "s/^$1: \([0-9]*\) ms$/\1/p" "$folder/times"; }
-
-at_most_times() {
-  if ! [ "$(milliseconds "$1 new")" -le $(($2 * $(milliseconds '1 new'))) ]; then
-    echo "the edit took more than $2 times as long with $1 new shifts as with one"
-    exit 1
-  fi
-}
-
-at_most_times 2 3
-at_most_times 365 10
+at_most '2 new' 3 "$(milliseconds '1 new')"
+at_most '365 new' 10 "$(milliseconds '1 new')"
