@@ -1,7 +1,9 @@
 // What a model has to remember while it's closed, and the text that it's saved as.
 //
 // The first line gives the format's version. The others are JSON: the rules' names, a summary, and
-// then one line for each violation.
+// then one line for each violation, which history/blame.stet writes and reads.
+
+part history/blame
 
 import json { Json }
 import ./ledger { Breach, Edit, Violation, agree_on_label }
@@ -26,7 +28,6 @@ const heading = "standing history, version "
 const version = 1
 const first_line = "{heading}{version}"
 const header_lines = 3
-const inherited_ending = `,"introduced_by":null}`
 
 // No model gets this far by editing, and one that starts here has room to go on counting.
 internal const max_count = 1_000_000_000_000_000_000
@@ -118,21 +119,6 @@ fn add_line<T: Json>(edit text: Text, value: T) {
   text.push('\n')
 }
 
-fn add_violation(edit text: Text, violation: Violation) {
-  proved require is_whole_lines(text)
-  claim is_whole_lines(text)
-  claim text.bytes.line_list().last() is some(line)
-    and is_line_for(violation, line)
-    and text.bytes.line_list() == (old text).bytes.line_list() + [line]
-
-  start = text.size
-  add_line(edit text, violation)
-  if violation.introduced_by is none
-      and not text.bytes[start..text.size - 1].ends_with(inherited_ending) {
-    panic("a line has to say that its violation is inherited, or it won't reopen")
-  }
-}
-
 // Reads a text, and refuses it if it's damaged or contradicts itself.
 internal fn History.parse(text: Str) -> History fails BadHistory {
   claim never panics
@@ -163,28 +149,6 @@ internal fn History.parse(text: Str) -> History fails BadHistory {
   }
 
   history
-}
-
-// The decoder takes a missing "introduced_by" for none, which would make the violation inherited.
-fn read_violation(lines: [Str], at: Int) -> Violation fails BadHistory {
-  proved require 0 <= at < lines.size
-  claim every written: Violation {
-    if is_line_for(written, lines[at]) { succeeds and result == written }
-  }
-
-  violation = read_line<Violation>(lines, at)
-  if violation.introduced_by is none and not has_blame(lines[at]) {
-    fail :unreadable_line(at + 1, `"introduced_by": is needed`)
-  }
-
-  violation
-}
-
-// Only a line that was rearranged by hand has to be parsed again.
-fn has_blame(line: [u8]) -> Bool {
-  if line.ends_with(inherited_ending) { return true }
-  parsed = json.parse(line) catch _ { return false }
-  parsed.root().get("introduced_by") is not none
 }
 
 // It's strict so that a misspelled name is refused, and not skipped.
@@ -271,11 +235,6 @@ internal spec fn History.is_written_in(self, lines: [List<u8>]) -> Bool {
   lines.size == header_lines + @violations.size
     and @has_header_in(lines)
     and every i, violation in @violations { is_line_for(violation, lines[header_lines + i]) }
-}
-
-spec fn is_line_for(violation: Violation, line: [u8]) -> Bool {
-  json.spells(line, violation)
-    and (violation.introduced_by is not none or line.ends_with(inherited_ending))
 }
 
 spec fn History.has_header_in(self, lines: [List<u8>]) -> Bool {
