@@ -39,8 +39,6 @@ None.
 
 ## Other rules
 - Strict mode never refuses a new rule.
-- It's up to the app to give each collection its own name. Two with one name are one collection, and
-  reading a record of the wrong type from it panics.
 - Removing a record that doesn't exist does nothing. If one edit removes a record and puts it back,
   it's the same record.
 - An edit that changes nothing still gets a number, and is the one to undo. An undone edit's number
@@ -51,9 +49,8 @@ None.
 - Reports and previews are sorted by rule name and then by records, and the violations of one edit
   are numbered in that order.
 - A pair is named with its lower id first. Ids and other texts are compared byte by byte.
-- A key of none never breaks a uniqueness rule. Elsewhere, none equals none.
-- In a comparison or a key, 0.0 equals -0.0, and NaN equals itself and is more than every number. The
-  app's functions get a float as it is, except that one NaN may come as another.
+- In a comparison, none equals none. In a comparison or a key, 0.0 equals -0.0, and NaN equals itself.
+  The app's functions get a float as it is, except that one NaN may come as another.
 - A history's last line end may be missing, and a byte order mark at its start is ignored. A blank
   line counts as a line that it has gained.
 - A history has no checksum. One that was changed by hand is believed unless it contradicts itself,

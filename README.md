@@ -1,10 +1,17 @@
 # standing
-Keeps a live list of the cross-record rules that a model breaks. After each edit it rechecks only the
-combinations of records that the edit touches, reports the violations that opened and closed, and
-remembers which edit introduced each. It can preview an edit, refuse one that makes a new problem, and
-undo the latest. It can save that history, and say what broke while the model was closed.
+This package is for an editor whose records have rules between them, such as "every booking's room
+exists". Large models are rarely free of errors, so the editor needs to know whether a change makes
+things worse.
 
-Add it to your program with `stet add PATH_TO_THIS_FOLDER local/standing`.
+You give it your records and rules, and it keeps a live list of the *violations*, each of which is a
+rule and the records that break it. After an edit it rechecks only what the edit touches, reports the
+violations that opened and closed, and remembers which edit introduced each. It can also preview an
+edit, refuse one that makes a new problem, undo the latest, and save its history.
+
+## Getting started
+Add it to your program with `stet add PATH_TO_THIS_FOLDER local/standing`. Then declare a
+collection for each type of record, add your rules to a model, and make every edit through that model.
+The comments in this example show what it prints.
 
 ```stet
 import local/standing { Collection, Model }
@@ -45,25 +52,28 @@ fn main() {
 }
 ```
 
-[demo/main.stet](demo/main.stet) is a longer program, with each kind of rule.
+[demo/main.stet](demo/main.stet) is a longer program, with each kind of rule. Read
+[the warnings](#warnings-for-a-rules-author) before you write rules of your own.
 
 ## The model
 | Call | What it does |
 |-|-|
-| `Model.new(changes)` | Starts with some records, and no rules. |
-| `add_rule(name, condition)` | Watches a rule. What it finds now is *inherited*. It fails if the name is taken. |
-| `apply(label, changes)` | Makes one edit from a list of `collection.put(id, record)` and `collection.remove(id)`, and reports what `opened` and `closed`. Only the final state is judged. |
-| `preview(changes)` | Says what that edit `opens` and `closes`, and keeps nothing. |
-| `undo()` | Takes back the latest edit, and reports what `opened` and `closed`. It fails with `NothingToUndo` if there's none. |
-| `edit_to_undo()` | That edit's `number` and `label`, or none. |
-| `is_strict = true` | Makes `apply` fail with `Refused`, and keep nothing, if the edit would open a violation. |
-| `violations()`, `violation_count()`, `violation(breach)` | The live violations. Each has a `number`, a `breach` (its rule and records) and the edit that it was `introduced_by`, or none if it's inherited. |
-| `violations_since(n)` | Those that came after edit n. Pass 0 for all that aren't inherited, or an earlier `edit_count`. |
-| `get(collection, id)`, `ids(collection)` | The records. |
-| `history()` | The violations, their blame and the numbering, as a text to save. |
-| `Model.reopen(changes, rules, history, label)` | Goes on from a saved history. It returns a model, and a report of what `opened` and `closed` since the save. |
+| `Model.new(changes)` | It makes a model with some records, and no rules. |
+| `add_rule(name, condition)` | It starts to watch a rule. What the rule finds now is *inherited*, which means that no edit is blamed for it. It fails if the name is taken. |
+| `apply(label, changes)` | It makes one edit from a list of `collection.put(id, record)` and `collection.remove(id)`, and reports what `opened` and `closed`. Only the final state is judged. |
+| `preview(changes)` | It says what that edit `opens` and `closes`, and keeps nothing. |
+| `undo()` | It takes back the latest edit, and reports what `opened` and `closed`. It fails with `NothingToUndo` if there's none. |
+| `edit_to_undo()` | It returns that edit's `number` and `label`, or none. |
+| `is_strict = true` | In this *strict mode*, `apply` fails with `Refused`, and keeps nothing, if the edit would open a violation. |
+| `violations()`, `violation_count()`, `violation(breach)` | They list, count and look up the live violations. Each has a `number`, a `breach` (its rule and records) and the edit that it was `introduced_by`, or none if it's inherited. |
+| `violations_since(n)` | It lists those that came after edit n. Pass 0 for all that aren't inherited, or an earlier `edit_count`. |
+| `get(collection, id)`, `ids(collection)` | They read the records. |
+| `history()` | It returns the violations, their blame and the numbering, as a text to save. |
+| `Model.reopen(changes, rules, history, label)` | It goes on from a saved history. It returns a model, and a report of what `opened` and `closed` since the save. |
 
 ## Rules
+A rule is a condition that you build with these methods.
+
 | On | Write |
 |-|-|
 | A collection | `for_all`, `exists`, `count`, `for_all_pairs`, `unique(key)`, `unique_per_record(key)` |
@@ -74,14 +84,10 @@ fn main() {
 A field may be an Int, F64, Text or Bool, or a list, pair or optional of those. Only Int, F64 and
 Text have an order. For a narrower type, such as Size, have your function return the Int or Text.
 
-Your functions may be called on records that another part of the rule excludes, so they mustn't
-panic on any: "has seats implies guests / seats" still divides by zero. If one does panic, the model
-is left half updated.
-
 **A violation is a rule and the records of the for-alls that it begins with.** That chain goes on
-through both sides of an `and`, and the right side of an `implies` or an `or`. The rule above names
-a booking, `for_all_pairs` and `unique` name two records, and a rule that begins with `exists` or a
-count names none.
+through both sides of an `and`, and the right side of an `implies` or an `or`. The example's rule
+names a booking, `for_all_pairs` and `unique` name two records, and a rule that begins with `exists`
+or a count names none.
 
 **A negation on that chain is read as moved inward,** as far as it will go. "There is no empty
 booking", or `bookings.exists(is_empty).negated()`, is read as "for all bookings, it isn't empty", so
@@ -90,12 +96,60 @@ it names each empty booking. Two negations cancel. "Not (A or B)" is read as "no
 `and`, only the last part can name more records. Negating a for-all, a rule on pairs, a uniqueness
 rule, a comparison or a test names no more records, and nor does a count that's compared with zero.
 
-So choose the for-alls by what should count as a new problem. "For all rooms, at most three
-bookings" is one violation for each room, and strict mode lets a fifth booking into a room that has
-four. "For all bookings, at most three share its room" refuses it.
+## Warnings for a rule's author
+### What strict mode counts as new
+- **An old violation may get worse.** "For all rooms, at most three bookings" is one violation for
+  each room, so strict mode lets a fifth booking into a room that has four. "For all bookings, at most
+  three share its room" refuses it. Choose the for-alls by what should count as a new problem.
+- **The order of an `or` matters.** "Each booking has guests, or there's a yard" names no records, so
+  once one booking is empty, strict mode lets in another. "There's a yard, or each booking has guests"
+  names each empty booking, and refuses a new one. Put the for-all last.
+- **Records that break several parts of one rule are one violation.** Under
+  `unique(email).and(unique(phone))`, two records may trade a shared email for a shared phone. To tell
+  those apart, add two rules.
+- **A record with a new id is a new record.** If an edit removes a record that breaks a rule, and puts
+  it back under another id, its violation closes and a new one is blamed on that edit. So strict mode
+  refuses the edit.
 
-Records that break several parts of one rule are one violation. To tell a shared email from a shared
-phone, add `unique(email)` and `unique(phone)` as two rules, and don't join them with `and`.
+### Functions and values
+- **Your functions mustn't panic on any record,** even one that another part of the rule excludes.
+  "Has seats implies guests / seats" still divides by zero. If one does panic, the model is left half
+  updated.
+- **NaN is more than every number.** A share of 0.0 / 0.0 passes "at least 0.5", and breaks "at most
+  1.0". Give a float an upper limit if NaN should be a violation.
+- **A key of none never breaks a uniqueness rule, but a pair that holds a none can.** Two records with
+  the key `(0, none)` are duplicates. Return none for the whole key if they shouldn't be.
+- **Give each collection its own name.** Two with one name are one collection, and reading a record of
+  the wrong type from it panics.
+
+### Saved histories
+- **Rules are matched by name alone.** If you change a rule's condition, what it newly finds is blamed
+  on the edit that reopening counts. Rename a rule when you change it. Its old violations then close,
+  and all that it finds is inherited.
+- **Don't merge two branches' histories as text.** If each branch fixed a different violation, the
+  merged text has the wrong count, and is refused as having lost a line. Take one branch's history
+  whole, and reopen it with the merged records. The report then has what the other branch opened and
+  closed.
+- **A value that was changed inside a line may go unnoticed.** The right violations are still listed,
+  but their numbers and blame may be wrong.
+
+### Time and memory
+- **A quantifier needs a [join](#speed) to be fast.** Without one, an edit may check the changed record
+  against the whole of the other collection.
+- **A join with few different keys is slow.** "Another booking has the same room" takes 29 s to add
+  for 50,000 bookings in five rooms. As a count of the bookings with that room, it takes under 0.1 s.
+- **Start from the record that links two others.** "For each student and course, if an enrolment links
+  them" takes 6.4 GB for 10,000 students and 1,000 courses. Starting from the enrolment, it takes
+  0.1 GB.
+- **`unique` makes a violation for each pair of duplicates.** If thousands of records may share a key,
+  use `unique_per_record`.
+- **Building a rule doubles in time with each nested quantifier.** It takes 3 s with 20 of them, and
+  39 s with 24.
+- **A long rule is only cheap if it's flat.** An "else if" ladder of 1,500 rows takes 1.8 GB. A rule of
+  8,000 rows that alternates `or` and `and` takes 9 GB, and such a rule has panicked at 1,000 rows in
+  Wasm and at 2,000 in JavaScript.
+- **Undoing a large removal can cost far more than the edit did.** It may cost what putting those
+  records back would.
 
 ## Undoing an edit
 `undo()` puts the records back as they were before the latest edit. The violations that the edit
@@ -137,7 +191,6 @@ fn main() {
 - An undo isn't an edit, and leaves `edit_count` as it is.
 - A rule that was added after the edit stays. What it finds in the restored records is inherited,
   even in strict mode.
-- Undoing a removal may cost what putting those records back would.
 - If you put records back with `apply` instead, what that breaks is new.
 
 ## Saving and reopening
@@ -191,25 +244,22 @@ fn main() {
   in the report.
 - The model is strict if it was saved so, but reopening is never refused for what it opens.
 
-**Rules are matched by name alone.** A history holds no conditions, so if you change a rule's
-condition, what it newly finds is blamed on the outside edit. Rename a rule when you change it. Its
-old violations then close, and all that it finds is inherited.
-
 `reopen` fails with `DuplicateRule` if two rules have one name. It fails with `BadHistory`, whose text
 says what's wrong, if the text isn't a history, is of an unknown version, is cut short, has lost or
 gained a line, or contradicts itself. It also fails, and names the line, if a violation's line says
 neither which edit introduced it nor that none did.
 
-The text suits version control. It begins with its format's version, the rules' sorted names and the
-counts, and then has a line of JSON for each violation, oldest first. The same history always gives
-the same text, and its line ends may become CR LF. It has records' ids, but not their contents.
+The text can be kept in version control, though [not merged there](#saved-histories). It begins with
+its format's version, the rules' sorted names and the counts, and then has a line of JSON for each
+violation, oldest first. The same history always gives the same text, and its line ends may become
+CR LF. It has records' ids, but not their contents or the rules' conditions.
 [tests/rota.history](tests/rota.history) is a sample.
 
 ## Speed
 A quantifier looks records up by index if its condition says that one of their fields `equals` a
-field of an enclosing record, joined to the rest by `and`, or on the left of a for-all's `implies`.
-An edit then checks only the records that match. With no such equality, it may check the changed
-record against the whole of the other collection. `Report.checks` shows what an edit took.
+field of an enclosing record, in a part of an `and` or on the left of a for-all's `implies`.
+Such an equality is a *join*, and with one an edit checks only the records that match.
+`Report.checks` shows what an edit took.
 
 In a pair, either record or both may be joined to an enclosing record. The one whose join is written
 first is looked up first, and also by the joins that it has through the other: if b's day equals both
@@ -226,10 +276,7 @@ worded "isn't 0, and isn't 1" or "not (is 0, or is 1)".
 An edit never checks the records that it brings in against those that it takes away, however many
 there are of each.
 
-`unique` makes a violation for each pair of duplicates. If thousands of records may share a key, use
-`unique_per_record`.
-
-With five rules ([benchmark/main.stet](benchmark/main.stet)), on one core:
+These times are for five rules ([benchmark/main.stet](benchmark/main.stet)), on one core.
 
 | Records | Load and first check | An edit | A preview that opens ten violations | Peak memory |
 |-:|-:|-:|-:|-:|
@@ -245,96 +292,65 @@ In that model ([benchmark/undo.stet](benchmark/undo.stet)), removing a booking a
 that its latest edit replaced and the violations that it closed.
 
 ## What's proved, and what's tested
-The proofs start from a rule as the package holds it, which is a tree of for-alls, counts, comparisons
-and logic. Turning what you wrote into that tree is only tested. They cover every rule and every
-sequence of calls, as long as no call panics. They're made for sample types of record: an Int and, for
-most of them, the demo's and the benchmarks'. They need a rule's for-alls to have distinct variables,
-which `add_rule` checks on every call.
+In short, it's proved that the list is right, that each violation keeps its number and blame, and
+that strict mode refuses just the edits that would add one. Speed is only tested, and so is turning
+the rule that you wrote into the tree that the package holds.
 
-Proved of the list:
-- **The list of violations is exactly what a complete recheck finds,** after an edit, a new rule, a
-  preview, a refusal, an undo or a reopening, whatever the history says. [meaning.stet](meaning.stet)
-  is that recheck, in about a hundred lines. It includes reading a negation as moved inward.
-- A rule has a violation exactly when it's false.
-- Under the rule "there is no such record", each such record has a violation that names it first. So
-  an old offender can't hide a new one.
-- A violation that's listed before and after an edit or a new rule keeps its number and its blame.
-  A model never gives one number to two violations.
-- `violations()` lists each live violation once, oldest first, and `violation_count()` is how many.
-  `violations_since(n)` lists those that are blamed on an edit after n, in the same way.
-- No report, preview or refusal names a violation twice.
+The proofs start from that tree, and hold for every rule and every sequence of calls, as long as no
+call panics. They're made for sample types of record: an Int and, for most of them, the demo's and
+the benchmarks'. They need a rule's for-alls to have distinct variables, which `add_rule` checks on
+every call.
 
-Proved of edits, previews and new rules:
-- An edit that's kept leaves each record as its last change says, and the others alone.
-- An edit's report has exactly the violations that joined and left the list. Those that joined are
-  blamed on that edit.
-- Strict mode refuses an edit exactly when it would open a violation, and names exactly those that it
-  would open.
-- A preview names exactly the violations that the edit would open and close.
-- A preview or a refused edit leaves the records, the rules, the list and the numbering as they were,
-  and makes no difference to what a later edit opens and closes.
-- What a new rule finds is inherited. Adding it changes no record, and leaves strict mode as it is.
+### Proved
+**The list** is always exactly what a complete recheck finds, whatever history it was reopened from.
+[meaning.stet](meaning.stet) is that recheck, and includes reading a negation as moved inward.
+- A rule has a violation exactly when it's false. Under "there is no such record", each such record
+  has a violation that names it first, so an old offender can't hide a new one.
+- A violation that outlives an edit or a new rule keeps its number and blame, and a model never gives
+  one number to two violations.
+- `violations()` lists the live violations oldest first, and `violation_count()` counts them.
+  `violations_since(n)` lists those that are blamed on an edit after n, in the same order.
+- No list, report, preview or refusal names a violation twice.
 
-Proved of an undo:
-- After an edit and its undo, every record is as it was. So are the violations, with their numbers and
-  blame, except that a rule added since the edit may have some, which are inherited.
-- An undo's report has exactly the violations that joined and left the list. The rules, the count of
-  edits and strict mode stay as they are.
-- An edit that's kept is the edit to undo, and a preview, a refusal or a new rule doesn't change that.
-  A model that's new, reopened or just undone has none. An undo fails exactly when there's none, and
-  then changes nothing.
+**An edit** leaves each record as its last change says, and the others alone.
+- Its report has exactly the violations that joined and left the list, and so does its preview. Those
+  that joined are blamed on it.
+- Strict mode refuses it exactly when it would open a violation, and names exactly those.
+- A preview or a refusal changes no record, rule, violation or numbering, and makes no difference to
+  what a later edit opens and closes.
+- A new rule changes no record and leaves strict mode as it is, and what it finds is inherited.
 
-Proved of reopening a history just as a model gave it:
-- It always reopens, unless you give two rules one name, or the model had counted more than 10^18
-  edits or violations. That an inherited violation's line says so is checked on every save.
-- The reopened model has just the records and rules that you give it.
-- Each saved violation keeps its number and blame if it still stands. The report closes exactly those
-  that don't. No number that was used before the save is given to another violation.
-- The report opens exactly the saved rules' new violations. Those are blamed on one new edit, which is
+**An undo** gives back every record and violation as it was, with its number and blame. Only a rule
+that was added since the edit may have other violations, which are inherited.
+- Its report has exactly the violations that joined and left the list. The rules, the count of edits
+  and strict mode stay as they are.
+- It takes back the latest edit that was kept, even after a preview, a refusal or a new rule. It fails
+  exactly when the model has had no edit since it was made, reopened or undone, and then changes
+  nothing.
+
+**A model's own history** always reopens, with just the records and rules that you give, unless two
+rules have one name or a count has passed 10^18. This rests on a check, on every save, that an
+inherited violation's line says so.
+- A saved violation keeps its number and blame if it still stands, and the report closes exactly
+  those that don't. No number that was used before the save is given to another violation.
+- The report opens exactly the saved rules' new violations. They're blamed on one new edit, which is
   counted only if there are any. What other rules find is inherited.
 - With the same records and rules, the report is empty, and the violations, numbers, blame, count of
   edits and strict mode are the same. The next edit is refused by both models or by neither, and
   leaves the same records breaking the same rules in both.
 
-Proved of any other text that's given as a history:
-- Reading it never panics.
-- It's refused if it lists a number or a violation twice, has a number or an edit outside its own
-  counts, gives one edit two labels, or has a violation of a rule that it doesn't list.
+**Any other text** is read without a panic. It's refused if it lists a number or a violation twice,
+has a number or an edit outside its own counts, gives one edit two labels, or has a violation of a
+rule that it doesn't list.
 
-A value that was changed inside a line may go unnoticed. The right violations are still listed, but
-their numbers and blame may be wrong.
-
-These are only tested:
-- **That the tree says what you wrote.** That covers the methods in the table under Rules, such as
-  `exists`, `unique` and `at_most`, calling your functions, and turning a field's value into the
-  package's own form. Random rules, edits, previews and refusals are compared after each step with a
-  second recheck that shares nothing with the package. The rules compare and join on ids, Ints,
-  floats, texts, Bools, optionals, lists and pairs. Random negated rules are also compared with the
-  wordings that they're read as.
-- **That the package doesn't panic or loop forever by itself.** Its lookups are guarded at run time.
-- **That an edit rechecks only what it touches.** With random rules whose quantifiers all have a
-  join, no edit, preview, refusal or undo reads, filters or compares a record that no join leads to.
-  Examples count the fields read, the filters and the comparisons exactly, including those for taking
-  a change back. An edit that replaces all the records takes no more checks than checking the old
-  model twice and the new one once. A script times edits, previews and refusals in a small model and
-  a large one. Random rules take the same checks as "there is no such record" and as "for all
-  records, it isn't such".
-- **That an edit never checks what it brings in against what it takes away.** Every comparison is
-  watched in random edits, previews and undos under random rules. Under a rule with many counts, an
-  edit's comparisons grow only with the size of the rule. A script runs both kinds at full size.
-- That a list of forbidden values takes the same checks in either wording, wherever it stands in a
-  random rule. So does a rule on pairs, whichever of the two records each equality names. Scripts
-  time both.
-- That a rule of 20,000 parts, negated or not, is added in good time to a model of a few records. Some
-  much shorter rules take minutes or gigabytes, as [REVIEWS.md](REVIEWS.md) shows.
-- The order of a report or a preview, and so the order in which one edit's violations are numbered.
-  Random models that are reopened again and again number theirs just like ones that stayed open.
-- The order of an undo's report, and its cost. Random undos, among edits, previews, refusals, new
-  rules and reopenings, are compared with the second recheck. A script times undoing the removal of
-  one record. Undoing a large removal can cost far more than the edit did.
-- The order in which a reopening numbers what it finds. Random reopenings, with records and rules
-  that were added, changed and dropped, are compared with the second recheck.
-- That a history that's cut short, has lost or gained a line, has lost its blame or any other member
-  from a line, or is of another version is refused, and with what reason. That CR LF reads the same,
-  and that the same history gives the same text. A script times saving and reopening.
-- Naming a record by its collection and id, and reading it back with `get` and `ids`.
+### Only tested
+| What's tested | How |
+|-|-|
+| The tree says what you wrote. That covers the methods under [Rules](#rules), calling your functions and converting their values. | Random rules, with every kind of field, are compared after each call with a second recheck that shares nothing with the package. Negated rules are also compared with their other wordings. |
+| Reports and previews are in order, and so are the numbers that an edit, an undo or a reopening gives. Records are named, and read back by `get` and `ids`, as they should be. | The same recheck is used. Models that are reopened again and again are also compared with ones that stayed open. |
+| The package doesn't panic or loop forever by itself. | Every test would show it, since its lookups are guarded at run time. |
+| An edit rechecks only what it touches, and never checks what it brings in against what it takes away. | Tests watch and count the fields that are read and the comparisons, under random rules. |
+| Replacing all the records takes no more checks than checking the old model twice and the new one once. An edit's comparisons grow only with the size of a rule that has many counts. | Random edits are counted. |
+| The wordings that [Speed](#speed) calls alike take the same checks, for a prohibition, a list of forbidden values and a pair. | Random rules are run in both wordings. |
+| Edits, previews, refusals, undoing one removal, saving and reopening are fast in a large model. A flat rule of 20,000 parts is added in good time to a small one. | The scripts in test/ time the first, and tests/long_rules.tests has the second. |
+| A history is refused, with the right reason, if it's cut short, has lost or gained a line, has lost a member of a line, or is of another version. CR LF reads the same, and the same history gives the same text. | Sample and random histories are written, damaged and read. |
