@@ -348,9 +348,10 @@ rule that it doesn't list.
 |-|-|
 | The tree says what you wrote. That covers the methods under [Rules](#rules), calling your functions and converting their values. | Random rules, with every kind of field, are compared after each call with a second recheck that shares nothing with the package. Negated rules are also compared with their other wordings. |
 | Reports and previews are in order, and so are the numbers that an edit, an undo or a reopening gives. Records are named, and read back by `get` and `ids`, as they should be. | The same recheck is used. Models that are reopened again and again are also compared with ones that stayed open. |
-| The package doesn't panic or loop forever by itself. | Every test would show it, since its lookups are guarded at run time. |
-| An edit rechecks only what it touches, and never checks what it brings in against what it takes away. | Tests watch and count the fields that are read and the comparisons, under random rules. |
+| The package doesn't panic or loop forever by itself. | Its lookups are guarded at run time, in all the other tests. |
+| If each quantifier has a join, no edit, preview, refusal or undo reads, filters or compares a record that no join leads to. | Each of those is watched under random rules, and counted exactly in examples. |
+| No edit, preview or undo checks what it brings in against what it takes away. | Every comparison is watched under random rules, and a script runs a large case. |
 | Replacing all the records takes no more checks than checking the old model twice and the new one once. An edit's comparisons grow only with the size of a rule that has many counts. | Random edits are counted. |
 | The wordings that [Speed](#speed) calls alike take the same checks, for a prohibition, a list of forbidden values and a pair. | Random rules are run in both wordings. |
-| Edits, previews, refusals, undoing one removal, saving and reopening are fast in a large model. A flat rule of 20,000 parts is added in good time to a small one. | The scripts in test/ time the first, and tests/long_rules.tests has the second. |
+| Edits, previews, refusals, undoing one removal, saving and reopening are fast in a large model. A flat rule of 20,000 parts is added in good time to a small one. | The scripts in test/ time those calls, and tests/long_rules.tests adds such rules. |
 | A history is refused, with the right reason, if it's cut short, has lost or gained a line, has lost a member of a line, or is of another version. CR LF reads the same, and the same history gives the same text. | Sample and random histories are written, damaged and read. |
