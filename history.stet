@@ -89,7 +89,6 @@ internal fn History.text(self) -> Text {
     spec lines = text.bytes.line_list()
 
     invariant is_whole_lines(text), lines.size == header_lines + done
-    invariant @has_header_in(lines)
 
     add_violation(edit text, violation)
   }

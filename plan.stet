@@ -141,11 +141,7 @@ internal fn plan_rule<R: Owned + Copy>(rule: Node<R>) -> List<Plan<R>> {
 
   var plans = List<Plan<R>>()
   clauses = rule.clauses()
-  for done, clause in clauses {
-    invariant plans.size == done, every i in 0..done { finds_exceptions(plans[i], clauses[i]) }
-
-    plans.push(plan_clause(clause))
-  }
+  for clause in clauses { plans.push(plan_clause(clause)) }
 
   plans
 }

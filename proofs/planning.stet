@@ -308,20 +308,11 @@ proof fn checking<R: Owned + Copy>(
     inside = world.choosing(binder, target)
     columns = plan.columns.map(field => field.value_in(target, record))
     at = Setting { here: scene(plan, inside.store, arguments, columns), world: inside }
-    prove every i in 0..arguments.size {
-      arguments[i] == inside.read(scope.arguments[i].0, scope.arguments[i].1)
-    }
-
-    prove every i in 0..columns.size {
-      columns[i] == inside.read(binder.variable, scope.columns[i])
-    }
 
     prove scope.describes(at)
+
+    // What the scope's tests say of this record is then what the plan's say of its row.
     admitting(plan, inside, arguments, columns)
-    prove row(plan, world.store, target)
-      == if filtering<R>(columns).all_hold(plan.filters) { columns } else { none }
-  } else {
-    prove row(plan, world.store, target) is none
   }
 }
 

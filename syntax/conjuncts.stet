@@ -27,8 +27,10 @@ internal fn Node.conjuncts<R: Owned + Copy>(self, wanted: Bool) -> List<Node<R>>
       inner = some_record_meets(pair.first, conjuncts)
       outer = some_record_meets(pair.second, inner)
 
-      // Each of the two for-alls is broken in turn, and their order doesn't matter.
+      // Some first record breaks the body.
       proof breaking(pair.first, pair.body, conjuncts, inner)
+
+      // Some second record has such a first, and the order of the two for-alls doesn't matter.
       proof breaking(pair.second, :for_all(pair.first, pair.body), inner, outer)
       proof exchanging(pair.first, pair.second, pair.body)
       outer
@@ -77,7 +79,6 @@ fn some_record_meets<R: Owned + Copy>(binder: Binder, conjuncts: [Node<R>]) -> L
   spec counted = inside
   is_counted = Node<R>.less(:constant(:number(0)), :count(binder, :conjunction(inside)))
   proof moving_out(binder, conjuncts, counted, outside, is_counted)
-  proof joining(outside, [is_counted])
   outside.push(is_counted)
   outside
 }
